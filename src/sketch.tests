@@ -1,0 +1,40 @@
+// Builds trees for tests, from a line for each entry: "a/file = bytes", "a/link -> target",
+// "a/folder/" or "a/pipe|". The folders above an entry are made as needed.
+import sha256
+import ./tree { File, Id, Kind, Tree, root }
+
+fn parse(line: Str) -> (Str, Kind) {
+  if line.cut_text(" -> ") is (path, some(target)) { return (path, :link(target)) }
+  if line.cut_text(" = ") is (path, some(text)) {
+    return (path, :file(File { size: text.size, digest: sha256.sha256(text), text }))
+  }
+
+  if line.strip_suffix("|") is some(path) {
+    (path, :opaque)
+  } else {
+    (line.trim_suffix("/"), :folder)
+  }
+}
+
+pub fn tree_of(lines: [Str]) -> Tree {
+  var made = Tree.new()
+  for line in lines {
+    (path, kind) = parse(line)
+    names = path.split('/').list()
+    var folder = root
+    for name in names[..names.size - 1] {
+      folder = made.child(folder, name) else made.add(folder, name, :folder, 0o755)
+    }
+
+    _ = made.add(folder, names[names.size - 1], kind, 0o755)
+  }
+
+  made
+}
+
+// Finds an entry without following links.
+pub fn id_of(within: Tree, path: Str) -> Id {
+  var at = root
+  for name in path.split('/') { at = within.child(at, name) else panic("no entry {path}") }
+  at
+}
