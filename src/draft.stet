@@ -1,0 +1,119 @@
+// The tree as it will be once the links so far are rebuilt. Other modules only propose links, and
+// this one decides whether each is safe. It judges a link in the tree that the earlier ones leave,
+// so making them in order is safe at every point.
+import ./contents { Contents }
+import ./findings { Damage, Link, Obstacle, Reason }
+import ./tree { End, Id, Tree }
+
+pub type Draft {
+  pub readonly tree: Tree,
+  pub readonly links: List<Link>,
+  // For each entry, the links that pass it as they're followed, or that once did.
+  users: Map<Id, Set<Id>>,
+}
+
+// A link that passes an entry, and where it ends before that entry is replaced.
+data User { id: Id, end: End }
+
+pub fn Draft.new(take scanned: Tree) -> Draft {
+  var draft = Draft { tree: scanned, links: [], users: Map() }
+  for id in 0..draft.tree.entries.size {
+    if draft.tree.entries[id].kind is :link(_) { draft.note_route(id) }
+  }
+
+  draft
+}
+
+fn Draft.note_route(edit self, link: Id) {
+  for passed in @tree.follow(link).passed { @users.get_or_insert(passed, Set()).add(link) }
+}
+
+fn Draft.users_of(self, id: Id) -> List<User> {
+  links = @users.get(id) else return []
+  links.keys()
+    .filter(link => @tree.is_present(link))
+    .map(link => User { id: link, end: @tree.follow(link).end })
+}
+
+fn Draft.record(edit self, id: Id, take link: Link, users: [User]) {
+  @links.push(link)
+  @note_route(id)
+  for user in users { @note_route(user.id) }
+}
+
+// Replaces a duplicate with a link to its original, or else says why not and changes nothing.
+pub fn Draft.link_copy(
+  edit self,
+  id: Id,
+  original: Id,
+  contents: Contents,
+  reason: Reason,
+) -> Obstacle? {
+  claim if result is none {
+    @tree.follow(id).end is :found(reached)
+      and contents.are_same(id, reached)
+      and not @tree.walk(id).has_cycle
+  }
+
+  if not contents.are_same(id, original) { return :other_bytes }
+  if not grants_as_much(@tree, original, id) { return :fewer_permissions }
+
+  damage: Damage = if @tree.is_folder(id) { :copied_folder } else { :copied_file }
+  text = @tree.link_text(id, original)
+  users = @users_of(id)
+  was = @tree.replace_kind(id, :link(text))
+  if obstacle_to_copy(@tree, id, contents, users) is some(obstacle) {
+    _ = @tree.replace_kind(id, was)
+    return obstacle
+  }
+
+  @record(id, Link { path: @tree.path(id), text, damage, reason }, users)
+  none
+}
+
+// Says what's wrong with a link that ends here, if anything.
+pub table obstacle_at(end: End) -> Obstacle? {
+  :found(_) => none
+  :missing  => :would_dangle
+  :outside  => :would_leave
+  :looped   => :would_loop
+  :opaque   => :opaque_target
+}
+
+// `linked` already has the link at `id`.
+fn obstacle_to_copy(linked: Tree, id: Id, contents: Contents, users: [User]) -> Obstacle? {
+  end = linked.follow(id).end
+  :found(reached) = end else return obstacle_at(end)
+  if not contents.are_same(id, reached) { return :other_bytes }
+  if linked.walk(id).has_cycle { return :would_loop }
+
+  for user in users {
+    if not linked.is_present(user.id) { continue }
+    is_undisturbed = match (user.end, linked.follow(user.id).end) {
+      (:found(before), :found(after)) => before == after or contents.are_same(before, after)
+      (:missing, :missing) | (:looped, :looped) => true
+      else => false  // Where a link ends outside the tree, there's no telling what it reaches.
+    }
+
+    if not is_undisturbed { return :would_disturb(linked.path(user.id)) }
+  }
+
+  none
+}
+
+// Whether the original's modes let people read and run all that the duplicate's do. The two have
+// the same contents.
+fn grants_as_much(within: Tree, original: Id, duplicate: Id) -> Bool {
+  var pairs: List<(Id, Id)> = [(original, duplicate)]
+  while pairs.pop() is some((named, lost)) {
+    :found(kept) = within.follow(named).end else panic("what has contents can be followed")
+    if (within.entries[lost].mode & ~within.entries[kept].mode & 0o555) != 0 { return false }
+
+    for child in within.children(lost) {
+      twin = within.child(kept, within.name(child)) else panic("twins have the same names")
+      if within.is_real(child) { pairs.push((twin, child)) }
+    }
+  }
+
+  true
+}

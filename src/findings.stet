@@ -1,0 +1,23 @@
+// What the program concludes about a tree. Paths are relative to the tree's top.
+
+// What suggests that an entry was a link. Every rebuilt link needs one, and matching contents are
+// deliberately not among them.
+pub type Reason =
+  | shorter_than(name: Text)  // Its name is this one with less of the version.
+  | alias_for(name: Text)     // It has a name such as `latest`, and this one has a version.
+
+// What stands where the link belongs.
+pub type Damage = copied_file | copied_folder | path_file(text: Text)
+
+// `text` is what the link will hold.
+pub data Link { path: Text, text: Text, damage: Damage, reason: Reason }
+
+// Why an entry is left as it is.
+pub type Obstacle =
+  | other_bytes
+  | fewer_permissions
+  | would_loop
+  | would_leave
+  | would_dangle
+  | opaque_target
+  | would_disturb(link: Text)
