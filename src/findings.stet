@@ -14,10 +14,20 @@ pub data Link { path: Text, text: Text, damage: Damage, reason: Reason }
 
 // Why an entry is left as it is.
 pub type Obstacle =
+  | contents_only
   | other_bytes
+  | no_bytes
+  | several_originals
   | fewer_permissions
   | would_loop
   | would_leave
   | would_dangle
   | opaque_target
   | would_disturb(link: Text)
+
+pub type Clue = suggests(Reason) | same_bytes(path: Text) | differs(path: Text)
+
+pub data Doubt { path: Text, obstacle: Obstacle, clues: List<Clue> }
+
+// The links have to be made in this order.
+pub data Plan { links: List<Link>, doubts: List<Doubt> }
