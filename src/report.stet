@@ -1,0 +1,67 @@
+// Puts a plan into words.
+import printf
+import ./findings { Clue, Damage, Link, Obstacle, Plan, Reason }
+
+fn describe_reason(reason: Reason) -> Text {
+  match reason {
+    :shorter_than(name) => "its name is {name} with less of the version"
+    :alias_for(name) => "its name is a usual alias for a version such as {name}"
+  }
+}
+
+fn describe_damage(damage: Damage) -> Text {
+  match damage {
+    :copied_file => "a copy with the same bytes"
+    :copied_folder => "a duplicate branch with the same names and bytes"
+    :path_file(_) => "a file that holds this path"
+  }
+}
+
+fn describe_obstacle(obstacle: Obstacle) -> Text {
+  match obstacle {
+    :contents_only => "only the contents match"
+    :other_bytes => "a link wouldn't lead to the same bytes"
+    :no_bytes => "it's empty, so a match means nothing"
+    :several_originals => "there's more than one possible original"
+    :fewer_permissions => "the original's permissions allow less"
+    :would_loop => "a link would form a loop"
+    :would_leave => "a link would leave the tree"
+    :would_dangle => "a link would lead to nothing"
+    :opaque_target => "a link would lead to something that isn't examined"
+    :would_disturb(link) => "a link here would break or redirect the link {link}"
+  }
+}
+
+fn describe_clue(clue: Clue) -> Text {
+  match clue {
+    :suggests(reason) => describe_reason(reason)
+    :same_bytes(path) => "it has the same contents as {path}"
+    :differs(path) => "its contents differ from those of {path}"
+  }
+}
+
+fn link_lines(link: Link, verb: Str) -> List<Text> {
+  [
+    "{verb} {link.path} -> {link.text}",
+    "  {describe_damage(link.damage)}, and {describe_reason(link.reason)}",
+  ]
+}
+
+pub fn render(plan: Plan, is_dry_run: Bool) -> Text {
+  var lines = List<Text>()
+  for link in plan.links.sorted_by(link => link.path[..]) {
+    lines.append(link_lines(link, if is_dry_run { "would link" } else { "linked" }))
+  }
+
+  for doubt in plan.doubts {
+    lines.push("doubtful {doubt.path}: {describe_obstacle(doubt.obstacle)}")
+    for clue in doubt.clues { lines.push("  {describe_clue(clue)}") }
+  }
+
+  links = plan.links.size.with_noun("link", "links")
+  doubts = plan.doubts.size.with_noun("doubtful case", "doubtful cases")
+  lines.push("{links} {if is_dry_run { "to rebuild" } else { "rebuilt" }}, {doubts}")
+
+  // Someone else chose these names, and one mustn't pass for a line of the report.
+  lines.map(line => printf.replace_control_chars(line) + "\n").join("")
+}
