@@ -10,24 +10,25 @@ data Candidate { id: Id, reason: Reason }
 
 type Verdict = leave | link(Candidate) | doubt(Obstacle, List<Clue>)
 
-// Links what it can, and returns the doubtful cases.
-pub fn link_all(edit draft: Draft, contents: Contents) -> Map<Id, Doubt> {
+// Links what it can, and returns the doubtful cases. `suspects` may be path files, so a name
+// doesn't make one a copy.
+pub fn link_all(edit draft: Draft, contents: Contents, suspects: Set<Id>) -> Map<Id, Doubt> {
   // One link can settle which original another entry has, so go on until nothing changes.
   loop {
     count = draft.links.size
-    doubts = sweep(edit draft, contents)
+    doubts = sweep(edit draft, contents, suspects)
     if draft.links.size == count { return doubts }
   }
 }
 
 // Works from the top down, so that a duplicate branch becomes one link and not many.
-fn sweep(edit draft: Draft, contents: Contents) -> Map<Id, Doubt> {
+fn sweep(edit draft: Draft, contents: Contents, suspects: Set<Id>) -> Map<Id, Doubt> {
   var doubts = Map<Id, Doubt>()
   var folders: List<Id> = [root]
   while folders.pop() is some(folder) {
     fuller = fuller_names(draft.tree, folder)
     for id in fullest_first(draft.tree, folder) {
-      if not draft.tree.is_real(id) { continue }
+      if not draft.tree.is_real(id) or suspects.has(id) { continue }
 
       candidates = candidates_by_name(draft.tree, id, fuller)
       verdict = judge_by_name(draft.tree, contents, id, candidates)

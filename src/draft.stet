@@ -3,7 +3,7 @@
 // so making them in order is safe at every point.
 import ./contents { Contents }
 import ./findings { Damage, Link, Obstacle, Reason }
-import ./tree { End, Id, Tree }
+import ./tree { End, File, Id, Tree }
 
 pub type Draft {
   pub readonly tree: Tree,
@@ -71,6 +71,25 @@ pub fn Draft.link_copy(
   none
 }
 
+// Replaces a path file with a link that reaches `target`, or else says why not and changes nothing.
+pub fn Draft.link_path_file(edit self, id: Id, text: Str, target: Id, reason: Reason) -> Obstacle? {
+  claim if result is none {
+    @tree.follow(id).end == :found(target) and not @tree.walk(id).has_cycle
+  }
+
+  :file(File { text: some(held), .. }) = @tree.entries[id].kind else panic("a path file has text")
+  damage = Damage.path_file(held)
+  users = @users_of(id)
+  was = @tree.replace_kind(id, :link(text))
+  if obstacle_to_path_file(@tree, id, target, users) is some(obstacle) {
+    _ = @tree.replace_kind(id, was)
+    return obstacle
+  }
+
+  @record(id, Link { path: @tree.path(id), text, damage, reason }, users)
+  none
+}
+
 // Says what's wrong with a link that ends here, if anything.
 pub table obstacle_at(end: End) -> Obstacle? {
   :found(_) => none
@@ -96,6 +115,21 @@ fn obstacle_to_copy(linked: Tree, id: Id, contents: Contents, users: [User]) -> 
     }
 
     if not is_undisturbed { return :would_disturb(linked.path(user.id)) }
+  }
+
+  none
+}
+
+fn obstacle_to_path_file(linked: Tree, id: Id, target: Id, users: [User]) -> Obstacle? {
+  if linked.follow(id).end != :found(target) { return :through_doubtful }
+  if linked.walk(id).has_cycle { return :would_loop }
+
+  for user in users {
+    if user.end is :found(_) {
+      if linked.follow(user.id).end is not :found(_) { return :would_disturb(linked.path(user.id)) }
+    } else if linked.walk(user.id).has_cycle {
+      return :would_loop  // A link that was broken would come back to life, and close a cycle.
+    }
   }
 
   none

@@ -1,5 +1,5 @@
 import ./sketch { id_of, tree_of }
-import ./tree { File, root }
+import ./tree { root }
 
 // Proposes that `a` is a copy of `b`, and checks that a refusal changes nothing.
 fn propose_copy(sample: Tree) -> Obstacle? {

@@ -5,6 +5,8 @@
 pub type Reason =
   | shorter_than(name: Text)  // Its name is this one with less of the version.
   | alias_for(name: Text)     // It has a name such as `latest`, and this one has a version.
+  | same_name                 // It holds a path that ends in its own name.
+  | climbs                    // It holds a path that starts with .., and no line ending.
 
 // What stands where the link belongs.
 pub type Damage = copied_file | copied_folder | path_file(text: Text)
@@ -15,17 +17,20 @@ pub data Link { path: Text, text: Text, damage: Damage, reason: Reason }
 // Why an entry is left as it is.
 pub type Obstacle =
   | contents_only
+  | path_only
   | other_bytes
   | no_bytes
   | several_originals
   | fewer_permissions
+  | doubles_back
+  | through_doubtful
   | would_loop
   | would_leave
   | would_dangle
   | opaque_target
   | would_disturb(link: Text)
 
-pub type Clue = suggests(Reason) | same_bytes(path: Text) | differs(path: Text)
+pub type Clue = suggests(Reason) | same_bytes(path: Text) | differs(path: Text) | holds(path: Text)
 
 pub data Doubt { path: Text, obstacle: Obstacle, clues: List<Clue> }
 

@@ -3,14 +3,20 @@ import ./contents { Contents }
 import ./copies
 import ./draft { Draft }
 import ./findings { Clue, Doubt, Plan }
+import ./path_files
 import ./tree { Id, Tree }
 
 pub fn plan(take scanned: Tree) -> Plan {
   var draft = Draft.new(scanned)
+  var doubts = path_files.link_all(edit draft)
 
   // Linking a copy changes nobody's contents, so these stay right from here on.
   contents = Contents.of(draft.tree)
-  var doubts = copies.link_all(edit draft, contents)
+  for id, doubt in copies.link_all(edit draft, contents, Set.of(doubts.keys())) {
+    doubts[id] = doubt
+  }
+
+  doubts.retain((id, _) => draft.tree.is_present(id) and draft.tree.is_real(id))
 
   for group in copies.remaining_twins(draft.tree, contents) {
     add_twins(edit doubts, draft.tree, group)

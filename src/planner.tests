@@ -78,3 +78,86 @@ test "a branch that holds the only real bytes stays" {
   expect made.links.is_empty()
   expect doubts(made) == [("inc", :would_disturb("inc-1.0/x"))]
 }
+
+test "path files become links, each after those that it leads through" {
+  made = plan_for([
+    "lib/liba.so = liba.so.3",
+    "lib/liba.so.3 = ./liba.so.3.1\r\n",
+    "lib/liba.so.3.1 = A",
+    "a.h = latest/a.h",
+    "latest = 3.1/",
+    "3.1/a.h = H",
+    "doc/COPYING = ../LICENSE",
+    "LICENSE = L",
+  ])
+  expect links(made) == [
+    "lib/liba.so.3 -> liba.so.3.1",
+    "latest -> 3.1",
+    "doc/COPYING -> ../LICENSE",
+    "lib/liba.so -> liba.so.3",
+    "a.h -> latest/a.h",
+  ]
+  expect made.doubts.is_empty()
+}
+
+test "a file that merely names its neighbor is listed, and other text is ignored" {
+  made = plan_for(["VERSION = 3.1", "latest = 3.1\n", "3.1/x = 1", "prefix = /usr", "me = me"])
+  expect made.links.is_empty()
+  expect doubts(made) == [("VERSION", :path_only), ("latest", :path_only)]
+}
+
+test "a path file isn't rebuilt if it leaves the tree, or leads to nothing" {
+  made = plan_for([
+    "liba.so = /usr/lib/liba.so.3",
+    "b = ../t/x",
+    "x = 1",
+    "d/c = ../out/x",
+    "out -> /tmp",
+    "d/e = ../gone",
+    "d/f = ../x/",
+    "d/g = ../pipe",
+    "pipe|",
+    "d/h = ../d/../x",
+  ])
+  expect made.links.is_empty()
+  expect doubts(made) == [
+    ("b", :would_leave),
+    ("d/c", :would_leave),
+    ("d/e", :would_dangle),
+    ("d/f", :would_dangle),
+    ("d/g", :opaque_target),
+    ("d/h", :doubles_back),
+    ("liba.so", :would_leave),
+  ]
+}
+
+test "path files that lead to each other, or to a folder above, are loops" {
+  made = plan_for(["a/x = ../b/x", "b/x = ../a/x", "c/up = ..", "d/up = ../c/up"])
+  expect made.links.is_empty()
+  expect doubts(made) == [
+    ("a/x", :would_loop),
+    ("b/x", :would_loop),
+    ("c/up", :would_loop),
+    ("d/up", :through_doubtful),
+  ]
+}
+
+test "the link that would close a cycle of folders is left out" {
+  made = plan_for(["a/x = ../b", "b/y = ../a"])
+  expect links(made) == ["a/x -> ../b"]
+  expect doubts(made) == [("b/y", :would_loop)]
+
+  revived = plan_for(["a/x = ../b", "b/f = 1", "c/l -> ../a/x/../c"])
+  expect doubts(revived) == [("a/x", :would_loop)]
+}
+
+test "two files with the same broken path aren't copies of each other" {
+  made = plan_for(["liba.so = liba.so.3.1", "liba.so.3 = liba.so.3.1"])
+  expect made.links.is_empty()
+  expect doubts(made) == [("liba.so", :would_dangle), ("liba.so.3", :would_dangle)]
+}
+
+test "a copy may lead through a rebuilt path file" {
+  made = plan_for(["liba.so = A", "liba.so.3 = liba.so.3.1", "liba.so.3.1 = A"])
+  expect links(made) == ["liba.so.3 -> liba.so.3.1", "liba.so -> liba.so.3"]
+}

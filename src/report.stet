@@ -6,6 +6,8 @@ fn describe_reason(reason: Reason) -> Text {
   match reason {
     :shorter_than(name) => "its name is {name} with less of the version"
     :alias_for(name) => "its name is a usual alias for a version such as {name}"
+    :same_name => "the path ends in its own name"
+    :climbs => "the path starts with .. and has no line ending"
   }
 }
 
@@ -20,10 +22,13 @@ fn describe_damage(damage: Damage) -> Text {
 fn describe_obstacle(obstacle: Obstacle) -> Text {
   match obstacle {
     :contents_only => "only the contents match"
+    :path_only => "it holds a path, but may be ordinary text"
     :other_bytes => "a link wouldn't lead to the same bytes"
     :no_bytes => "it's empty, so a match means nothing"
     :several_originals => "there's more than one possible original"
     :fewer_permissions => "the original's permissions allow less"
+    :doubles_back => "the path goes into a folder and out again, so it can be read in two ways"
+    :through_doubtful => "the path leads through another doubtful case"
     :would_loop => "a link would form a loop"
     :would_leave => "a link would leave the tree"
     :would_dangle => "a link would lead to nothing"
@@ -37,6 +42,7 @@ fn describe_clue(clue: Clue) -> Text {
     :suggests(reason) => describe_reason(reason)
     :same_bytes(path) => "it has the same contents as {path}"
     :differs(path) => "its contents differ from those of {path}"
+    :holds(path) => "it holds the path {path}"
   }
 }
 

@@ -1,12 +1,14 @@
 // Builds trees for tests, from a line for each entry: "a/file = bytes", "a/link -> target",
 // "a/folder/" or "a/pipe|". The folders above an entry are made as needed.
 import sha256
+import ./path_files
 import ./tree { File, Id, Kind, Tree, root }
 
 fn parse(line: Str) -> (Str, Kind) {
   if line.cut_text(" -> ") is (path, some(target)) { return (path, :link(target)) }
   if line.cut_text(" = ") is (path, some(text)) {
-    return (path, :file(File { size: text.size, digest: sha256.sha256(text), text }))
+    digest = sha256.sha256(text)
+    return (path, :file(File { size: text.size, digest, text: path_files.as_path_text(text) }))
   }
 
   if line.strip_suffix("|") is some(path) {

@@ -3,6 +3,7 @@ import file_details
 import io
 import sha256 { Sha256 }
 import system
+import ./path_files
 import ./tree { File, Id, Kind, Tree, root }
 
 // Version control has its own reasons for duplicates and for files that hold a path.
@@ -34,7 +35,8 @@ pub fn layout(top: io.Folder) -> Tree {
   found
 }
 
-// Reads the layout, and as much of the files as it takes to tell them apart.
+// Reads the layout, and as much of the files as it takes to tell them apart and to see
+// which hold a path.
 pub fn with_contents(top: io.Folder) -> Tree {
   var found = layout(top)
   var files_by_size = Map<Int, Int>()
@@ -44,10 +46,16 @@ pub fn with_contents(top: io.Folder) -> Tree {
 
   for id in 0..found.entries.size {
     :file(File { size, .. }) = found.entries[id].kind else continue
-    if files_by_size.get(size) == 1 { continue }
+    var file = File { size }
+    if size <= path_files.max_size {
+      bytes = top.read(found.path(id))
+      file.digest = sha256.sha256(bytes)
+      file.text = path_files.as_path_text(bytes)
+    } else if files_by_size.get(size) != 1 {
+      file.digest = digest_of(top.open(found.path(id)))
+    }
 
-    digest = digest_of(top.open(found.path(id)))
-    _ = found.replace_kind(id, :file(File { size, digest }))
+    _ = found.replace_kind(id, :file(file))
   }
 
   found
