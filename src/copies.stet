@@ -1,37 +1,50 @@
 // Finds the links that became full copies of files or folders.
 import ./contents { Contents }
-import ./draft { Draft }
+import ./draft { Draft, obstacle_at }
 import ./findings { Clue, Doubt, Obstacle, Reason }
 import ./names
+import ./precedents { Precedents }
 import ./tree { Id, Tree, root }
 
-// An entry that another may be a copy of.
-data Candidate { id: Id, reason: Reason }
+// An entry that another may be a copy of, and the text for a link to it.
+data Candidate { id: Id, text: Text, reason: Reason }
 
 type Verdict = leave | link(Candidate) | doubt(Obstacle, List<Clue>)
 
 // Links what it can, and returns the doubtful cases. `suspects` may be path files, so a name
 // doesn't make one a copy.
-pub fn link_all(edit draft: Draft, contents: Contents, suspects: Set<Id>) -> Map<Id, Doubt> {
+pub fn link_all(
+  edit draft: Draft,
+  contents: Contents,
+  precedents: Precedents,
+  suspects: Set<Id>,
+) -> Map<Id, Doubt> {
   // One link can settle which original another entry has, so go on until nothing changes.
   loop {
     count = draft.links.size
-    doubts = sweep(edit draft, contents, suspects)
+    doubts = sweep(edit draft, contents, precedents, suspects)
     if draft.links.size == count { return doubts }
   }
 }
 
 // Works from the top down, so that a duplicate branch becomes one link and not many.
-fn sweep(edit draft: Draft, contents: Contents, suspects: Set<Id>) -> Map<Id, Doubt> {
+fn sweep(
+  edit draft: Draft,
+  contents: Contents,
+  precedents: Precedents,
+  suspects: Set<Id>,
+) -> Map<Id, Doubt> {
   var doubts = Map<Id, Doubt>()
   var folders: List<Id> = [root]
   while folders.pop() is some(folder) {
     fuller = fuller_names(draft.tree, folder)
     for id in fullest_first(draft.tree, folder) {
-      if not draft.tree.is_real(id) or suspects.has(id) { continue }
+      if not draft.tree.is_real(id) { continue }
 
       candidates = candidates_by_name(draft.tree, id, fuller)
-      verdict = judge_by_name(draft.tree, contents, id, candidates)
+      by_name = judge_by_name(draft.tree, contents, id, candidates)
+      verdict =
+        weigh(draft.tree, contents, precedents, id, if suspects.has(id) { :leave } else { by_name })
       if settle(edit draft, contents, id, verdict) is some(doubt) { doubts[id] = doubt }
       if draft.tree.is_folder(id) { folders.push(id) }
     }
@@ -60,23 +73,35 @@ fn candidates_by_name(within: Tree, id: Id, fuller: Map<Text, List<Id>>) -> List
   var candidates = List<Candidate>()
   if fuller.get(within.name(id)) is some(siblings) {
     for sibling in siblings.sorted_by(other => within.name(other).size) {
-      candidates.push(Candidate { id: sibling, reason: :shorter_than(within.name(sibling)) })
+      candidates.push(Candidate {
+        id: sibling,
+        text: within.name(sibling),
+        reason: :shorter_than(within.name(sibling)),
+      })
     }
   } else if names.is_alias(within.name(id)) {
     for sibling in fullest_first(within, within.parent(id)) {
       if names.has_version(within.name(sibling)) {
-        candidates.push(Candidate { id: sibling, reason: :alias_for(within.name(sibling)) })
+        candidates.push(Candidate {
+          id: sibling,
+          text: within.name(sibling),
+          reason: :alias_for(within.name(sibling)),
+        })
       }
     }
   }
 
-  // A name that's already a link to this entry shows that this is the original.
-  candidates.filter(each => within.follow(each.id).end is :found(end) and end != id)
+  candidates.filter(each => leads_elsewhere(within, each.id, id))
+}
+
+// A name that's already a link to this entry shows that this is the original.
+fn leads_elsewhere(within: Tree, candidate: Id, id: Id) -> Bool {
+  within.follow(candidate).end is :found(end) and end != id
 }
 
 fn judge_by_name(within: Tree, contents: Contents, id: Id, candidates: [Candidate]) -> Verdict {
   twins = candidates.filter(each => contents.are_same(id, each.id))
-  best = twins.first() else {
+  if twins.is_empty() {
     // An alias that matches none of the versions is just a name.
     versions = candidates.filter(each => each.reason is :shorter_than(_))
     if versions.is_empty() { return :leave }
@@ -87,19 +112,81 @@ fn judge_by_name(within: Tree, contents: Contents, id: Id, candidates: [Candidat
     return :doubt(:no_bytes, clues_for(within, contents, id, twins))
   }
 
-  original = within.follow(best.id).end
+  choose(within, contents, id, twins)
+}
+
+// Weighs what the name says against what the older release had.
+fn weigh(
+  within: Tree,
+  contents: Contents,
+  precedents: Precedents,
+  id: Id,
+  take by_name: Verdict,
+) -> Verdict {
+  match precedents.at(id) {
+    none => by_name
+    some(:real(_)) => match by_name {
+      :link(candidate) => :doubt(:was_real, clues_for(within, contents, id, [candidate]))
+      :doubt(_, _) | :leave => :leave
+    }
+    some(:link(path, text)) => {
+      candidates = precedents.targets(within, id, text)
+        .filter(target => leads_elsewhere(within, target.id, id))
+        .map(target => Candidate {
+          id: target.id,
+          text: target.text,
+          reason: :older_link(path, text),
+        })
+
+      match (judge_by_older_link(within, contents, id, text, candidates), by_name) {
+        (:link(candidate), _) | (_, :link(candidate)) => :link(candidate)
+        (:doubt(obstacle, clues), :doubt(_, more)) => :doubt(obstacle, clues + more)
+        (by_older, _) => by_older
+      }
+    }
+  }
+}
+
+fn judge_by_older_link(
+  within: Tree,
+  contents: Contents,
+  id: Id,
+  text: Str,
+  candidates: [Candidate],
+) -> Verdict {
+  if candidates.is_empty() {
+    end = within.resolve(within.parent(id), text).end
+
+    // What's found is this entry, or above it.
+    return :doubt(obstacle_at(end) else :would_loop, [])
+  }
+
+  twins = candidates.filter(each => contents.are_same(id, each.id))
+  if twins.is_empty() {
+    return :doubt(:other_bytes, clues_for(within, contents, id, candidates))
+  }
+
+  is_unchanged = names.path_parts(twins[0].text) == names.path_parts(text)
+  if is_unchanged { :link(twins[0]) } else { choose(within, contents, id, twins) }
+}
+
+// Picks the first of the twins, unless they're separate files and so any could be the original.
+fn choose(within: Tree, contents: Contents, id: Id, twins: [Candidate]) -> Verdict {
+  require not twins.is_empty()
+
+  original = within.follow(twins[0].id).end
   if twins.any(each => within.follow(each.id).end != original) {
     return :doubt(:several_originals, clues_for(within, contents, id, twins))
   }
 
-  :link(best)
+  :link(twins[0])
 }
 
 fn clues_for(within: Tree, contents: Contents, id: Id, candidates: [Candidate]) -> List<Clue> {
   var clues = List<Clue>()
   for candidate in candidates {
     path = within.path(candidate.id)
-    clues.push(:suggests(candidate.reason))
+    clues.push_unique(:suggests(candidate.reason))
     clues.push(if contents.are_same(id, candidate.id) { :same_bytes(path) } else { :differs(path) })
   }
 
@@ -112,7 +199,7 @@ fn settle(edit draft: Draft, contents: Contents, id: Id, verdict: Verdict) -> Do
     :leave => none
     :doubt(obstacle, clues) => Doubt { path: draft.tree.path(id), obstacle, clues }
     :link(candidate) => {
-      obstacle = try draft.link_copy(id, candidate.id, contents, candidate.reason)
+      obstacle = try draft.link_copy(id, candidate.text, contents, candidate.reason)
       clues = clues_for(draft.tree, contents, id, [candidate])
       Doubt { path: draft.tree.path(id), obstacle, clues }
     }

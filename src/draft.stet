@@ -45,7 +45,7 @@ fn Draft.record(edit self, id: Id, take link: Link, users: [User]) {
 pub fn Draft.link_copy(
   edit self,
   id: Id,
-  original: Id,
+  text: Str,
   contents: Contents,
   reason: Reason,
 ) -> Obstacle? {
@@ -55,11 +55,12 @@ pub fn Draft.link_copy(
       and not @tree.walk(id).has_cycle
   }
 
+  end = @tree.resolve(@tree.parent(id), text).end
+  :found(original) = end else return obstacle_at(end)
   if not contents.are_same(id, original) { return :other_bytes }
   if not grants_as_much(@tree, original, id) { return :fewer_permissions }
 
   damage: Damage = if @tree.is_folder(id) { :copied_folder } else { :copied_file }
-  text = @tree.link_text(id, original)
   users = @users_of(id)
   was = @tree.replace_kind(id, :link(text))
   if obstacle_to_copy(@tree, id, contents, users) is some(obstacle) {

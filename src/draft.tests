@@ -4,8 +4,8 @@ import ./tree { root }
 // Proposes that `a` is a copy of `b`, and checks that a refusal changes nothing.
 fn propose_copy(sample: Tree) -> Obstacle? {
   var draft = Draft.new(sample)
-  (a, b) = (id_of(sample, "a"), id_of(sample, "b"))
-  obstacle = draft.link_copy(a, b, Contents.of(sample), :alias_for("b"))
+  a = id_of(sample, "a")
+  obstacle = draft.link_copy(a, "b", Contents.of(sample), :alias_for("b"))
   if obstacle is none {
     expect draft.tree.entries[a].kind == :link("b")
     expect draft.links.map(link => link.path) == ["a"]

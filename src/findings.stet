@@ -4,9 +4,10 @@
 // deliberately not among them.
 pub type Reason =
   | shorter_than(name: Text)  // Its name is this one with less of the version.
-  | alias_for(name: Text)     // It has a name such as `latest`, and this one has a version.
-  | same_name                 // It holds a path that ends in its own name.
-  | climbs                    // It holds a path that starts with .., and no line ending.
+  | alias_for(name: Text)  // It has a name such as `latest`, and this one has a version.
+  | same_name  // It holds a path that ends in its own name.
+  | climbs  // It holds a path that starts with .., and no line ending.
+  | older_link(path: Text, text: Text)  // The older release has a link in its place.
 
 // What stands where the link belongs.
 pub type Damage = copied_file | copied_folder | path_file(text: Text)
@@ -21,6 +22,7 @@ pub type Obstacle =
   | other_bytes
   | no_bytes
   | several_originals
+  | was_real
   | fewer_permissions
   | doubles_back
   | through_doubtful
@@ -30,7 +32,12 @@ pub type Obstacle =
   | opaque_target
   | would_disturb(link: Text)
 
-pub type Clue = suggests(Reason) | same_bytes(path: Text) | differs(path: Text) | holds(path: Text)
+pub type Clue =
+  | suggests(Reason)
+  | same_bytes(path: Text)
+  | differs(path: Text)
+  | holds(path: Text)
+  | older_real(path: Text)
 
 pub data Doubt { path: Text, obstacle: Obstacle, clues: List<Clue> }
 

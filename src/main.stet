@@ -1,4 +1,4 @@
-// relink TREE
+// relink TREE [--older DIR]
 //
 // Exits with 0 if nothing is doubtful, with 1 if something is, and with 2 after an error.
 import cli
@@ -7,15 +7,24 @@ import ./findings { Plan }
 import ./planner
 import ./report
 import ./survey
+import ./tree { Tree }
 
 // Lists the symbolic links in TREE that were flattened into copies, and the doubtful cases.
-data Options { tree: cli.File }
+data Options {
+  tree: cli.File,
+  older: cli.File?,  // an older release whose links are intact
+}
 
-Options is cli.Cli { tree as "TREE" }
+Options is cli.Cli { tree as "TREE", older as "--older DIR" }
+
+fn read_older(options: Options) -> Tree {
+  older = options.older else return Tree.new()
+  survey.layout(io.Folder.open_to_read(older.path()))
+}
 
 fn run(options: Options) -> Plan {
   top = io.Folder.open_to_read(options.tree.path())
-  planner.plan(survey.with_contents(top))
+  planner.plan(survey.with_contents(top), read_older(options))
 }
 
 fn main() -> u8 {

@@ -49,3 +49,20 @@ test "a tree that can't be read in full is an error" with scenarios {
       == CommandResult { exit_code: 2, stderr: "relink: \"t/secret\": access is denied\n" }
   })
 }
+
+test "an older release is evidence for a link, and against one" with scenarios {
+  with_tree(["a.so = A", "a.so.2 = A", "lib/x = 1", "lib64/x = 1"], () => {
+    make_tree("old", ["a.so = script", "a.so.1 = 0", "lib/x = 0", "lib64 -> lib"])
+    stdout = """
+      would link lib64 -> lib
+        a duplicate branch with the same names and bytes, and the older release has the link lib64 -> lib
+      doubtful a.so: the older release had no link here
+        its name is a.so.2 with less of the version
+        it has the same contents as a.so.2
+        in the older release, a.so isn't a link
+      1 link to rebuild, 1 doubtful case
+
+      """
+    expect run_command("t --older old") == CommandResult { exit_code: 1, stdout }
+  })
+}

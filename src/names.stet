@@ -1,4 +1,4 @@
-// What file names say about versions.
+// What file names and paths say, apart from any tree.
 
 // Numbers with dots between them, at `start..end` in a name.
 data Version { start: Size, end: Size }
@@ -72,4 +72,20 @@ pub fn shape(name: Str) -> Text {
   }
 
   masked + name[at..]
+}
+
+// Splits a path into names, and leaves out the parts that go nowhere, as in ./a//b.
+pub fn path_parts(path: Str) -> List<Text> {
+  var parts = List<Text>()
+  for name in path.split('/') {
+    if name != "" and name != "." { parts.push(name) }
+  }
+
+  parts
+}
+
+// Whether a path goes into a folder and out again, as a/../b does.
+pub fn doubles_back(parts: [Text]) -> Bool {
+  first_name = parts.find_where(name => name != "..") else return false
+  parts[first_name..].has("..")
 }

@@ -3,6 +3,7 @@ import system
 import ./draft { Draft, obstacle_at }
 import ./findings { Clue, Doubt, Obstacle, Reason }
 import ./names
+import ./precedents { Precedent, Precedents }
 import ./tree { Id, Tree }
 
 // The longest target that Linux stores in a link, and a CR LF.
@@ -17,25 +18,14 @@ pub fn as_path_text(bytes: [u8]) -> Text? {
 
 fn without_line_ending(text: Str) -> Str { text.strip_suffix("\r\n") else text.trim_suffix("\n") }
 
-// A file that could be a path. `parts` leaves out those that go nowhere, as in ./a//b.
+// A file that could be a path.
 data Pointer { id: Id, path: Text, parts: List<Text>, has_line_ending: Bool }
 
 fn pointer_at(within: Tree, id: Id) -> Pointer? {
   :file(file) = within.entries[id].kind else return none
   text = try file.text
   path = without_line_ending(text)
-  var parts = List<Text>()
-  for name in path.split('/') {
-    if name != "" and name != "." { parts.push(name) }
-  }
-
-  Pointer { id, path, parts, has_line_ending: path.size < text.size }
-}
-
-// Where a/.. leads depends on whether `a` was a link, which is just what has been lost.
-fn Pointer.doubles_back(self) -> Bool {
-  first_name = @parts.find_where(name => name != "..") else return false
-  @parts[first_name..].has("..")
+  Pointer { id, path, parts: names.path_parts(path), has_line_ending: path.size < text.size }
 }
 
 fn Pointer.link_text(self) -> Text {
@@ -43,7 +33,13 @@ fn Pointer.link_text(self) -> Text {
 }
 
 // That its path leads somewhere isn't enough, or a file VERSION would become a link to 3.12.
-fn Pointer.reason(self, name: Str) -> Reason? {
+fn Pointer.reason(self, name: Str, precedent: Precedent?) -> Reason? {
+  if precedent is some(:link(path, text))
+      and names.path_parts(text).map(part => names.shape(part))
+        == @parts.map(part => names.shape(part)) {
+    return :older_link(path, text)
+  }
+
   target = try @parts.last()
   if names.shortenings(target).any(short => short == name) { return :shorter_than(target) }
 
@@ -61,14 +57,18 @@ fn Pointer.doubt(self, within: Tree, obstacle: Obstacle, reason: Reason?) -> Dou
 }
 
 // Links what it can, and returns the doubtful cases.
-pub fn link_all(edit draft: Draft) -> Map<Id, Doubt> {
+pub fn link_all(edit draft: Draft, precedents: Precedents) -> Map<Id, Doubt> {
   var doubts = Map<Id, Doubt>()
   var likely = List<(Pointer, Reason)>(), unlikely = List<Pointer>()
   for id in 0..draft.tree.entries.size {
     pointer = pointer_at(draft.tree, id) else continue
-    match pointer.reason(draft.tree.name(id)) {
-      none => unlikely.push(pointer)
-      some(reason) if pointer.doubles_back() => {
+    match pointer.reason(draft.tree.name(id), precedents.at(id)) {
+      none => if not precedents.was_real(id) { unlikely.push(pointer) }
+      some(reason) if precedents.was_real(id) => {
+        doubts[id] = pointer.doubt(draft.tree, :was_real, reason)
+      }
+      // Where a/.. leads depends on whether `a` was a link, which is just what has been lost.
+      some(reason) if names.doubles_back(pointer.parts) => {
         doubts[id] = pointer.doubt(draft.tree, :doubles_back, reason)
       }
       some(reason) => likely.push((pointer, reason))

@@ -4,30 +4,35 @@ import ./copies
 import ./draft { Draft }
 import ./findings { Clue, Doubt, Plan }
 import ./path_files
+import ./precedents { Precedents }
 import ./tree { Id, Tree }
 
-pub fn plan(take scanned: Tree) -> Plan {
+// With no older release, pass an empty tree.
+pub fn plan(take scanned: Tree, older: Tree) -> Plan {
+  precedents = Precedents.of(scanned, older)
   var draft = Draft.new(scanned)
-  var doubts = path_files.link_all(edit draft)
+  var doubts = path_files.link_all(edit draft, precedents)
 
   // Linking a copy changes nobody's contents, so these stay right from here on.
   contents = Contents.of(draft.tree)
-  for id, doubt in copies.link_all(edit draft, contents, Set.of(doubts.keys())) {
-    doubts[id] = doubt
+  suspects = Set.of(doubts.keys())
+  for id, doubt in copies.link_all(edit draft, contents, precedents, suspects) {
+    if not suspects.has(id) { doubts[id] = doubt }
   }
 
   doubts.retain((id, _) => draft.tree.is_present(id) and draft.tree.is_real(id))
-
   for group in copies.remaining_twins(draft.tree, contents) {
-    add_twins(edit doubts, draft.tree, group)
+    add_twins(edit doubts, draft.tree, precedents, group)
   }
 
-  Plan { links: draft.links, doubts: doubts.values().sorted_by(doubt => doubt.path[..]) }
+  var listed = List<Doubt>()
+  for id, doubt in doubts { listed.push(with_precedent(doubt, precedents, id)) }
+  Plan { links: draft.links, doubts: listed.sorted_by(doubt => doubt.path[..]) }
 }
 
-// The entries that nothing else is known about make one case between them. One that's doubtful
-// already gets a twin as a further clue.
-fn add_twins(edit doubts: Map<Id, Doubt>, within: Tree, group: [Id]) {
+// The entries that nothing else is known about make one case between them, unless the older release
+// shows that none was a link. One that's doubtful already gets a twin as a further clue.
+fn add_twins(edit doubts: Map<Id, Doubt>, within: Tree, precedents: Precedents, group: [Id]) {
   unexplained = group.filter(id => not doubts.has(id))
   for id in group {
     edit doubt = doubts.get(id) else continue
@@ -35,12 +40,19 @@ fn add_twins(edit doubts: Map<Id, Doubt>, within: Tree, group: [Id]) {
     doubt.clues.push_unique(:same_bytes(within.path(twin)))
   }
 
-  if unexplained.size < 2 { return }
-
-  clues = unexplained[1..].map(id => Clue.same_bytes(within.path(id)))
-  doubts[unexplained[0]] = Doubt {
-    path: within.path(unexplained[0]),
-    obstacle: :contents_only,
-    clues,
+  subject = unexplained.first_where(id => not precedents.was_real(id)) else return
+  clues = unexplained.filter(id => id != subject).map(id => Clue.same_bytes(within.path(id)))
+  if not clues.is_empty() {
+    doubts[subject] = Doubt { path: within.path(subject), obstacle: :contents_only, clues }
   }
+}
+
+fn with_precedent(take doubt: Doubt, precedents: Precedents, id: Id) -> Doubt {
+  match precedents.at(id) {
+    some(:link(path, text)) => doubt.clues.push_unique(:suggests(:older_link(path, text)))
+    some(:real(path)) => doubt.clues.push(:older_real(path))
+    none => {}
+  }
+
+  doubt
 }

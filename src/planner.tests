@@ -7,7 +7,7 @@ fn doubts(made: Plan) -> List<(Text, Obstacle)> {
   made.doubts.map(each => (each.path, each.obstacle))
 }
 
-fn plan_for(lines: [Str]) -> Plan { plan(tree_of(lines)) }
+fn plan_for(lines: [Str]) -> Plan { plan(tree_of(lines), Tree.new()) }
 
 test "copies of a library become a chain of links to the fullest version" {
   made = plan_for(["lib/libblas.so = B", "lib/libblas.so.3 = B", "lib/libblas.so.3.12.0 = B"])
@@ -160,4 +160,83 @@ test "two files with the same broken path aren't copies of each other" {
 test "a copy may lead through a rebuilt path file" {
   made = plan_for(["liba.so = A", "liba.so.3 = liba.so.3.1", "liba.so.3.1 = A"])
   expect links(made) == ["liba.so.3 -> liba.so.3.1", "liba.so -> liba.so.3"]
+}
+
+fn plan_with_older(lines: [Str], older: [Str]) -> Plan { plan(tree_of(lines), tree_of(older)) }
+
+test "the older release settles what names can't" {
+  made = plan_with_older(
+    ["lib/a = A", "lib64/a = A", "LICENSE = L", "COPYING = L", "NEWS = CHANGES\n", "CHANGES = C"],
+    ["lib/a = 1", "lib64 -> lib/", "LICENSE = 2", "COPYING -> LICENSE", "NEWS -> ./CHANGES"],
+  )
+  expect links(made) == ["NEWS -> CHANGES", "COPYING -> LICENSE", "lib64 -> lib"]
+  expect made.doubts.is_empty()
+}
+
+test "an older link is carried over to the new version numbers" {
+  made = plan_with_older(
+    ["v2.0/libgoto.so.2 = G", "v2.0/libgotop-r2.0.so = G", "blas = G"],
+    [
+      "v1.9/libgoto.so.1 -> libgotop-r1.9.so",
+      "v1.9/libgotop-r1.9.so = 1",
+      "blas -> v1.9/libgoto.so.1",
+    ],
+  )
+  expect links(made) == ["blas -> v2.0/libgoto.so.2", "v2.0/libgoto.so.2 -> libgotop-r2.0.so"]
+  expect made.doubts.is_empty()
+}
+
+test "the older release breaks a tie, but the bytes say when a link has moved on" {
+  older: [Str] = ["a.so -> a.so.3", "a.so.3 = 3", "a.so.4 = 4"]
+  tie = plan_with_older(["a.so = A", "a.so.3 = A", "a.so.4 = A"], older)
+  expect links(tie) == ["a.so -> a.so.3"] and tie.doubts.is_empty()
+  expect links(plan_with_older(["a.so = 4", "a.so.3 = 3", "a.so.4 = 4"], older))
+    == ["a.so -> a.so.4"]
+}
+
+test "an older link isn't rebuilt over other bytes, out of the tree or in a loop" {
+  made = plan_with_older(
+    ["a = 1", "b = 2", "c = 3", "d = 4", "e = 5", "x = 6", "y = 6"],
+    ["a -> b", "c -> /etc/c", "d -> ../d", "e -> gone", "x -> y", "y -> x"],
+  )
+  expect links(made) == ["x -> y"]
+  expect doubts(made) == [
+    ("a", :other_bytes),
+    ("c", :would_leave),
+    ("d", :would_leave),
+    ("e", :would_dangle),
+    ("y", :would_loop),
+  ]
+  expect made.doubts[0].clues == [:suggests(:older_link("a", "b")), :differs("b")]
+}
+
+test "what was real in the older release isn't linked" {
+  lines: [Str] = ["a.so = A", "a.so.1 = A", "d/up = ../x", "x = X", "y = X", "VERSION = d"]
+  made = plan_with_older(lines, lines)
+  expect made.links.is_empty()
+  expect doubts(made) == [("a.so", :was_real), ("d/up", :was_real)]
+}
+
+test "a new twin of an older file is listed" {
+  expect doubts(plan_with_older(["a = 1", "b = 1"], ["a = 0"])) == [("b", :contents_only)]
+}
+
+test "a copy that happens to hold a path is linked to its original" {
+  made = plan_with_older(
+    ["VERSION = 3.1", "3.1/VERSION = 3.1"],
+    ["VERSION -> 3.0/VERSION", "3.0/VERSION = 3.0"],
+  )
+  expect links(made) == ["VERSION -> 3.1/VERSION"]
+  expect made.doubts.is_empty()
+}
+
+test "path files in a duplicate branch are read as those in its original are" {
+  made =
+    plan_with_older(["a/x = y", "a/y = Y", "b/x = y", "b/y = Y"], ["a/x -> y", "a/y = 0", "b -> a"])
+  expect links(made) == ["a/x -> y", "b/x -> y", "b -> a"]
+}
+
+test "an older link that doubles back is rebuilt by the direct way" {
+  made = plan_with_older(["a = 1", "b = 1", "d/"], ["a -> d/../b", "b = 0", "d/"])
+  expect links(made) == ["a -> b"]
 }

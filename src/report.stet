@@ -8,6 +8,7 @@ fn describe_reason(reason: Reason) -> Text {
     :alias_for(name) => "its name is a usual alias for a version such as {name}"
     :same_name => "the path ends in its own name"
     :climbs => "the path starts with .. and has no line ending"
+    :older_link(path, text) => "the older release has the link {path} -> {text}"
   }
 }
 
@@ -26,6 +27,7 @@ fn describe_obstacle(obstacle: Obstacle) -> Text {
     :other_bytes => "a link wouldn't lead to the same bytes"
     :no_bytes => "it's empty, so a match means nothing"
     :several_originals => "there's more than one possible original"
+    :was_real => "the older release had no link here"
     :fewer_permissions => "the original's permissions allow less"
     :doubles_back => "the path goes into a folder and out again, so it can be read in two ways"
     :through_doubtful => "the path leads through another doubtful case"
@@ -43,6 +45,7 @@ fn describe_clue(clue: Clue) -> Text {
     :same_bytes(path) => "it has the same contents as {path}"
     :differs(path) => "its contents differ from those of {path}"
     :holds(path) => "it holds the path {path}"
+    :older_real(path) => "in the older release, {path} isn't a link"
   }
 }
 

@@ -1,0 +1,98 @@
+// What an older, healthy release had in each entry's place. Versions change between releases, so a
+// name that isn't there is looked for under other version numbers.
+import ./names
+import ./tree { Id, Tree, root }
+
+// `path` is in the older release.
+pub type Precedent = link(path: Text, text: Text) | real(path: Text)
+
+// The entries that have a version, by their folder and the shape of their name.
+type Versioned { ids: Map<(Id, Text), List<Id>> }
+
+fn Versioned.of(within: Tree) -> Versioned {
+  var ids = Map<(Id, Text), List<Id>>()
+  for id, entry in within.entries {
+    if names.has_version(entry.name) {
+      ids.get_or_insert((entry.parent, names.shape(entry.name)), []).push(id)
+    }
+  }
+
+  Versioned { ids }
+}
+
+fn Versioned.like(self, folder: Id, name: Str) -> List<Id> {
+  @ids.get((folder, names.shape(name))) else []
+}
+
+// Returns the entry with this name, or else the only one that differs just in its version.
+fn Versioned.closest(self, within: Tree, folder: Id, name: Str) -> Id? {
+  if within.child(folder, name) is some(exact) { return exact }
+  [only] = @like(folder, name) else return none
+  only
+}
+
+pub type Precedents { by_entry: Map<Id, Precedent>, versioned: Versioned }
+
+// With no older release, pass an empty tree.
+pub fn Precedents.of(damaged: Tree, older: Tree) -> Precedents {
+  older_versioned = Versioned.of(older)
+  var by_entry = Map<Id, Precedent>()
+
+  // A duplicate branch stands for the folder that its link led to.
+  var older_folders = Map.of_pairs([(root, root)])
+  for id in 1..damaged.entries.size {
+    folder = older_folders.get(damaged.parent(id)) else continue
+    before = older_versioned.closest(older, folder, damaged.name(id)) else continue
+    match older.entries[before].kind {
+      :link(text) => by_entry[id] = :link(older.path(before), text)
+      :file(_) | :folder => by_entry[id] = :real(older.path(before))
+      :opaque => {}
+    }
+
+    if older.follow(before).end is :found(reached) { older_folders[id] = reached }
+  }
+
+  Precedents { by_entry, versioned: Versioned.of(damaged) }
+}
+
+pub fn Precedents.at(self, id: Id) -> Precedent? { @by_entry.get(id) }
+
+pub fn Precedents.was_real(self, id: Id) -> Bool { @at(id) is some(:real(_)) }
+
+// An entry in the damaged tree, and the text for a link to it.
+pub data Target { id: Id, text: Text }
+
+// Returns what an older link's text may name now, from `link`. An exact match comes first.
+pub fn Precedents.targets(self, within: Tree, link: Id, text: Str) -> List<Target> {
+  parts = names.path_parts(text)
+  if text.starts_with("/") or parts.is_empty() { return [] }
+
+  var folder = within.parent(link), prefix = ""
+  for name in parts[..parts.size - 1] {
+    if name == ".." {
+      if folder == root { return [] }
+      folder = within.parent(folder)
+      prefix.add("../")
+    } else {
+      next = @versioned.closest(within, folder, name) else return []
+      :found(reached) = within.follow(next).end else return []
+      if not within.is_folder(reached) { return [] }
+      folder = reached
+      prefix.add("{within.name(next)}/")
+    }
+  }
+
+  last = parts[parts.size - 1]
+  var ids = List<Id>()
+  if within.child(folder, last) is some(exact) { ids.push(exact) }
+  for id in @versioned.like(folder, last) { ids.push_unique(id) }
+
+  ids.map(id => Target {
+    id,
+    text: if names.doubles_back(parts) {
+      within.link_text(link, id)
+    } else {
+      prefix + within.name(id)
+    },
+  })
+}
