@@ -1,6 +1,6 @@
 import ./sketch { id_of, tree_of }
 
-fn a_matches_b(lines: [Str]) -> Bool {
+fn a_matches_b(lines: [Text]) -> Bool {
   sample = tree_of(lines)
   Contents.of(sample).are_same(id_of(sample, "a"), id_of(sample, "b"))
 }

@@ -7,7 +7,7 @@ fn doubts(made: Plan) -> List<(Text, Obstacle)> {
   made.doubts.map(each => (each.path, each.obstacle))
 }
 
-fn plan_for(lines: [Str]) -> Plan { plan(tree_of(lines), Tree.new()) }
+fn plan_for(lines: [Text]) -> Plan { plan(tree_of(lines), Tree.new()) }
 
 test "copies of a library become a chain of links to the fullest version" {
   made = plan_for(["lib/libblas.so = B", "lib/libblas.so.3 = B", "lib/libblas.so.3.12.0 = B"])
@@ -162,7 +162,7 @@ test "a copy may lead through a rebuilt path file" {
   expect links(made) == ["liba.so.3 -> liba.so.3.1", "liba.so -> liba.so.3"]
 }
 
-fn plan_with_older(lines: [Str], older: [Str]) -> Plan { plan(tree_of(lines), tree_of(older)) }
+fn plan_with_older(lines: [Text], older: [Text]) -> Plan { plan(tree_of(lines), tree_of(older)) }
 
 test "the older release settles what names can't" {
   made = plan_with_older(
@@ -187,7 +187,7 @@ test "an older link is carried over to the new version numbers" {
 }
 
 test "the older release breaks a tie, but the bytes say when a link has moved on" {
-  older: [Str] = ["a.so -> a.so.3", "a.so.3 = 3", "a.so.4 = 4"]
+  older: List<Text> = ["a.so -> a.so.3", "a.so.3 = 3", "a.so.4 = 4"]
   tie = plan_with_older(["a.so = A", "a.so.3 = A", "a.so.4 = A"], older)
   expect links(tie) == ["a.so -> a.so.3"] and tie.doubts.is_empty()
   expect links(plan_with_older(["a.so = 4", "a.so.3 = 3", "a.so.4 = 4"], older))
@@ -211,7 +211,7 @@ test "an older link isn't rebuilt over other bytes, out of the tree or in a loop
 }
 
 test "what was real in the older release isn't linked" {
-  lines: [Str] = ["a.so = A", "a.so.1 = A", "d/up = ../x", "x = X", "y = X", "VERSION = d"]
+  lines: List<Text> = ["a.so = A", "a.so.1 = A", "d/up = ../x", "x = X", "y = X", "VERSION = d"]
   made = plan_with_older(lines, lines)
   expect made.links.is_empty()
   expect doubts(made) == [("a.so", :was_real), ("d/up", :was_real)]

@@ -18,7 +18,7 @@ fn parse(line: Str) -> (Str, Kind) {
   }
 }
 
-pub fn tree_of(lines: [Str]) -> Tree {
+pub fn tree_of(lines: [Text]) -> Tree {
   var made = Tree.new()
   for line in lines {
     (path, kind) = parse(line)

@@ -1,0 +1,133 @@
+// A slow and obvious file system, which shares no code with the program's, and random trees in it.
+import random
+
+pub type Node = file(Text) | folder | link(Text)
+
+// Each path is a list of names. The top is [], and isn't a key.
+pub data Model { nodes: Map<List<Text>, Node> = Map() }
+
+pub fn split(path: Str) -> List<Text> { path.split('/').map(name => "{name}") }
+
+// Returns where the path ends, or none if it's broken, loops or leaves the tree.
+pub fn Model.reach(self, folder: [Text], path: Str, depth: Int = 0) -> List<Text>? {
+  if depth > 12 or path.starts_with("/") { return none }
+
+  var at = copy folder
+  for name in split(path) {
+    if @nodes.get(at) is some(:file(_)) { return none }
+    if name == ".." {
+      _ = try at.pop()
+    } else if name != "." and name != "" {
+      next = at + [name]
+      at = if (try @nodes.get(next)) is :link(text) {
+        try @reach(at, text, depth + 1)
+      } else {
+        next
+      }
+    }
+  }
+
+  at
+}
+
+pub fn Model.names_in(self, folder: [Text]) -> List<Text> {
+  paths =
+    @nodes.keys().filter(path => path.size == folder.size + 1 and path[..folder.size] == folder)
+  paths.map(path => path[folder.size]).sorted()
+}
+
+// Returns all that a reader finds at and below the path, or none if following links never ends.
+pub fn Model.view(self, path: [Text], above: [List<Text>] = []) -> Text? {
+  at = @reach([], path.join("/")) else return "broken"
+  if @nodes.get(at) is some(:file(text)) { return "<{text}>" }
+  if above.has(at) { return none }
+
+  var listing = ""
+  for name in @names_in(at) {
+    listing.add("{name}:{try @view(at + [name], copy above + [at])} ")
+  }
+
+  "({listing})"
+}
+
+// Replaces what's at the path, with all that's below it.
+pub fn Model.put(edit self, path: [Text], node: Node) {
+  @nodes.retain((other, _) => other.first_items(path.size) != path)
+  @nodes[copy path] = node
+}
+
+// Does what `cp -RL` does, taking the bytes from `source`.
+pub fn Model.put_copy(edit self, path: [Text], source: Model, from: [Text]) {
+  at = source.reach([], from.join("/")) else return
+  @put(path, source.nodes.get(at) else :folder)
+  for name in source.names_in(at) { @put_copy(copy path + [name], source, at + [name]) }
+}
+
+// Returns the tree in the notation of sketch.tests.
+pub fn Model.lines(self) -> List<Text> {
+  @nodes.keys().sorted().map(path => match @nodes.get(path) else panic("it's a key") {
+    :file(text) => "{path.join("/")} = {text}"
+    :folder => "{path.join("/")}/"
+    :link(text) => "{path.join("/")} -> {text}"
+  })
+}
+
+fn pick<T: Copy>(edit rng: random.Rng, choices: [T]) -> T { choices[rng.below(choices.size)] }
+
+// Returns a tree whose links may be sound, broken, endless or on their way out.
+pub fn random_tree(edit rng: random.Rng, names: [Text]) -> Model {
+  var model = Model {}
+  var folders: List<List<Text>> = [[]]
+  for _ in 0..14 {
+    folder = pick(edit rng, folders)
+    path = folder + [pick(edit rng, names)]
+    if model.nodes.has(path) { continue }
+
+    roll = rng.below(10)
+    if roll < 2 and path.size < 3 {
+      folders.push(path)
+      model.put(path, :folder)
+    } else if roll < 6 or model.nodes.is_empty() {
+      model.put(path, :file(pick(edit rng, ["one!", "one!", "two!", ""])))
+    } else {
+      target = pick(edit rng, model.nodes.keys())
+      model.put(path, :link(random_text(edit rng, folder, target, names)))
+    }
+  }
+
+  model
+}
+
+fn random_text(edit rng: random.Rng, folder: [Text], target: [Text], names: [Text]) -> Text {
+  is_below = target.size > folder.size and target[..folder.size] == folder
+  direct = if is_below {
+    target[folder.size..].join("/")
+  } else {
+    "../".repeat(folder.size) + target.join("/")
+  }
+
+  match rng.below(16) {
+    0 => "../{direct}"
+    1 => "/{direct}"
+    2 => ".."
+    3 => pick(edit rng, names)
+    4 | 5 => "{direct}/{pick(edit rng, names)}"
+    6 => "{direct}/../{pick(edit rng, names)}"
+    else => direct
+  }
+}
+
+// Turns each link into a copy or a path file, or leaves it.
+pub fn flatten(edit rng: random.Rng, healthy: Model) -> Model {
+  var damaged = copy healthy
+  for path, node in healthy.nodes {
+    :link(text) = node else continue
+    match rng.below(4) {
+      0 => {}
+      1 => damaged.put(path, :file(text))
+      else => if healthy.view(path) is not none { damaged.put_copy(path, healthy, path) }
+    }
+  }
+
+  damaged
+}

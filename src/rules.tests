@@ -1,0 +1,96 @@
+// Checks the rules in NOTES.md on random trees, by carrying out each plan in a separate model.
+import random
+import ./findings { Link, Plan }
+import ./model { Model, flatten, random_tree, split }
+import ./planner
+import ./sketch { tree_of }
+
+const telling_names: List<Text> = [
+  "a.so", "a.so.1", "a.so.1.2", "a.so.2", "latest", "v", "v-1.0", "x",
+]
+
+const plain_names: List<Text> = ["a", "b", "c", "d1", "e.1"]
+
+fn plan_for(damaged: Model, older: Model) -> Plan {
+  planner.plan(tree_of(damaged.lines()), tree_of(older.lines()))
+}
+
+fn is_sound(within: Model, path: [Text]) -> Bool {
+  within.reach([], path.join("/")) is not none and within.view(path) is not none
+}
+
+fn check_step(before: Model, link: Link, after: Model) {
+  if link.damage is :path_file(text) { expect before.nodes.get(split(link.path)) == :file(text) }
+
+  for path, _ in before.nodes {
+    if before.reach([], path.join("/")) is none { continue }
+    expect after.reach([], path.join("/")) is not none
+    if link.damage is not :path_file(_) { expect after.view(path) == before.view(path) }
+  }
+}
+
+// Makes the links one at a time, and checks the rules after each.
+fn carry_out(plan: Plan, damaged: Model) -> Model {
+  var now = copy damaged
+  for count, link in plan.links {
+    before = copy now
+    expect now.nodes.get(split(link.path)) is some(:file(_) | :folder)
+    now.put(split(link.path), :link(link.text))
+    check_step(before, link, now)
+    for made in plan.links[..=count] { expect is_sound(now, split(made.path)) }
+  }
+
+  now
+}
+
+test "no plan changes what a reader sees, loops or leaves the tree" (seed: u64) {
+  var rng = random.new(seed)
+  healthy = random_tree(edit rng, telling_names)
+  damaged = flatten(edit rng, healthy)
+  for older in [Model {}, healthy, random_tree(edit rng, telling_names)] {
+    repaired = carry_out(plan_for(damaged, older), damaged)
+    expect plan_for(repaired, older).links.is_empty()
+  }
+}
+
+test "without a version or an older release, no duplicate becomes a link" (seed: u64) {
+  var rng = random.new(seed)
+  healthy = random_tree(edit rng, plain_names)
+  expect plan_for(flatten(edit rng, healthy), Model {}).links
+    .all(link => link.damage is :path_file(_))
+}
+
+// Removes the links that no repair may make, and so can't be expected back.
+fn with_sound_links(take within: Model) -> Model {
+  loop {
+    unsound = within.nodes.filter_map((path, node) => match node {
+      :link(text)
+        if not is_sound(within, path) or text.trim_chars(ascii_set("./")).contains("..") =>
+          some(path)
+      else => none
+    })
+
+    if unsound.is_empty() { return within }
+    within.nodes.retain((path, _) => not unsound.has(path))
+  }
+}
+
+test "given the tree as it was, every sound link comes back" (seed: u64) {
+  var rng = random.new(seed)
+  healthy = with_sound_links(random_tree(edit rng, telling_names))
+  damaged = flatten(edit rng, healthy)
+  expect carry_out(plan_for(damaged, healthy), damaged).lines() == healthy.lines()
+}
+
+test "the random trees reach each kind of damage, and the dangerous cases" {
+  var seen = Set<Text>()
+  for seed in 0..1000 {
+    var rng = random.new(u64(seed))
+    healthy = random_tree(edit rng, telling_names)
+    made = plan_for(flatten(edit rng, healthy), healthy)
+    for link in made.links { seen.add("{link.damage}".cut('(').0) }
+    for doubt in made.doubts { seen.add("{doubt.obstacle}".cut('(').0) }
+  }
+
+  expect seen.has(each("copied_file", "copied_folder", "path_file", "would_loop", "would_leave"))
+}
