@@ -1,36 +1,107 @@
-// relink TREE [--older DIR]
+// relink TREE [--older DIR] [--dry-run]
 //
 // Exits with 0 if nothing is doubtful, with 1 if something is, and with 2 after an error.
 import cli
 import io
+import json
+import system
+import ./confirm { Site }
 import ./findings { Plan }
 import ./planner
+import ./repair { Conflict }
 import ./report
 import ./survey
 import ./tree { Tree }
 
-// Lists the symbolic links in TREE that were flattened into copies, and the doubtful cases.
+// Rebuilds the symbolic links in TREE that were flattened into copies or into files that hold a
+// path, and lists the doubtful cases.
 data Options {
   tree: cli.File,
   older: cli.File?,  // an older release whose links are intact
+  dry_run: Bool,     // only list what would be done
 }
 
-Options is cli.Cli { tree as "TREE", older as "--older DIR" }
+Options is cli.Cli {
+  tree as "TREE", older as "--older DIR", dry_run as "-n --dry-run"
+}
+
+// Why a run can't go on, in words for the user.
+data Stop { message: Text }
 
 fn read_older(options: Options) -> Tree {
   older = options.older else return Tree.new()
+  if io.is_within(older.path(), options.tree.path()) {
+    fail Stop { message: "the older release has to be outside the tree" }
+  }
+
   survey.layout(io.Folder.open_to_read(older.path()))
 }
 
+fn preview(path: Path, older: Tree) -> Plan {
+  claim never uses files except [files.read, io.Folder.lock]
+
+  top = io.Folder.open_to_read(path)
+  _lock = top.lock(shared: true)
+  if repair.is_unsettled(top) {
+    fail Stop { message: "an earlier repair was interrupted; run without --dry-run to settle it" }
+  }
+
+  planner.plan(survey.with_contents(top), older)
+}
+
+fn rebuild(path: Path, older: Tree) -> Plan {
+  site = Site { top: io.Folder.open_to_edit(path), path }
+  _lock = site.top.lock()
+  match settle(site.top) {
+    :nothing => {}
+    :undone => Log.line("relink: undid an interrupted repair")
+    :finished => Log.line("relink: finished an interrupted repair")
+  }
+
+  plan = planner.plan(survey.with_contents(site.top), older)
+  if plan.links.is_empty() { return plan }
+
+  repair.make_links(site, plan.links) catch cause {
+    outcome = settle(site.top) catch e { fail Stop { message: "{cause}; {e.message}" } }
+    if outcome is :finished { return plan }
+    fail Stop { message: "{cause}; nothing was changed" }
+  }
+
+  _ = settle(site.top)
+  plan
+}
+
+fn settle(top: io.Folder) -> repair.Settled {
+  repair.settle(top) catch e {
+    fail Stop {
+      message: match e {
+        io.Error(cause) => "the repair is unfinished, so run again once this is mended: {cause}"
+        json.Error(cause) => "the journal in {repair.work_folder} is damaged: {cause}"
+        Conflict { path, slot } => "{path} was replaced during a repair, and what was there before is in {slot}; move or remove that, and run again"
+      },
+    }
+  }
+}
+
 fn run(options: Options) -> Plan {
-  top = io.Folder.open_to_read(options.tree.path())
-  planner.plan(survey.with_contents(top), read_older(options))
+  claim if options.dry_run { rebuild never called }
+  claim never uses files except [files.read, io.Folder.lock, rebuild]
+
+  older = read_older(options)
+  path = options.tree.path()
+  if options.dry_run { preview(path, older) } else { rebuild(path, older) }
 }
 
 fn main() -> u8 {
   options = cli.read<Options>("relink") catch e { return cli.report(e) }
-  plan = run(options) catch e { return io.report(2, "relink: {e}") }
-  io.write_stdout(report.render(plan, true)) catch e {
+  plan = run(options) catch e {
+    return match e {
+      io.Error(cause) => io.report(2, "relink: {cause}")
+      Stop { message } => io.report(2, "relink: {system.unquoted_line(message)}")
+    }
+  }
+
+  io.write_stdout(report.render(plan, options.dry_run)) catch e {
     return io.report(2, "relink: the report is incomplete: {e}")
   }
 

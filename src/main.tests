@@ -9,7 +9,7 @@ fn with_tree(lines: [Text], scene: fn()) {
   })
 }
 
-test "the report gives each link and each doubtful case with its evidence" with scenarios {
+test "a dry run gives each link and each doubtful case with its evidence" with scenarios {
   lines: List<Text> = [
     "COPYING = L", "LICENSE = L", "lib/liba.so = A", "lib/liba.so.3 = A", "z = B",
   ]
@@ -22,14 +22,14 @@ test "the report gives each link and each doubtful case with its evidence" with 
       1 link to rebuild, 1 doubtful case
 
       """
-    expect run_command("t") == CommandResult { exit_code: 1, stdout }
+    expect run_command("t --dry-run") == CommandResult { exit_code: 1, stdout }
     expect list_tree("t") == lines
   })
 }
 
 test "version control's files are left out" with scenarios {
   with_tree([".git/refs/tags/v3.1 = abc", ".git/refs/tags/v3.1.0 = abc"], () => {
-    expect run_command("t") == CommandResult { stdout: "0 links to rebuild, 0 doubtful cases\n" }
+    expect run_command("t") == CommandResult { stdout: "0 links rebuilt, 0 doubtful cases\n" }
   })
 }
 
@@ -63,6 +63,62 @@ test "an older release is evidence for a link, and against one" with scenarios {
       1 link to rebuild, 1 doubtful case
 
       """
-    expect run_command("t --older old") == CommandResult { exit_code: 1, stdout }
+    expect run_command("t -n --older old") == CommandResult { exit_code: 1, stdout }
+  })
+}
+
+const damaged: List<Text> = [
+  "doc/api/COPYING = ../../LICENSE",
+  "LICENSE = L",
+  "v/liba.so = liba.so.1",
+  "v/liba.so.1 = A",
+  "v/liba.so.1.2 = A",
+  "v-1.2/liba.so = liba.so.1",
+  "v-1.2/liba.so.1 = A",
+  "v-1.2/liba.so.1.2 = A",
+]
+
+const repaired: List<Text> = [
+  "LICENSE = L",
+  "doc/api/COPYING -> ../../LICENSE",
+  "v -> v-1.2",
+  "v-1.2/liba.so -> liba.so.1",
+  "v-1.2/liba.so.1 -> liba.so.1.2",
+  "v-1.2/liba.so.1.2 = A",
+]
+
+test "a repair rebuilds every kind of link, even on a disk that can't swap" with scenarios {
+  with_tree(damaged, () => {
+    can_swap = each(true, false)
+    main_host().edit_disk(disk => { disk.supports_swaps = can_swap })
+    first = run_command("t")
+    expect first.exit_code == 0 and first.stderr == ""
+    expect first.stdout.starts_with("linked doc/api/COPYING -> ../../LICENSE\n")
+    expect list_tree("t") == repaired
+    expect run_command("t") == CommandResult { stdout: "0 links rebuilt, 0 doubtful cases\n" }
+  })
+}
+
+test "a disk without links is left as it was" with scenarios {
+  with_tree(damaged, () => {
+    before = list_tree("t")
+    main_host().edit_disk(disk => { disk.supports_links = false })
+    outcome = run_command("t")
+    expect outcome.exit_code == 2 and outcome.stderr.ends_with("; nothing was changed\n")
+    expect list_tree("t") == before
+  })
+}
+
+test "the older release can't be part of the tree" with scenarios {
+  with_tree(damaged, () => {
+    stderr = "relink: the older release has to be outside the tree\n"
+    expect run_command("t --older {each("t", "t/v")}") == CommandResult { exit_code: 2, stderr }
+  })
+}
+
+test "someone else's files in the work folder aren't removed" with scenarios {
+  with_tree([".relink-work/notes = mine"], () => {
+    expect run_command(each("t", "t -n")).exit_code == 2
+    expect list_tree("t") == [".relink-work/notes = mine"]
   })
 }

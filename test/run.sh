@@ -22,7 +22,8 @@ mkdir tree
 echo blas > tree/libblas.so
 echo blas > tree/libblas.so.3
 expect_exit 0 "$PROGRAM" tree
-expect_text out 'would link libblas.so -> libblas.so.3'
+expect_text out 'linked libblas.so -> libblas.so.3'
+[ "$(readlink tree/libblas.so)" = libblas.so.3 ]
 
 expect_exit 2 "$PROGRAM" missing
 expect_text err 'no such file or folder'

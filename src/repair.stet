@@ -1,0 +1,162 @@
+// Makes a plan's links on the disk, all of them or none.
+//
+// Each link is made in a work folder and then swapped with the entry that it replaces, so that the
+// entry is set aside and not yet lost. A journal there lists the swaps. Renaming the journal
+// commits the repair, and only then is what was set aside removed. Until then, `settle` can undo it
+// all.
+import file_details
+import file_trees
+import io
+import json { Json }
+import system
+import ./confirm { Site }
+import ./findings { Link }
+
+pub const work_folder = ".relink-work"
+const journal = "{work_folder}/journal"
+const committed_journal = "{work_folder}/committed"
+
+data Swap { path: Text, text: Text }
+data Journal { swaps: List<Swap> }
+Journal is Json { is_saved = true }
+
+// Someone has put something at `path` since its entry was set aside at `slot`, so both are kept.
+pub data Conflict { path: Text, slot: Text }
+
+pub type Settled = nothing | undone | finished
+
+// A slot repeats its entry's path, so that a link's text can't climb out of the tree from there.
+fn slot_for(number: Int, path: Str) -> Text { "{work_folder}/{number}/{path}" }
+
+fn folder_of(path: Str) -> Str {
+  if path.cut_last('/') is (folder, some(_)) { folder } else { "" }
+}
+
+// Whether it succeeds or fails, call `settle` next.
+pub fn make_links(site: Site, links: [Link]) {
+  prepare(site.top, links)
+  for number, link in links {
+    route = "./{folder_of(link.path)}/{link.text}"
+    if not confirm.is_replaceable(site, link, link.path, route) {
+      fail site.top.error(link.path, :changed)
+    }
+
+    set_aside(site.top, link, slot_for(number, link.path))
+  }
+
+  // Nobody can open what's set aside by its old name now, so this also catches an edit that came
+  // between a check and its swap.
+  confirm_all(site, links)
+  commit(site.top)
+}
+
+fn prepare(top: io.Folder, links: [Link]) {
+  top.make_folders(work_folder, mode: 0o700)
+  swaps = links.map(link => Swap { path: link.path, text: link.text })
+  top.save(journal, json.encode(Journal { swaps }))
+  for number, link in links {
+    slot = slot_for(number, link.path)
+    top.make_folders(folder_of(slot), durable: false)
+    file_details.make_symlink_below(top, slot, link.text)
+  }
+
+  top.sync_tree(work_folder)
+}
+
+fn set_aside(top: io.Folder, link: Link, slot: Str) {
+  if top.swap(slot, link.path) { return }
+
+  // A disk such as NFS can't swap, so there the name is missing for a moment.
+  top.remove(slot)
+  top.rename(link.path, slot)
+  file_details.make_symlink_below(top, link.path, link.text)
+  top.sync(folder_of(link.path))
+}
+
+fn confirm_all(site: Site, links: [Link]) {
+  for number, link in links {
+    if not confirm.is_replaceable(site, link, slot_for(number, link.path), link.path) {
+      fail site.top.error(link.path, :changed)
+    }
+  }
+}
+
+fn commit(top: io.Folder) { top.rename(journal, committed_journal) }
+
+pub fn is_unsettled(top: io.Folder) -> Bool { top.exists(work_folder) }
+
+// Finishes a repair that was committed, or undoes one that wasn't, and removes the work folder.
+pub fn settle(top: io.Folder) -> Settled {
+  if not is_unsettled(top) { return :nothing }
+
+  if top.exists(committed_journal) {
+    clear(top, committed_journal)
+    return :finished
+  }
+
+  if top.exists(journal) {
+    undo(top, json.decode_saved<Journal>(top.read(journal)))
+    clear(top, journal)
+    return :undone
+  }
+
+  // A run ended as it began or as it left. Anything else in here isn't ours, and fails the removal.
+  for name in top.list_names(work_folder) {
+    if file_trees.is_unfinished(name) { top.remove("{work_folder}/{name}") }
+  }
+
+  top.remove(work_folder)
+  :nothing
+}
+
+fn undo(top: io.Folder, saved: Journal) {
+  for number, swap in reverse saved.swaps {
+    slot = slot_for(number, swap.path)
+    if holds_entry(top, slot, swap) { put_back(top, swap, slot) }
+
+    // A file that was saved over the link just before it was swapped back would be here now.
+    if holds_entry(top, slot, swap) { fail Conflict { path: swap.path, slot } }
+  }
+}
+
+// Whether there's anything at the path but the swap's own link.
+fn holds_entry(top: io.Folder, path: Str, swap: Swap) -> Bool {
+  details = file_details.metadata_in(top, path) else return false
+  details.kind != :link
+    or file_details.link_target_in(top, path) != system.raw_name_bytes(swap.text)
+}
+
+fn put_back(top: io.Folder, swap: Swap, slot: Str) {
+  if holds_entry(top, swap.path, swap) { fail Conflict { path: swap.path, slot } }
+  if top.exists(swap.path) and top.swap(slot, swap.path) { return }
+
+  top.remove(swap.path)
+  top.rename(slot, swap.path)
+}
+
+// Removes the work folder, and the journal last, since that says what the rest is.
+fn clear(top: io.Folder, last: Str) {
+  // A run that was killed may not have synced the rename that makes this removal safe.
+  top.sync_tree(work_folder)
+  for name in top.list_names(work_folder) {
+    path = "{work_folder}/{name}"
+    if path != last { discard(top, path) }
+  }
+
+  top.sync(work_folder)
+  top.remove(last)
+  top.remove(work_folder)
+}
+
+fn discard(top: io.Folder, path: Str) {
+  top.remove_tree(path, durable: false) catch io.Error { reason: :denied, .. } {
+    // A duplicate branch may have read-only folders in it.
+    for entry in top.walk(path, enter: _ => true) {
+      if entry.stat.kind is :folder {
+        file_details.set_metadata(top, "{path}/{entry.name}", mode: 0o700)
+      }
+    }
+
+    top.remove_tree(path, durable: false)
+  }
+}
