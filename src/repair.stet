@@ -87,7 +87,10 @@ pub fn is_unsettled(top: io.Folder) -> Bool { top.exists(work_folder) }
 
 // Finishes a repair that was committed, or undoes one that wasn't, and removes the work folder.
 pub fn settle(top: io.Folder) -> Settled {
-  if not is_unsettled(top) { return :nothing }
+  if not is_unsettled(top) {
+    top.sync()  // The last run may have removed the work folder, and ended before it could sync.
+    return :nothing
+  }
 
   if top.exists(committed_journal) {
     clear(top, committed_journal)
@@ -112,11 +115,20 @@ pub fn settle(top: io.Folder) -> Settled {
 fn undo(top: io.Folder, saved: Journal) {
   for number, swap in reverse saved.swaps {
     slot = slot_for(number, swap.path)
-    if holds_entry(top, slot, swap) { put_back(top, swap, slot) }
+    if is_set_aside(top, swap, slot) { put_back(top, swap, slot) }
 
     // A file that was saved over the link just before it was swapped back would be here now.
-    if holds_entry(top, slot, swap) { fail Conflict { path: swap.path, slot } }
+    if is_set_aside(top, swap, slot) { fail Conflict { path: swap.path, slot } }
   }
+}
+
+fn is_set_aside(top: io.Folder, swap: Swap, slot: Str) -> Bool {
+  if not holds_entry(top, slot, swap) { return false }
+
+  // A power cut during a rename can leave an entry under both of its names.
+  held = file_details.metadata_in(top, slot) else return false
+  in_place = file_details.metadata_in(top, swap.path) else return true
+  not held.is_same_file(in_place)
 }
 
 // Whether there's anything at the path but the swap's own link.
