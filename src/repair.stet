@@ -34,6 +34,16 @@ fn folder_of(path: Str) -> Str {
 
 // Whether it succeeds or fails, call `settle` next.
 pub fn make_links(site: Site, links: [Link]) {
+  claim before set_aside(_, replaced, _) {
+    last confirm.is_replaceable(_, checked, held, _) returned true
+      and checked == replaced
+      and held == replaced.path
+  }
+
+  claim before commit(_) {
+    last confirm_all(_, confirmed) returned _ and confirmed == links
+  }
+
   prepare(site.top, links)
   for number, link in links {
     route = "./{folder_of(link.path)}/{link.text}"
@@ -74,6 +84,14 @@ fn set_aside(top: io.Folder, link: Link, slot: Str) {
 }
 
 fn confirm_all(site: Site, links: [Link]) {
+  claim if succeeds {
+    every link in links {
+      any confirm.is_replaceable(_, checked, _, route) returned true {
+        checked == link and route == link.path
+      }
+    }
+  }
+
   for number, link in links {
     if not confirm.is_replaceable(site, link, slot_for(number, link.path), link.path) {
       fail site.top.error(link.path, :changed)
