@@ -1,4 +1,5 @@
 // These tests run the real main on a simulated machine.
+import file_details
 import server/scenarios { CommandResult, main_host, run_command }
 import ./machine { list_tree, make_tree }
 
@@ -120,5 +121,23 @@ test "someone else's files in the work folder aren't removed" with scenarios {
   with_tree([".relink-work/notes = mine"], () => {
     expect run_command(each("t", "t -n")).exit_code == 2
     expect list_tree("t") == [".relink-work/notes = mine"]
+  })
+}
+
+test "a duplicate branch is removed even if parts of it are read-only" with scenarios {
+  with_tree(["v/d/x = 1", "v-1.2/d/x = 1"], () => {
+    main_host().run_function(() => file_details.chmod("t/v/d", 0o555))
+    expect run_command("t").exit_code == 0
+    expect list_tree("t") == ["v -> v-1.2", "v-1.2/d/x = 1"]
+  })
+}
+
+test "a read-only folder stops the repair, and the links before it are undone" with scenarios {
+  with_tree(damaged, () => {
+    before = list_tree("t")
+    main_host().run_function(() => file_details.chmod("t/v", 0o555))
+    outcome = run_command("t")
+    expect outcome.exit_code == 2 and outcome.stderr.contains("t/v/liba.so")
+    expect list_tree("t") == before
   })
 }

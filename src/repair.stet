@@ -74,7 +74,7 @@ fn prepare(top: io.Folder, links: [Link]) {
 }
 
 fn set_aside(top: io.Folder, link: Link, slot: Str) {
-  if top.swap(slot, link.path) { return }
+  if top.swap(link.path, slot) { return }
 
   // A disk such as NFS can't swap, so there the name is missing for a moment.
   top.remove(slot)

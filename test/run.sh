@@ -18,12 +18,73 @@ expect_text() {
   grep -qF -- "$2" "$1" || { echo "expected '$2' in $1, but got: $(cat "$1")"; exit 1; }
 }
 
-mkdir tree
-echo blas > tree/libblas.so
-echo blas > tree/libblas.so.3
-expect_exit 0 "$PROGRAM" tree
-expect_text out 'linked libblas.so -> libblas.so.3'
-[ "$(readlink tree/libblas.so)" = libblas.so.3 ]
+listing() { (cd "$1" && find . -printf '%p %y %l\n' | LC_ALL=C sort); }
+
+expect_same_tree() {
+  listing "$1" > first
+  listing "$2" > second
+  diff first second
+  diff -r "$1" "$2"
+}
+
+# Makes a healthy release in the folder $1, with the version $2.$3.
+release() {
+  mkdir -p "$1/lib" "$1/include/lapack-$2.$3" "$1/share/doc"
+  seq "$2" 100000 > "$1/lib/libblas.so.$2.$3.0"
+  ln -s "libblas.so.$2.$3.0" "$1/lib/libblas.so.$2"
+  ln -s "libblas.so.$2" "$1/lib/libblas.so"
+  ln -s lib "$1/lib64"
+  echo "header $2" > "$1/include/lapack-$2.$3/lapack.h"
+  ln -s "lapack-$2.$3" "$1/include/lapack"
+  ln -s lapack/lapack.h "$1/include/lapack.h"
+  echo license > "$1/LICENSE"
+  ln -s ../../LICENSE "$1/share/doc/COPYING"
+}
+
+release old 3 11
+release healthy 4 0
+
+# Links that became copies. Names settle some, and the older release settles the rest.
+cp -RL healthy copied
+cp -R copied untouched
+expect_exit 1 "$PROGRAM" --dry-run copied
+expect_text out 'doubtful lib: only the contents match'
+expect_same_tree copied untouched
+expect_exit 1 "$PROGRAM" copied
+expect_exit 0 "$PROGRAM" --older old copied/
+expect_same_tree copied healthy
+
+# Links that became path files, in a tree that's named through a link.
+cp -R healthy stubs
+for link in $(find stubs -type l); do
+  target=$(readlink "$link")
+  rm "$link"
+  printf %s "$target" > "$link"
+done
+ln -s stubs shortcut
+expect_exit 0 "$PROGRAM" shortcut --older old
+expect_same_tree stubs healthy
+
+# Names that aren't UTF-8 or are as long as can be, a hard link, and a pipe that mustn't be opened.
+mkdir odd
+mkfifo odd/pipe
+latin=$(printf 'caf\351 -x')
+long=$(printf '%0250d' 0 | tr 0 n)
+echo one > "odd/$latin.so.1"
+printf %s "$latin.so.1" > "odd/$latin.so"
+echo two > "odd/$long.so.1"
+ln "odd/$long.so.1" "odd/$long.so"
+(cd odd && "$PROGRAM" . > ../out)
+[ "$(readlink "odd/$latin.so")" = "$latin.so.1" ]
+[ "$(readlink "odd/$long.so")" = "$long.so.1" ]
+
+# A copy that's still being written stays.
+mkdir busy
+echo blas | tee busy/liba.so > busy/liba.so.1
+expect_exit 2 "$PROGRAM" busy 3>> busy/liba.so
+expect_text err 'nothing was changed'
+[ ! -L busy/liba.so ]
+[ ! -e busy/.relink-work ]
 
 expect_exit 2 "$PROGRAM" missing
 expect_text err 'no such file or folder'

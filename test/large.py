@@ -1,0 +1,44 @@
+#!/usr/bin/env python3
+"""Repairs a large tree with the built program, $PROGRAM, and kills the first try halfway."""
+import os
+import subprocess
+import sys
+import time
+
+HEADERS = int(sys.argv[1]) if len(sys.argv) > 1 else 10_000
+LIBRARIES = HEADERS // 50
+PROGRAM = os.environ["PROGRAM"]
+
+
+def write(path, contents):
+    os.makedirs(os.path.dirname(path), exist_ok=True)
+    with open(path, "wb") as file:
+        file.write(contents)
+
+
+links = {"tree/include": "include-3.12", "tree/libbig.so": "libbig.so.1"}
+for folder in ["include", "include-3.12"]:
+    for n in range(HEADERS):
+        write(f"tree/{folder}/{n // 100}/{n}.h", b"// header\n%d\n" % n)
+for name in ["libbig.so", "libbig.so.1"]:
+    write(f"tree/{name}", b"big" * (HEADERS * 2000))
+for n in range(LIBRARIES):
+    write(f"tree/lib/lib{n}x.so.1.2", b"library\n%d\n" % n)
+    write(f"tree/lib/lib{n}x.so.1", b"library\n%d\n" % n)
+    write(f"tree/lib/lib{n}x.so", b"lib%dx.so.1" % n)
+    links[f"tree/lib/lib{n}x.so.1"] = f"lib{n}x.so.1.2"
+    links[f"tree/lib/lib{n}x.so"] = f"lib{n}x.so.1"
+
+first = subprocess.Popen([PROGRAM, "tree"], stdout=subprocess.DEVNULL)
+while first.poll() is None and not os.path.islink("tree/include"):
+    time.sleep(0.001)
+first.kill()
+first.wait()
+
+start = time.monotonic()
+subprocess.run([PROGRAM, "tree"], stdout=subprocess.DEVNULL, check=True)
+print(f"repaired in {time.monotonic() - start:.1f} s")
+
+assert {path: os.readlink(path) for path in links} == links
+assert sum(len(files) for _, _, files in os.walk("tree")) == HEADERS + 2 + 3 * LIBRARIES
+assert not os.path.exists("tree/.relink-work")
