@@ -186,7 +186,9 @@ fn clues_for(within: Tree, contents: Contents, id: Id, candidates: [Candidate]) 
   var clues = List<Clue>()
   for candidate in candidates {
     path = within.path(candidate.id)
-    clues.push_unique(:suggests(candidate.reason))
+
+    // An older link gives all of its candidates the same reason.
+    if clues.first() != :suggests(candidate.reason) { clues.push(:suggests(candidate.reason)) }
     clues.push(if contents.are_same(id, candidate.id) { :same_bytes(path) } else { :differs(path) })
   }
 

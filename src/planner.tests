@@ -1,3 +1,4 @@
+import tasks
 import ./findings { Obstacle }
 import ./sketch { tree_of }
 
@@ -239,4 +240,11 @@ test "path files in a duplicate branch are read as those in its original are" {
 test "an older link that doubles back is rebuilt by the direct way" {
   made = plan_with_older(["a = 1", "b = 1", "d/"], ["a -> d/../b", "b = 0", "d/"])
   expect links(made) == ["a -> b"]
+}
+
+test "a tie among very many versions doesn't take long" {
+  var lines: List<Text> = ["f = same"]
+  for n in 0..50_000 { lines.push("f-{n}.0 = same") }
+  made = tasks.isolated(limits: tasks.Limits { cpu: :total(10s) }, () => plan_for(lines))
+  expect doubts(made) == [("f", :several_originals), ("f-0.0", :contents_only)]
 }

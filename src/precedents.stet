@@ -85,7 +85,7 @@ pub fn Precedents.targets(self, within: Tree, link: Id, text: Str) -> List<Targe
   last = parts[parts.size - 1]
   var ids = List<Id>()
   if within.child(folder, last) is some(exact) { ids.push(exact) }
-  for id in @versioned.like(folder, last) { ids.push_unique(id) }
+  ids.append(@versioned.like(folder, last).filter(id => within.name(id) != last))
 
   ids.map(id => Target {
     id,
