@@ -30,8 +30,9 @@ data Stop { message: Text }
 
 fn read_older(options: Options) -> Tree {
   older = options.older else return Tree.new()
-  if io.is_within(older.path(), options.tree.path()) {
-    fail Stop { message: "the older release has to be outside the tree" }
+  if io.is_within(older.path(), options.tree.path())
+      or io.is_within(options.tree.path(), older.path()) {
+    fail Stop { message: "the tree and the older release can't overlap" }
   }
 
   survey.layout(io.Folder.open_to_read(older.path()))

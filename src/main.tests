@@ -110,10 +110,11 @@ test "a disk without links is left as it was" with scenarios {
   })
 }
 
-test "the older release can't be part of the tree" with scenarios {
+test "a repair can't reach into the older release" with scenarios {
   with_tree(damaged, () => {
-    stderr = "relink: the older release has to be outside the tree\n"
-    expect run_command("t --older {each("t", "t/v")}") == CommandResult { exit_code: 2, stderr }
+    stderr = "relink: the tree and the older release can't overlap\n"
+    expect run_command("t --older {each("t", "t/v", ".")}")
+      == CommandResult { exit_code: 2, stderr }
   })
 }
 
