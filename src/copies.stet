@@ -185,14 +185,18 @@ fn choose(within: Tree, contents: Contents, id: Id, twins: [Candidate]) -> Verdi
 fn clues_for(within: Tree, contents: Contents, id: Id, candidates: [Candidate]) -> List<Clue> {
   var clues = List<Clue>()
   for candidate in candidates {
-    path = within.path(candidate.id)
-
     // An older link gives all of its candidates the same reason.
     if clues.first() != :suggests(candidate.reason) { clues.push(:suggests(candidate.reason)) }
-    clues.push(if contents.are_same(id, candidate.id) { :same_bytes(path) } else { :differs(path) })
+    clues.push(compare(within, contents, id, candidate.id))
   }
 
   clues
+}
+
+fn compare(within: Tree, contents: Contents, id: Id, other: Id) -> Clue {
+  path = within.path(other)
+  if contents.at(id) is none or contents.at(other) is none { return :incomparable(path) }
+  if contents.are_same(id, other) { :same_bytes(path) } else { :differs(path) }
 }
 
 // Acts on a verdict, and returns the doubt that's left.

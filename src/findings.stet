@@ -36,6 +36,7 @@ pub type Clue =
   | suggests(Reason)
   | same_bytes(path: Text)
   | differs(path: Text)
+  | incomparable(path: Text)
   | holds(path: Text)
   | older_real(path: Text)
 

@@ -248,3 +248,9 @@ test "a tie among very many versions doesn't take long" {
   made = tasks.isolated(limits: tasks.Limits { cpu: :total(10s) }, () => plan_for(lines))
   expect doubts(made) == [("f", :several_originals), ("f-0.0", :contents_only)]
 }
+
+test "branches that can't be compared aren't said to differ" {
+  made = plan_for(["v/x = 1", "v/pipe|", "v-1.0/x = 1", "v-1.0/pipe|"])
+  expect made.links.is_empty()
+  expect made.doubts[0].clues == [:suggests(:shorter_than("v-1.0")), :incomparable("v-1.0")]
+}

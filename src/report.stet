@@ -24,7 +24,7 @@ fn describe_obstacle(obstacle: Obstacle) -> Text {
   match obstacle {
     :contents_only => "only the contents match"
     :path_only => "it holds a path, but may be ordinary text"
-    :other_bytes => "a link wouldn't lead to the same bytes"
+    :other_bytes => "no original with the same bytes was found"
     :no_bytes => "it's empty, so a match means nothing"
     :several_originals => "there's more than one possible original"
     :was_real => "the older release had no link here"
@@ -44,6 +44,7 @@ fn describe_clue(clue: Clue) -> Text {
     :suggests(reason) => describe_reason(reason)
     :same_bytes(path) => "it has the same contents as {path}"
     :differs(path) => "its contents differ from those of {path}"
+    :incomparable(path) => "it or {path} has a broken link, a loop or something unexamined in it"
     :holds(path) => "it holds the path {path}"
     :older_real(path) => "in the older release, {path} isn't a link"
   }
