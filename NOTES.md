@@ -18,3 +18,31 @@
 5. I never lose a file, even if the repair is killed, the power fails or someone edits the tree
    meanwhile.
 6. A dry run changes nothing, and the older release is never changed.
+
+## Other rules
+- A version is two or more numbers with dots between them. A single number only counts in the name
+  of a library (.so, .a, .dylib, .dll, .lib), so `log` isn't linked to `log.1`.
+- A short name links to the next longer one: `libblas.so -> libblas.so.3 -> libblas.so.3.12.0`. An
+  alias links to the fullest name. If two separate files fit, the case is doubtful.
+- If the older link's target has other bytes or is outside the tree, the names may still find one.
+- An empty file or folder is only linked on the word of the older release.
+- A copy stays if it lets anyone read or run it whom the original doesn't. Its owner, times and
+  extended attributes aren't compared, and go with it.
+- Rebuilt links are relative. A path file is doubtful if its path is absolute, climbs above the
+  tree even to come back, or doubles back as `a/../b` does.
+- Following more than 40 links counts as a loop, as it does for Linux.
+- Path files are rebuilt before copies are compared, so one inside a duplicate branch is reported
+  as well as the branch.
+- Twins aren't listed if they're empty, or if the older release had all of them as real entries.
+- `.git`, `.hg`, `.svn`, other mounted disks, pipes and devices aren't looked into or linked to. A
+  branch that has one of those or a broken link in it is never replaced.
+- A part of the tree that can't be read stops the run before any change. A link that can't be made,
+  as in a read-only folder, over a file that's open for writing or at a path of over 4,095 bytes,
+  undoes the whole repair.
+- If a file or its original is edited during a repair, the repair is undone. An edit that was made
+  through a new link stays in the original. If a new link itself was replaced, both versions are
+  kept, and the run says where.
+- On a disk that can't swap two names, such as NFS, a name is missing for a moment, or after a
+  crash until the next run.
+- Runs on the same folder wait for each other. A dry run refuses a tree whose repair was
+  interrupted. The tree and the older release can't be inside each other.
