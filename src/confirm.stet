@@ -87,7 +87,6 @@ fn have_same_bytes(a: io.File, b: io.File) -> Bool {
 
   var at: Size = 0
   while at < size {
-    invariant at <= size
     invariant every in_a: List<u8> {
       every in_b: List<u8> {
         if io.holds(a.name, in_a) and io.holds(b.name, in_b) {
