@@ -6,6 +6,7 @@ import system
 import server/scenarios { check_concurrent, main_host, power_loss, remove_file, run_command }
 import ./machine { list_tree, make_tree }
 import ./main
+import ./repair
 
 // A path file inside a duplicate branch makes one swap depend on another.
 const damaged: List<Text> = [
@@ -65,6 +66,24 @@ test "a recovery can fail too" with scenarios {
     expect run_command("t").exit_code == 0
     power_loss()
     expect list_tree("t") == repaired
+  })
+}
+
+test "an entry that an earlier run put back without a sync survives a power cut" with scenarios {
+  with_damaged_tree(false, () => {
+    make_tree("t", [
+      `.relink-work/journal = {"swaps":[{"path":"v/up","text":"../a.so.1"}]}`,
+      ".relink-work/0/v/",
+    ])
+    main_host().run_function(() => {
+      top = io.Folder.open_to_edit("t")
+      top.rename("v/up", ".relink-work/0/v/up")
+      top.rename(".relink-work/0/v/up", "v/up", durable: false)
+      _ = repair.settle(top)
+    })
+
+    main_host().edit_disk(disk => disk.restart(each(0..10)))
+    expect list_tree("t") == damaged
   })
 }
 

@@ -137,6 +137,10 @@ fn undo(top: io.Folder, saved: Journal) {
 
     // A file that was saved over the link just before it was swapped back would be here now.
     if is_set_aside(top, swap, slot) { fail Conflict { path: swap.path, slot } }
+
+    // An earlier run may have put it back, and ended before it could sync. A folder that someone
+    // has removed or replaced since has nothing of ours in it.
+    top.sync(folder_of(swap.path)) catch io.Error { reason: :missing | :not_folder | :link, .. } {}
   }
 }
 
