@@ -49,6 +49,7 @@ pub fn Draft.link_copy(
   contents: Contents,
   reason: Reason,
 ) -> Obstacle? {
+  claim if result is not none { @links == old @links }
   claim if result is none {
     @tree.follow(id).end is :found(reached)
       and contents.are_same(id, reached)
@@ -74,6 +75,7 @@ pub fn Draft.link_copy(
 
 // Replaces a path file with a link that reaches `target`, or else says why not and changes nothing.
 pub fn Draft.link_path_file(edit self, id: Id, text: Str, target: Id, reason: Reason) -> Obstacle? {
+  claim if result is not none { @links == old @links }
   claim if result is none {
     @tree.follow(id).end == :found(target) and not @tree.walk(id).has_cycle
   }

@@ -34,6 +34,7 @@ fn folder_of(path: Str) -> Str {
 
 // Whether it succeeds or fails, call `settle` next.
 pub fn make_links(site: Site, links: [Link]) {
+  claim never uses files except [files.read, prepare, set_aside, commit]
   claim before set_aside(_, replaced, _) {
     last confirm.is_replaceable(_, checked, held, _) returned true
       and checked == replaced
