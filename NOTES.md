@@ -42,6 +42,10 @@
 - If a file or its original is edited during a repair, the repair is undone. An edit that was made
   through a new link stays in the original. If a new link itself was replaced, both versions are
   kept, and the run says where.
+- After an interruption, a file in `.relink-work` is only removed if a journal lists it, and the tree
+  has the same bytes at its path, or it only holds its link's path. Anything else stops the run,
+  which names it. So does an original that has been edited since. Links that were set aside, empty
+  folders on the way to a listed file, and `.partial-…` files beside the journal are removed.
 - On a disk that can't swap two names, such as NFS, a name is missing for a moment, or after a
   crash until the next run.
 - Runs on the same folder wait for each other. A dry run refuses a tree whose repair was

@@ -1,71 +1,78 @@
 // Checks a link against the disk as it is now, without trusting the plan or its digests.
-import file_details
 import io
 import system
 import ./findings { Link }
+import ./places { Site, child_path }
 
 const chunk_size = 1 << 18
-
-// The tree that's being repaired. `path` names the same folder as `top`.
-pub data Site { top: io.Folder, path: Path }
 
 // Whether the entry at `held` is still as the plan found it, and so can give way to a link that
 // leads along `route`. Fails if that route loops or leaves the tree.
 pub fn is_replaceable(site: Site, link: Link, held: Str, route: Str) -> Bool {
   claim never uses files except [files.read]
 
-  target = reach(site, route)
+  target = site.reach(route)
   if not site.top.exists(target) { return false }
 
   match link.damage {
     :path_file(text) =>
-      is_closed_file(site.top, held) and site.top.read(held) == system.raw_name_bytes(text)
-    :copied_file => is_same_file_content(site.top, held, target)
+      is_closed_file(site, held) and site.top.read(held) == system.raw_name_bytes(text)
+    :copied_file => is_same_file_content(site, held, target)
     :copied_folder => is_same_branch(site, held, target)
   }
 }
 
-// Returns the path, free of links, at which a route ends.
-fn reach(site: Site, route: Str) -> Text {
-  file_details.resolve_inside_text(site.path, route, :follow)
-}
+// Whether all that's left of the entry at `held` is also where `route` leads. Part of a branch may
+// have been removed already, so its links are only matched by name.
+pub fn is_duplicated(site: Site, held: Str, route: Str) -> Bool {
+  claim never uses files except [files.read]
 
-fn kind_at(top: io.Folder, path: Str) -> system.FileKind? {
-  file_details.metadata_in(top, path)?.kind
+  var pending: List<(Text, Text)> = [(held, site.reach(route))]
+  while pending.pop() is some((left, kept)) {
+    kind = site.kind_at(left)
+    if kind == :folder {
+      for name in site.top.list_names(left) {
+        pending.push((child_path(left, name), site.reach_child(kept, name)))
+      }
+    } else if kind == :link and left != held {
+      if not site.top.exists(kept) { return false }
+    } else if not is_same_file_content(site, left, kept) {
+      return false
+    }
+  }
+
+  true
 }
 
 // What's written to an open file later would be lost with it.
-fn is_closed_file(top: io.Folder, path: Str) -> Bool {
-  if top.is_open_for_writing(path) == true { fail top.error(path, :busy) }
-  kind_at(top, path) == :file
+fn is_closed_file(site: Site, path: Str) -> Bool {
+  if site.top.is_open_for_writing(path) == true { fail site.top.error(path, :busy) }
+  site.kind_at(path) == :file
 }
 
-fn is_same_file_content(top: io.Folder, held: Str, target: Str) -> Bool {
-  is_closed_file(top, held)
-    and kind_at(top, target) == :file
-    and have_same_bytes(top.open(held), top.open(target))
+fn is_same_file_content(site: Site, held: Str, target: Str) -> Bool {
+  is_closed_file(site, held)
+    and site.kind_at(target) == :file
+    and have_same_bytes(site.top.open(held), site.top.open(target))
 }
 
 fn is_same_branch(site: Site, held: Str, target: Str) -> Bool {
   var folders: List<(Text, Text)> = [(held, target)]
   while folders.pop() is some((duplicate, original)) {
-    if kind_at(site.top, duplicate) != :folder or kind_at(site.top, original) != :folder {
-      return false
-    }
+    if site.kind_at(duplicate) != :folder or site.kind_at(original) != :folder { return false }
 
     names = site.top.list_names(duplicate)
     if names != site.top.list_names(original) { return false }
 
     for name in names {
-      child = "{duplicate}/{name}"
-      kind = kind_at(site.top, child)
+      child = child_path(duplicate, name)
+      kind = site.kind_at(child)
       if kind == :link { continue }  // It has no bytes to lose, and only made sense in its place.
 
-      var twin = "{original}/{name}"
-      if kind_at(site.top, twin) == :link { twin = reach(site, twin) }
+      twin = site.reach_child(original, name)
       if kind == :folder {
         folders.push((child, twin))
-      } else if not is_same_file_content(site.top, child, twin) {
+      } else if not is_same_file_content(site, child, twin) {
         return false
       }
     }

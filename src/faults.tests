@@ -6,6 +6,7 @@ import system
 import server/scenarios { check_concurrent, main_host, power_loss, remove_file, run_command }
 import ./machine { list_tree, make_tree }
 import ./main
+import ./places { Site }
 import ./repair
 
 // A path file inside a duplicate branch makes one swap depend on another.
@@ -79,7 +80,7 @@ test "an entry that an earlier run put back without a sync survives a power cut"
       top = io.Folder.open_to_edit("t")
       top.rename("v/up", ".relink-work/0/v/up")
       top.rename(".relink-work/0/v/up", "v/up", durable: false)
-      _ = repair.settle(top)
+      _ = repair.settle(Site { top, path: "t" })
     })
 
     main_host().edit_disk(disk => disk.restart(each(0..10)))

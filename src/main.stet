@@ -5,10 +5,10 @@ import cli
 import io
 import json
 import system
-import ./confirm { Site }
 import ./findings { Plan }
+import ./places { Site, work_folder }
 import ./planner
-import ./repair { Conflict }
+import ./repair { Conflict, Stray }
 import ./report
 import ./survey
 import ./tree { Tree }
@@ -51,9 +51,14 @@ fn preview(path: Path, older: Tree) -> Plan {
 }
 
 fn rebuild(path: Path, older: Tree) -> Plan {
+  // What was set aside is only removed without another look once its repair is committed.
+  claim before repair.finish(_, links) {
+    last repair.make_links(_, made) returned _ and made == links
+  }
+
   site = Site { top: io.Folder.open_to_edit(path), path }
   _lock = site.top.lock()
-  match settle(site.top) {
+  match settle(site) {
     :nothing => {}
     :undone => Log.line("relink: undid an interrupted repair")
     :finished => Log.line("relink: finished an interrupted repair")
@@ -63,22 +68,26 @@ fn rebuild(path: Path, older: Tree) -> Plan {
   if plan.links.is_empty() { return plan }
 
   repair.make_links(site, plan.links) catch cause {
-    outcome = settle(site.top) catch e { fail Stop { message: "{cause}; {e.message}" } }
+    outcome = settle(site) catch e { fail Stop { message: "{cause}; {e.message}" } }
     if outcome is :finished { return plan }
     fail Stop { message: "{cause}; nothing was changed" }
   }
 
-  _ = settle(site.top)
+  explaining(() => repair.finish(site, plan.links))
   plan
 }
 
-fn settle(top: io.Folder) -> repair.Settled {
-  repair.settle(top) catch e {
+fn settle(site: Site) -> repair.Settled { explaining(() => repair.settle(site)) }
+
+// Says what the user can do if the work folder can't be cleared away.
+fn explaining<T>(step: fn() -> T fails io.Error | json.Error | Conflict | Stray) -> T {
+  step() catch e {
     fail Stop {
       message: match e {
         io.Error(cause) => "the repair is unfinished, so run again once this is mended: {cause}"
-        json.Error(cause) => "the journal in {repair.work_folder} is damaged: {cause}"
+        json.Error(cause) => "the journal in {work_folder} is damaged: {cause}"
         Conflict { path, slot } => "{path} was replaced during a repair, and what was there before is in {slot}; move or remove that, and run again"
+        Stray { path } => "{path} may be the only copy of something, so it was kept; move or remove it, and run again"
       },
     }
   }

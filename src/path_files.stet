@@ -16,6 +16,12 @@ pub fn as_path_text(bytes: [u8]) -> Text? {
   if path.is_empty() or path.bytes.any(byte => byte < ' ') { none } else { text }
 }
 
+// Whether a file with these bytes says no more than a link with this text does.
+pub fn holds_path(bytes: [u8], link_text: Str) -> Bool {
+  text = as_path_text(bytes) else return false
+  names.path_parts(without_line_ending(text)) == names.path_parts(link_text)
+}
+
 fn without_line_ending(text: Str) -> Str { text.strip_suffix("\r\n") else text.trim_suffix("\n") }
 
 // A file that could be a path.

@@ -4,15 +4,19 @@
 // entry is set aside and not yet lost. A journal there lists the swaps. Renaming the journal
 // commits the repair, and only then is what was set aside removed. Until then, `settle` can undo it
 // all.
+//
+// A later run can't know who wrote a journal, or what has happened since. So it removes only what
+// it can see is a spare.
 import file_details
 import file_trees
 import io
 import json { Json }
 import system
-import ./confirm { Site }
+import ./confirm
 import ./findings { Link }
+import ./path_files
+import ./places { Site, folder_of, work_folder }
 
-pub const work_folder = ".relink-work"
 const journal = "{work_folder}/journal"
 const committed_journal = "{work_folder}/committed"
 
@@ -23,16 +27,19 @@ Journal is Json { is_saved = true }
 // Someone has put something at `path` since its entry was set aside at `slot`, so both are kept.
 pub data Conflict { path: Text, slot: Text }
 
+// Something in the work folder that no repair put there, or that the tree has no copy of.
+pub data Stray { path: Text }
+
 pub type Settled = nothing | undone | finished
 
 // A slot repeats its entry's path, so that a link's text can't climb out of the tree from there.
 fn slot_for(number: Int, path: Str) -> Text { "{work_folder}/{number}/{path}" }
 
-fn folder_of(path: Str) -> Str {
-  if path.cut_last('/') is (folder, some(_)) { folder } else { "" }
+fn swaps_for(links: [Link]) -> List<Swap> {
+  links.map(link => Swap { path: link.path, text: link.text })
 }
 
-// Whether it succeeds or fails, call `settle` next.
+// Call `finish` next if it succeeds, and `settle` if it fails.
 pub fn make_links(site: Site, links: [Link]) {
   claim never uses files except [files.read, prepare, set_aside, commit]
   claim before set_aside(_, replaced, _) {
@@ -63,8 +70,7 @@ pub fn make_links(site: Site, links: [Link]) {
 
 fn prepare(top: io.Folder, links: [Link]) {
   top.make_folders(work_folder, mode: 0o700)
-  swaps = links.map(link => Swap { path: link.path, text: link.text })
-  top.save(journal, json.encode(Journal { swaps }))
+  top.save(journal, json.encode(Journal { swaps: swaps_for(links) }))
   for number, link in links {
     slot = slot_for(number, link.path)
     top.make_folders(folder_of(slot), durable: false)
@@ -102,37 +108,60 @@ fn confirm_all(site: Site, links: [Link]) {
 
 fn commit(top: io.Folder) { top.rename(journal, committed_journal) }
 
+// Removes what `make_links` has just confirmed and committed.
+pub fn finish(site: Site, links: [Link]) {
+  clear(site, swaps_for(links), committed_journal, are_confirmed: true)
+}
+
 pub fn is_unsettled(top: io.Folder) -> Bool { top.exists(work_folder) }
 
 // Finishes a repair that was committed, or undoes one that wasn't, and removes the work folder.
-pub fn settle(top: io.Folder) -> Settled {
-  if not is_unsettled(top) {
-    top.sync()  // The last run may have removed the work folder, and ended before it could sync.
+pub fn settle(site: Site) -> Settled {
+  // It only discards what it has just found to be a spare, whatever the journal says.
+  claim before discard(_, slot) {
+    last is_spare(_, _, checked) returned true and checked == slot
+  }
+
+  claim never uses io.Folder.remove_tree except [discard]
+
+  if not is_unsettled(site.top) {
+    // The last run may have removed the work folder, and ended before it could sync.
+    site.top.sync()
     return :nothing
   }
 
-  if top.exists(committed_journal) {
-    clear(top, committed_journal)
+  if site.top.exists(committed_journal) {
+    swaps = read_swaps(site.top, committed_journal)
+    remove_old_name(site.top, swaps)
+    clear(site, swaps, committed_journal, are_confirmed: false)
     return :finished
   }
 
-  if top.exists(journal) {
-    undo(top, json.decode_saved<Journal>(top.read(journal)))
-    clear(top, journal)
+  if site.top.exists(journal) {
+    swaps = read_swaps(site.top, journal)
+    undo(site.top, swaps)
+    clear(site, swaps, journal, are_confirmed: false)
     return :undone
   }
 
-  // A run ended as it began or as it left. Anything else in here isn't ours, and fails the removal.
-  for name in top.list_names(work_folder) {
-    if file_trees.is_unfinished(name) { top.remove("{work_folder}/{name}") }
-  }
-
-  top.remove(work_folder)
+  leave(site.top, journal)  // A run ended as it began or as it left.
   :nothing
 }
 
-fn undo(top: io.Folder, saved: Journal) {
-  for number, swap in reverse saved.swaps {
+fn read_swaps(top: io.Folder, path: Str) -> List<Swap> {
+  json.decode_saved<Journal>(top.read(path)).swaps
+}
+
+// A power cut during a commit can leave the journal under both of its names.
+fn remove_old_name(top: io.Folder, committed: [Swap]) {
+  if not top.exists(journal) { return }
+  if read_swaps(top, journal) != committed { fail Stray { path: committed_journal } }
+  top.sync_tree(work_folder)
+  top.remove(journal)
+}
+
+fn undo(top: io.Folder, swaps: [Swap]) {
+  for number, swap in reverse swaps {
     slot = slot_for(number, swap.path)
     if is_set_aside(top, swap, slot) { put_back(top, swap, slot) }
 
@@ -169,17 +198,61 @@ fn put_back(top: io.Folder, swap: Swap, slot: Str) {
   top.rename(slot, swap.path)
 }
 
-// Removes the work folder, and the journal last, since that says what the rest is.
-fn clear(top: io.Folder, last: Str) {
+// Empties the slots, and then removes the work folder.
+fn clear(site: Site, swaps: [Swap], journal_path: Str, are_confirmed: Bool) {
   // A run that was killed may not have synced the rename that makes this removal safe.
-  top.sync_tree(work_folder)
+  site.top.sync_tree(work_folder)
+  for number, swap in swaps {
+    slot = slot_for(number, swap.path)
+    if not are_confirmed and not is_spare(site, swap, slot) { fail Stray { path: slot } }
+    discard(site.top, slot)
+    remove_empty_folders_above(site.top, slot)
+  }
+
+  leave(site.top, journal_path)
+}
+
+// Whether the slot has nothing in it that the tree doesn't.
+fn is_spare(site: Site, swap: Swap, slot: Str) -> Bool {
+  if not holds_entry(site.top, slot, swap) { return true }
+
+  (is_rebuilt_path_file(site, swap, slot)
+      or confirm.is_duplicated(site, slot, swap.path)) catch io.Error {
+        reason: :missing | :not_folder | :invalid | :denied,
+        ..,
+      } {
+    false
+  }
+}
+
+fn is_rebuilt_path_file(site: Site, swap: Swap, slot: Str) -> Bool {
+  details = file_details.metadata_in(site.top, slot) else return false
+  details.kind == :file
+    and details.size <= path_files.max_size
+    and path_files.holds_path(site.top.read(slot), swap.text)
+    and site.top.exists(site.reach(swap.path))
+}
+
+fn remove_empty_folders_above(top: io.Folder, slot: Str) {
+  var folder = folder_of(slot)
+  while folder != work_folder {
+    _ = top.remove_folder_if_empty(folder, durable: false)
+    folder = folder_of(folder)
+  }
+}
+
+// Removes the work folder if only the journal is left. That goes last, since it says what the rest
+// was.
+fn leave(top: io.Folder, journal_path: Str) {
   for name in top.list_names(work_folder) {
     path = "{work_folder}/{name}"
-    if path != last { discard(top, path) }
+    if path == journal_path { continue }
+    if not file_trees.is_unfinished(name) { fail Stray { path } }
+    top.remove(path)
   }
 
   top.sync(work_folder)
-  top.remove(last)
+  top.remove(journal_path)
   top.remove(work_folder)
 }
 

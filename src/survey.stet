@@ -4,12 +4,12 @@ import io
 import sha256 { Sha256 }
 import system
 import ./path_files
-import ./repair
+import ./places
 import ./tree { File, Id, Kind, Tree, root }
 
 // Version control has its own reasons for duplicates and for files that hold a path. A work folder
 // further down belongs to a repair of that part of the tree.
-const skipped_names: List<Text> = [".git", ".hg", ".svn", repair.work_folder]
+const skipped_names: List<Text> = [".git", ".hg", ".svn", places.work_folder]
 
 // Reads the names, sizes, modes and links, and opens no file.
 pub fn layout(top: io.Folder) -> Tree {
