@@ -2,15 +2,20 @@
 import io
 import system
 import ./findings { Link }
-import ./places { Site, child_path }
+import ./places { Moves, Site, child_path }
 
 const chunk_size = 1 << 18
 
-// Whether the entry at `held` is still as the plan found it, and so can give way to a link that
-// leads along `route`. Fails if that route loops or leaves the tree.
-pub fn is_replaceable(site: Site, link: Link, held: Str, route: Str) -> Bool {
+// Two paths that are free of links, and should show a reader the same. `duplicate` is a path from
+// before the moves.
+data Pair { duplicate: Text, original: Text }
+
+// Whether the link's entry is still as the plan found it, and so can give way to a link that leads
+// along `route`. Fails if that route, or a link in either branch, loops or leaves the tree.
+pub fn is_replaceable(site: Site, link: Link, moves: Moves, route: Str) -> Bool {
   claim never uses files except [files.read]
 
+  held = moves.place_of(link.path)
   target = site.reach(route)
   if not site.top.exists(target) { return false }
 
@@ -18,7 +23,8 @@ pub fn is_replaceable(site: Site, link: Link, held: Str, route: Str) -> Bool {
     :path_file(text) =>
       is_closed_file(site, held) and site.top.read(held) == system.raw_name_bytes(text)
     :copied_file => is_same_file_content(site, held, target)
-    :copied_folder => is_same_branch(site, held, target)
+    :copied_folder => site.kind_at(held) == :folder
+      and is_same_branch(site, moves, Pair { duplicate: link.path, original: target })
   }
 }
 
@@ -46,8 +52,9 @@ pub fn is_duplicated(site: Site, held: Str, route: Str) -> Bool {
 
 // What's written to an open file later would be lost with it.
 fn is_closed_file(site: Site, path: Str) -> Bool {
+  if site.kind_at(path) != :file { return false }
   if site.top.is_open_for_writing(path) == true { fail site.top.error(path, :busy) }
-  site.kind_at(path) == :file
+  true
 }
 
 fn is_same_file_content(site: Site, held: Str, target: Str) -> Bool {
@@ -56,29 +63,38 @@ fn is_same_file_content(site: Site, held: Str, target: Str) -> Bool {
     and have_same_bytes(site.top.open(held), site.top.open(target))
 }
 
-fn is_same_branch(site: Site, held: Str, target: Str) -> Bool {
-  var folders: List<(Text, Text)> = [(held, target)]
-  while folders.pop() is some((duplicate, original)) {
-    if site.kind_at(duplicate) != :folder or site.kind_at(original) != :folder { return false }
-
-    names = site.top.list_names(duplicate)
-    if names != site.top.list_names(original) { return false }
-
-    for name in names {
-      child = child_path(duplicate, name)
-      kind = site.kind_at(child)
-      if kind == :link { continue }  // It has no bytes to lose, and only made sense in its place.
-
-      twin = site.reach_child(original, name)
-      if kind == :folder {
-        folders.push((child, twin))
-      } else if not is_same_file_content(site, child, twin) {
-        return false
-      }
-    }
+// Follows the links in both branches.
+fn is_same_branch(site: Site, moves: Moves, tops: Pair) -> Bool {
+  var pending: List<Pair> = [tops]
+  var matched = Set<Pair>()
+  while pending.pop() is some(pair) {
+    if matched.has(pair) { continue }
+    below = match_pair(site, moves, pair) else return false
+    pending.append(below)
+    matched.add(pair)
   }
 
   true
+}
+
+// Returns none if the two differ, or else the pairs below them that have yet to be compared.
+fn match_pair(site: Site, moves: Moves, pair: Pair) -> List<Pair>? {
+  held = moves.place_of(pair.duplicate)
+  if held == pair.original or is_same_file_content(site, held, pair.original) { return [] }
+  if site.kind_at(held) != :folder or site.kind_at(pair.original) != :folder { return none }
+
+  names = site.top.list_names(held)
+  if names != site.top.list_names(pair.original) { return none }
+
+  var below = List<Pair>()
+  for name in names {
+    below.push(Pair {
+      duplicate: moves.reach_child(site, pair.duplicate, name),
+      original: site.reach_child(pair.original, name),
+    })
+  }
+
+  below
 }
 
 fn have_same_bytes(a: io.File, b: io.File) -> Bool {

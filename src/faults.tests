@@ -120,6 +120,27 @@ test "an edit during a repair is never lost" with scenarios {
   })
 }
 
+test "a branch stays if a link in it has come to lead elsewhere" with scenarios {
+  set_time_limit(120s)
+  scenarios.run(main.main, autostart: false, () => {
+    make_tree("t", ["v/l -> ../x", "v-1.2/l = X", "x = X"])
+    operation = each(1..=last_operation)
+    (_, was_in_time) = sim.pause_at_file_operation(
+      operation,
+      1m,
+      () => run_command("t"),
+      _ => main_host().run_function(() => {
+        top = io.Folder.open_to_edit("t")
+        top.save("x", "edited")
+        file_details.metadata_in(top, "v")?.kind == :folder
+      }),
+    )
+
+    if operation == last_operation { expect was_in_time is none }
+    if was_in_time == true { expect read_through_links("v/l") == "edited" }
+  })
+}
+
 test "a file that's saved over a new link is kept, and so is the one that was set aside"
     with scenarios {
   with_damaged_tree(true, () => {

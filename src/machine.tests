@@ -16,7 +16,10 @@ fn add_entry(top: io.Folder, line: Str) {
   (link, target) = line.cut_text(" -> ")
   (path, text) = link.cut_text(" = ")
   if path.cut_last('/') is (folder, some(_)) { top.make_folders(folder) }
-  if target is some(to) { file_details.make_symlink_below(top, path, to) }
+  if target is some(to) {
+    file_details.make_symlink(system.any_path(to), system.any_path(top.name_of(path)))
+  }
+
   if text is some(bytes) { top.save(path, bytes) }
 }
 

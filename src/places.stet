@@ -2,6 +2,7 @@
 import file_details
 import io
 import system
+import ./tree { max_hops }
 
 // A repair keeps what it has replaced here, until it's sure of every link.
 pub const work_folder = ".relink-work"
@@ -25,6 +26,58 @@ pub fn Site.reach(self, route: Str) -> Text {
 pub fn Site.reach_child(self, folder: Str, name: Str) -> Text {
   child = child_path(folder, name)
   if @kind_at(child) == :link { @reach(child) } else { child }
+}
+
+// The slots of the entries that have been set aside, by their paths. It shows the tree as it was
+// before, since a link in a branch only makes sense in the place that it came from.
+pub data Moves { slots: Map<Text, Text> = Map() }
+
+// Returns where the entry that was at this path is now.
+pub fn Moves.place_of(self, path: Str) -> Text {
+  claim if @slots.is_empty() { result == path }
+  claim if @slots.get(path) is some(slot) { result == slot }
+
+  if @slots.get(path) is some(slot) { return slot }
+
+  var above = folder_of(path)
+  while not above.is_empty() {
+    if @slots.get(above) is some(slot) { return slot + path[above.size..] }
+    above = folder_of(above)
+  }
+
+  path
+}
+
+// Does what `Site.reach_child` would have done before the moves.
+pub fn Moves.reach_child(self, site: Site, folder: Str, name: Str) -> Text {
+  start = child_path(folder, name)
+  var at: Text = folder, hops = 0
+  var pending: List<Text> = [name]
+  while pending.pop() is some(next) {
+    if next == "" or next == "." { continue }
+    if next == ".." {
+      if at.is_empty() { fail site.top.error(start, :denied) }
+      at = "{folder_of(at)}"
+      continue
+    }
+
+    child = child_path(at, next)
+    place = @place_of(child)
+    kind = site.kind_at(place) else fail site.top.error(start, :missing)
+    if kind == :link {
+      hops += 1
+      if hops > max_hops { fail site.top.error(start, :invalid) }
+      text = system.decode_file_name(file_details.link_target_in(site.top, place))
+      if text.starts_with("/") { fail site.top.error(start, :denied) }
+      pending.append(text.split('/').map(part => "{part}").reversed())
+    } else if kind == :folder or pending.is_empty() {
+      at = child
+    } else {
+      fail site.top.error(start, :not_folder)
+    }
+  }
+
+  at
 }
 
 // The tree's top is "".

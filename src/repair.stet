@@ -15,7 +15,7 @@ import system
 import ./confirm
 import ./findings { Link }
 import ./path_files
-import ./places { Site, folder_of, work_folder }
+import ./places { Moves, Site, folder_of, work_folder }
 
 const journal = "{work_folder}/journal"
 const committed_journal = "{work_folder}/committed"
@@ -35,6 +35,9 @@ pub type Settled = nothing | undone | finished
 // A slot repeats its entry's path, so that a link's text can't climb out of the tree from there.
 fn slot_for(number: Int, path: Str) -> Text { "{work_folder}/{number}/{path}" }
 
+// Where the link will lead, from the tree's top.
+fn route_of(link: Link) -> Text { "./{folder_of(link.path)}/{link.text}" }
+
 fn swaps_for(links: [Link]) -> List<Swap> {
   links.map(link => Swap { path: link.path, text: link.text })
 }
@@ -43,9 +46,10 @@ fn swaps_for(links: [Link]) -> List<Swap> {
 pub fn make_links(site: Site, links: [Link]) {
   claim never uses files except [files.read, prepare, set_aside, commit]
   claim before set_aside(_, replaced, _) {
-    last confirm.is_replaceable(_, checked, held, _) returned true
+    last confirm.is_replaceable(_, checked, moves, route) returned true
       and checked == replaced
-      and held == replaced.path
+      and moves.slots.is_empty()
+      and route == route_of(replaced)
   }
 
   claim before commit(_) {
@@ -54,8 +58,7 @@ pub fn make_links(site: Site, links: [Link]) {
 
   prepare(site.top, links)
   for number, link in links {
-    route = "./{folder_of(link.path)}/{link.text}"
-    if not confirm.is_replaceable(site, link, link.path, route) {
+    if not confirm.is_replaceable(site, link, Moves {}, route_of(link)) {
       fail site.top.error(link.path, :changed)
     }
 
@@ -92,15 +95,20 @@ fn set_aside(top: io.Folder, link: Link, slot: Str) {
 
 fn confirm_all(site: Site, links: [Link]) {
   claim if succeeds {
-    every link in links {
-      any confirm.is_replaceable(_, checked, _, route) returned true {
-        checked == link and route == link.path
+    every number, link in links {
+      any confirm.is_replaceable(_, checked, moves, route) returned true {
+        checked == link
+          and moves.slots.get(link.path) == slot_for(number, link.path)
+          and route == link.path
       }
     }
   }
 
-  for number, link in links {
-    if not confirm.is_replaceable(site, link, slot_for(number, link.path), link.path) {
+  // Working backward shows each entry in the tree as it was just before its swap.
+  var moves = Moves {}
+  for number, link in reverse links {
+    moves.slots[link.path] = slot_for(number, link.path)
+    if not confirm.is_replaceable(site, link, moves, link.path) {
       fail site.top.error(link.path, :changed)
     }
   }

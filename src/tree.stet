@@ -6,7 +6,7 @@ pub type Id = Size
 pub const root: Id = 0
 
 // Linux gives up on a path once it has followed this many links.
-const max_hops = 40
+pub const max_hops = 40
 
 pub data File {
   size: Int,
