@@ -7,6 +7,8 @@ import ./path_files
 import ./places
 import ./tree { File, Id, Kind, Tree, root }
 
+const chunk_size = 1 << 16
+
 // Version control has its own reasons for duplicates and for files that hold a path. A work folder
 // further down belongs to a repair of that part of the tree.
 const skipped_names: List<Text> = [".git", ".hg", ".svn", places.work_folder]
@@ -40,31 +42,134 @@ pub fn layout(top: io.Folder) -> Tree {
 // Reads the layout, and as much of the files as it takes to tell them apart and to see
 // which hold a path.
 pub fn with_contents(top: io.Folder) -> Tree {
-  var found = layout(top)
-  var files_by_size = Map<Int, Int>()
-  for entry in found.entries {
-    if entry.kind is :file(file) { files_by_size.increment(file.size) }
+  // Two files can't look alike because neither was read.
+  claim if succeeds {
+    every a, first in result.entries {
+      every b, second in result.entries {
+        if a != b and first.kind is :file(one) and second.kind is :file(other) {
+          one.size != other.size or one.digest is not none
+        }
+      }
+    }
   }
 
+  // What's recorded for a file was read from its own path.
+  claim before Tree.replace_kind(within, id, kind) {
+    last read_file(_, path, _, _) returned file and kind == :file(file) and path == within.path(id)
+  }
+
+  var found = layout(top)
+  spec laid_out = found.entries
+  shared = shared_sizes(found)
   for id in 0..found.entries.size {
-    :file(File { size, .. }) = found.entries[id].kind else continue
-    var file = File { size }
-    if size <= path_files.max_size {
-      bytes = top.read(found.path(id))
-      file.digest = sha256.sha256(bytes)
-      file.text = path_files.as_path_text(bytes)
-    } else if files_by_size.get(size) != 1 {
-      file.digest = digest_of(top.open(found.path(id)))
+    invariant found.entries.size == laid_out.size
+    invariant every at in 0..laid_out.size {
+      if found.entries[at].kind is :file(file) {
+        laid_out[at].kind is :file(was)
+          and was.size == file.size
+          and (at >= id or file.digest is not none or not shared.has(file.size))
+      }
     }
 
+    :file(File { size, .. }) = found.entries[id].kind else continue
+    file = read_file(top, found.path(id), size, shared.has(size))
     _ = found.replace_kind(id, :file(file))
   }
 
   found
 }
 
+// Returns the sizes that more than one file has.
+fn shared_sizes(within: Tree) -> Set<Int> {
+  claim every b in 0..within.entries.size {
+    every a in 0..b {
+      if within.entries[a].kind is :file(one) and within.entries[b].kind is :file(other) {
+        one.size != other.size or result.has(one.size)
+      }
+    }
+  }
+
+  var seen = Set<Int>(), shared = Set<Int>()
+  for id, entry in within.entries {
+    invariant every a in 0..id {
+      if within.entries[a].kind is :file(one) { seen.has(one.size) }
+    }
+
+    invariant every b in 0..id {
+      every a in 0..b {
+        if within.entries[a].kind is :file(one) and within.entries[b].kind is :file(other) {
+          one.size != other.size or shared.has(one.size)
+        }
+      }
+    }
+
+    if entry.kind is :file(file) and not seen.add(file.size) { shared.add(file.size) }
+  }
+
+  shared
+}
+
+fn read_file(top: io.Folder, path: Str, size: Int, is_size_shared: Bool) -> File {
+  claim never uses files except [files.read]
+  claim if succeeds {
+    result.size == size and (result.digest is not none or not is_size_shared)
+  }
+
+  // A digest is of all the file's bytes, unless it changed while it was read.
+  claim if succeeds and result.digest is some(digest) {
+    (any io.Folder.read(_, read_from, _) returned bytes {
+      read_from == path and digest == sha256.sha256_of(bytes)
+    })
+      or (any io.Folder.open(_, opened) returned file {
+        opened == path and is_digest_of(file.name, digest)
+      })
+  }
+
+  if size <= path_files.max_size {
+    bytes = top.read(path)
+    return File { size, digest: sha256.sha256(bytes), text: path_files.as_path_text(bytes) }
+  }
+
+  if is_size_shared { File { size, digest: digest_of(top.open(path)) } } else { File { size } }
+}
+
+spec fn is_digest_of(name: Str, digest: [u8]) -> Bool {
+  every contents: List<u8> {
+    if io.holds(name, contents) { digest == sha256.sha256_of(contents) }
+  }
+}
+
 fn digest_of(file: io.File) -> [u8; 32] {
+  claim never uses files except [files.read]
+  claim if succeeds { is_digest_of(file.name, result) }
+
   var hash = Sha256.new()
-  file.read_with(chunk => hash.add(chunk))
+  size = file.size()
+  var at: Size = 0
+  while at < size {
+    invariant at <= size
+    invariant every contents: List<u8> {
+      if io.holds(file.name, contents) { contents.size == size and hash.has_input(contents[..at]) }
+    }
+
+    count = min(chunk_size, size - at)
+    chunk = file.read_exact(at, count) else fail file.error(:changed)
+    spec was = hash
+    hash.add(chunk)
+    prove every contents: List<u8> {
+      if io.holds(file.name, contents) { hash.has_input(contents[..at + count]) }
+    } by {
+      if io.holds(file.name, contents) { hash.add_appends_input(was, contents[..at], chunk) }
+    }
+
+    at += count
+  }
+
+  prove every contents: List<u8> {
+    if io.holds(file.name, contents) { hash.digest_spec() == sha256.sha256_of(contents) }
+  } by {
+    if io.holds(file.name, contents) { hash.digest_matches_spec(contents) }
+  }
+
   hash.digest()
 }
