@@ -41,6 +41,18 @@ fn Draft.record(edit self, id: Id, take link: Link, users: [User]) {
   for user in users { @note_route(user.id) }
 }
 
+// The one link that has joined the plan is the one that's now in the tree at `id`.
+spec fn Draft.has_added(self, earlier: [Link], id: Id, text: Str, reason: Reason) -> Bool {
+  @links.last() is some(link)
+    and @links == earlier + [link]
+    and link.text == text
+    and link.reason == reason
+    and @tree.entries.get(id) is some(entry)
+    and entry.kind is :link(held)
+    and held == text
+    and link.path == @tree.path(id)
+}
+
 // Replaces a duplicate with a link to its original, or else says why not and changes nothing.
 pub fn Draft.link_copy(
   edit self,
@@ -50,10 +62,11 @@ pub fn Draft.link_copy(
   reason: Reason,
 ) -> Obstacle? {
   claim if result is not none { @links == old @links }
+  claim if result is none { @has_added(old @links, id, text, reason) }
   claim if result is none {
-    @tree.follow(id).end is :found(reached)
+    @tree.target_inside(id) is some(reached)
       and contents.are_same(id, reached)
-      and not @tree.walk(id).has_cycle
+      and @tree.is_free_of_loops(id)
   }
 
   end = @tree.resolve(@tree.parent(id), text).end
@@ -76,8 +89,9 @@ pub fn Draft.link_copy(
 // Replaces a path file with a link that reaches `target`, or else says why not and changes nothing.
 pub fn Draft.link_path_file(edit self, id: Id, text: Str, target: Id, reason: Reason) -> Obstacle? {
   claim if result is not none { @links == old @links }
+  claim if result is none { @has_added(old @links, id, text, reason) }
   claim if result is none {
-    @tree.follow(id).end == :found(target) and not @tree.walk(id).has_cycle
+    @tree.target_inside(id) == target and @tree.is_free_of_loops(id)
   }
 
   :file(File { text: some(held), .. }) = @tree.entries[id].kind else panic("a path file has text")

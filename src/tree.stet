@@ -28,6 +28,14 @@ pub type End = found(Id) | missing | outside | looped | opaque
 pub data Route { end: End, passed: List<Id>, hops: Int }
 
 pub type Tree { pub readonly entries: List<Entry> }
+  // It's really a tree, so going up from a child leads back to the folder that lists it.
+  claim @entries.size > 0
+  claim every id in 1..@entries.size { @entries[id].parent < id }
+  claim every id, entry in @entries {
+    every name, child in entry.children {
+      id < child < @entries.size and @entries[child].parent == id and @entries[child].name == name
+    }
+  }
 
 pub fn Tree.new() -> Tree {
   Tree { entries: [Entry { name: "", parent: root, kind: :folder, mode: 0o755, children: Map() }] }
@@ -92,13 +100,50 @@ pub fn Tree.link_text(self, link: Id, target: Id) -> Text {
   if parts.is_empty() { "." } else { parts.join("/") }
 }
 
+// Where a path leads from a folder, if every step of the way is in the tree. So there's no answer
+// if it or a link on the way is absolute, climbs above the root or takes too many hops.
+pub spec fn Tree.end_inside(self, folder: Id, path: Str) -> Id? {
+  if path.starts_with("/") { none } else { @end_after(folder, path.parts('/').reversed(), 0) }
+}
+
+// The name to take next is the last.
+spec fn Tree.end_after(self, at: Id, names: [[u8]], hops: Int) -> Id? {
+  decreases (max(max_hops - hops, 0), names.size)
+
+  name = names.last() else return at
+  rest = names[..names.size - 1]
+  entry = try @entries.get(at)
+  if entry.kind is not :folder { return none }
+  if name == "" or name == "." { return @end_after(at, rest, hops) }
+  if name == ".." {
+    return if at == root { none } else { @end_after(entry.parent, rest, hops) }
+  }
+
+  if name.size > Size.max_items() or not is_utf8(name) { return none }  // No entry has that name.
+
+  next = try entry.children.get(name)
+  match (try @entries.get(next)).kind {
+    :file(_) | :folder => @end_after(next, rest, hops)
+    :link(text) if hops < max_hops and not text.starts_with("/") =>
+      @end_after(at, rest + text.parts('/').reversed(), hops + 1)
+    else => none
+  }
+}
+
 // Resolves a path from a folder. One that climbs above the root is outside, even if it comes back.
 pub fn Tree.resolve(self, folder: Id, path: Str) -> Route {
+  claim match result.end {
+    :found(id) => @end_inside(folder, path) == id
+    else => @end_inside(folder, path) is none
+  }
+
   var passed = List<Id>(), hops = 0, at = folder
   if path.starts_with("/") { return Route { end: :outside, passed, hops } }
 
   var pending = path.split('/').list().reversed()
   while pending.pop() is some(name) {
+    invariant 0 <= hops <= max_hops and @end_after(at, pending, hops) == @end_inside(folder, path)
+
     if not @is_folder(at) { return Route { end: :missing, passed, hops } }
     if name == "" or name == "." { continue }
     if name == ".." {
@@ -124,11 +169,39 @@ pub fn Tree.resolve(self, folder: Id, path: Str) -> Route {
   Route { end: :found(at), passed, hops }
 }
 
+// What opening the entry would reach, if the way there stays in the tree.
+pub spec fn Tree.target_inside(self, id: Id) -> Id? {
+  entry = try @entries.get(id)
+  @end_inside(entry.parent, entry.name)
+}
+
 // Returns what opening the entry would reach.
-pub fn Tree.follow(self, id: Id) -> Route { @resolve(@parent(id), @name(id)) }
+pub fn Tree.follow(self, id: Id) -> Route {
+  claim match result.end {
+    :found(target) => @target_inside(id) == target
+    else => @target_inside(id) is none
+  }
+
+  @resolve(@parent(id), @name(id))
+}
+
+// Whether a walk that follows links goes straight from one entry to the other.
+pub spec fn Tree.is_step(self, from: Id, to: Id) -> Bool {
+  opaque
+  entry = @entries.get(from) else return false
+  match entry.kind {
+    :folder => any _, child in entry.children { child == to }
+    :link(_) => @target_inside(from) == to
+    else => false
+  }
+}
 
 // Returns where a walk that follows links goes next.
 fn Tree.successors(self, id: Id) -> List<Id> {
+  claim every next: Id {
+    if @is_step(id, next) { result.has(next) }
+  }
+
   if @entries[id].kind is not :link(_) { return @children(id) }
   if @follow(id).end is :found(target) { [target] } else { [] }
 }
@@ -138,19 +211,59 @@ pub data Walk { order: List<Id>, has_cycle: Bool }
 
 type Visit = enter(Id) | leave(Id)
 
+// Each entry comes after all that it leads to.
+pub spec fn Tree.is_ordered(self, order: [Id]) -> Bool {
+  every at, id in order {
+    every next: Id {
+      if @is_step(id, next) { order[..at].has(next) }
+    }
+  }
+}
+
+// Whether the entry has a visit that will be made before the one at `at`.
+spec fn is_due(visits: [Visit], at: Int, id: Id) -> Bool {
+  any sooner, visit in visits { sooner > at and (visit == :enter(id) or visit == :leave(id)) }
+}
+
 // Visits all that can be reached from an entry, through links too.
 pub fn Tree.walk(self, from: Id) -> Walk {
+  claim result.has_cycle or (result.order.has(from) and @is_ordered(result.order))
+  claim every j in 0..result.order.size {
+    every i in 0..j { result.order[i] != result.order[j] }
+  }
+
   var order = List<Id>(), has_cycle = false
   var is_done = Map<Id, Bool>()
   var visits: List<Visit> = [:enter(from)]
   while visits.pop() is some(visit) {
+    invariant every id: Id { order.has(id) == (is_done.get(id) == true) }
+    invariant every j in 0..order.size {
+      every i in 0..j { order[i] != order[j] }
+    }
+
+    invariant every at, waiting in visits {
+      if waiting is :leave(id) {
+        is_done.get(id) == false and every earlier in 0..at { visits[earlier] != waiting }
+      }
+    }
+
+    invariant has_cycle or @is_ordered(order)
+    invariant has_cycle or order.has(from) or is_due(visits, -1, from)
+    invariant has_cycle or every at, waiting in visits {
+      if waiting is :leave(id) {
+        every next: Id {
+          if @is_step(id, next) { order.has(next) or is_due(visits, at, next) }
+        }
+      }
+    }
+
     match visit {
       :enter(id) => if is_done.get(id) is some(done) {
         if not done { has_cycle = true }
       } else {
         is_done[id] = false
         visits.push(:leave(id))
-        for next in @successors(id) { visits.push(:enter(next)) }
+        visits.append(@successors(id).map(next => Visit.enter(next)))
       }
       :leave(id) => {
         is_done[id] = true
@@ -160,4 +273,21 @@ pub fn Tree.walk(self, from: Id) -> Walk {
   }
 
   Walk { order, has_cycle }
+}
+
+// Whether a walk that follows links has to end, whichever way it goes from this entry.
+pub spec fn Tree.is_free_of_loops(self, from: Id) -> Bool {
+  any order: List<Id> { order.has(from) and @is_ordered(order) }
+}
+
+// That's because each step is to an entry that's earlier in the order.
+pub proof fn Tree.every_trail_ends(self, order: [Id], trail: [Id]) {
+  require @is_ordered(order), trail.size > 0, order.has(trail[0])
+  require every at in 1..trail.size { @is_step(trail[at - 1], trail[at]) }
+  decreases trail.size
+  claim trail.size <= order.size
+
+  if trail.size > 1 and order.find(trail[0]) is some(at) {
+    @every_trail_ends(order[..at], trail[1..])
+  }
 }
