@@ -65,7 +65,7 @@ pub fn Draft.link_copy(
   claim if result is none { @has_added(old @links, id, text, reason) }
   claim if result is none {
     @tree.target_inside(id) is some(reached)
-      and contents.are_same(id, reached)
+      and contents.are_matched(id, reached)
       and @tree.is_free_of_loops(id)
   }
 
