@@ -6,15 +6,64 @@ data Version { start: Size, end: Size }
 const separators = ascii_set(".-_")
 const digits = ascii_set("0123456789")
 
+// The rules for names, as README.md and NOTES.md give them. They share nothing with the code below.
+
+// Numbers with dots between them that end a part of the name, or one number in a library's.
+spec fn is_version_at(name: Str, start: Int, end: Int) -> Bool {
+  0 <= start < end <= name.size
+    and name[start].is_digit()
+    and name[end - 1].is_digit()
+    and (every at in start..end { name[at].is_digit() or name[at] == '.' })
+    and (end == name.size or name[end] is '.' | '-' | '_')
+    and (name.bytes[start..end].has('.') or is_library_name(name))
+}
+
+spec fn is_library_name(name: Str) -> Bool {
+  name.contains(".so.")
+    or name.ends_with(".so")
+    or name.ends_with(".a")
+    or name.ends_with(".dylib")
+    or name.ends_with(".dll")
+    or name.ends_with(".lib")
+}
+
+pub spec fn is_versioned(name: Str) -> Bool {
+  any version: Version { is_version_at(name, version.start, version.end) }
+}
+
+// It's the name without the end of a version, or without all of one and its separator.
+pub spec fn is_short_for(short: Str, name: Str) -> Bool {
+  opaque
+  any version: Version {
+    is_version_at(name, version.start, version.end) and any cut in 1..version.end {
+      cut >= version.start - 2
+        and name[cut] is '.' | '-' | '_'
+        and (cut >= version.start - 1 or name[cut + 1] is 'v' | 'r')
+        and short.bytes == name.bytes[..cut] + name.bytes[version.end..]
+    }
+  }
+}
+
+pub spec fn is_alias_word(name: Str) -> Bool {
+  word = name.lower_ascii()
+  word == "current" or word == "latest" or word == "default" or word == "stable"
+}
+
 fn is_library(name: Str) -> Bool {
+  claim result == is_library_name(name)
+
   name.contains(".so.") or [".so", ".a", ".dylib", ".dll", ".lib"].any(end => name.ends_with(end))
 }
 
 // A lone number is more often a counter, as in log.1 or case-2.txt, so it's only taken for a
 // version in the name of a library.
 fn versions(name: Str) -> List<Version> {
+  claim every version in result { is_version_at(name, version.start, version.end) }
+
   var found = List<Version>(), at: Size = 0
   while at < name.size {
+    invariant every version in found { is_version_at(name, version.start, version.end) }
+
     if not name[at].is_digit() {
       at += 1
       continue
@@ -23,6 +72,9 @@ fn versions(name: Str) -> List<Version> {
     start = at
     at = name.skip(at, digits)
     while at + 1 < name.size and name[at] == '.' and name[at + 1].is_digit() {
+      invariant start < at <= name.size and name[at - 1].is_digit()
+      invariant every i in start..at { name[i].is_digit() or name[i] == '.' }
+
       at = name.skip(at + 1, digits)
     }
 
@@ -36,14 +88,24 @@ fn versions(name: Str) -> List<Version> {
   found
 }
 
-pub fn has_version(name: Str) -> Bool { not versions(name).is_empty() }
+pub fn has_version(name: Str) -> Bool {
+  claim if result { is_versioned(name) }
+
+  not versions(name).is_empty()
+}
 
 // Returns the names that differ from this one only by having less of a version, or none of it.
 pub fn shortenings(name: Str) -> List<Text> {
+  claim every short in result { is_short_for(short, name) }
+
   var shorter = List<Text>()
   for version in versions(name) {
+    invariant every short in shorter { is_short_for(short, name) }
+
     rest = name[version.end..]
     for at in reverse version.start..version.end {
+      invariant every short in shorter { is_short_for(short, name) }
+
       if name[at] == '.' { shorter.push("{name[..at]}{rest}") }
     }
 
@@ -58,6 +120,8 @@ pub fn shortenings(name: Str) -> List<Text> {
 
 // The names that are usually given to a link to one version among several.
 pub fn is_alias(name: Str) -> Bool {
+  claim result == is_alias_word(name)
+
   name.lower_ascii() is "current" | "latest" | "default" | "stable"
 }
 
