@@ -1,6 +1,7 @@
 // Finds the links that became full copies of files or folders.
 import ./contents { Contents }
 import ./draft { Draft, obstacle_at }
+import ./evidence { are_justified, is_evidence }
 import ./findings { Clue, Doubt, Obstacle, Reason }
 import ./names
 import ./precedents { Precedents }
@@ -11,6 +12,30 @@ data Candidate { id: Id, text: Text, reason: Reason }
 
 type Verdict = leave | link(Candidate) | doubt(Obstacle, List<Clue>)
 
+// Whether the names alone give a true reason to link the entry to this candidate.
+spec fn is_named_for(entry_names: [Text], id: Id, candidate: Candidate) -> Bool {
+  entry_names.get(id) is some(name) and is_evidence(candidate.reason, name, candidate.text, none)
+}
+
+spec fn is_backed(
+  entry_names: [Text],
+  precedents: Precedents,
+  id: Id,
+  candidate: Candidate,
+) -> Bool {
+  entry_names.get(id) is some(name)
+    and is_evidence(candidate.reason, name, candidate.text, precedents.of_entry(id))
+    and precedents.of_entry(id) is not some(:real(_))
+}
+
+spec fn are_fuller(fuller: Map<Text, List<Id>>, entry_names: [Text]) -> Bool {
+  every short, ids in fuller {
+    every id in ids {
+      entry_names.get(id) is some(name) and names.is_short_for(short, name)
+    }
+  }
+}
+
 // Links what it can, and returns the doubtful cases. `suspects` may be path files, so a name
 // doesn't make one a copy.
 pub fn link_all(
@@ -19,8 +44,15 @@ pub fn link_all(
   precedents: Precedents,
   suspects: Set<Id>,
 ) -> Map<Id, Doubt> {
+  proved require are_justified(draft.links, draft.tree.names(), precedents)
+  claim draft.tree.names() == (old draft).tree.names()
+  claim are_justified(draft.links, draft.tree.names(), precedents)
+
   // One link can settle which original another entry has, so go on until nothing changes.
   loop {
+    invariant draft.tree.names() == (old draft).tree.names()
+    invariant are_justified(draft.links, draft.tree.names(), precedents)
+
     count = draft.links.size
     doubts = sweep(edit draft, contents, precedents, suspects)
     if draft.links.size == count { return doubts }
@@ -34,11 +66,21 @@ fn sweep(
   precedents: Precedents,
   suspects: Set<Id>,
 ) -> Map<Id, Doubt> {
+  proved require are_justified(draft.links, draft.tree.names(), precedents)
+  claim draft.tree.names() == (old draft).tree.names()
+  claim are_justified(draft.links, draft.tree.names(), precedents)
+
   var doubts = Map<Id, Doubt>()
   var folders: List<Id> = [root]
   while folders.pop() is some(folder) {
+    invariant draft.tree.names() == (old draft).tree.names()
+    invariant are_justified(draft.links, draft.tree.names(), precedents)
+
     fuller = fuller_names(draft.tree, folder)
     for id in fullest_first(draft.tree, folder) {
+      invariant draft.tree.names() == (old draft).tree.names()
+      invariant are_justified(draft.links, draft.tree.names(), precedents)
+
       if not draft.tree.is_real(id) { continue }
 
       candidates = candidates_by_name(draft.tree, id, fuller)
@@ -55,14 +97,24 @@ fn sweep(
 
 // In this order libblas.so.3 is settled before libblas.so, which may then lead through it.
 fn fullest_first(within: Tree, folder: Id) -> List<Id> {
+  claim every id in result { id != root }
+
   within.children(folder).sorted_by(id => (names.is_alias(within.name(id)), -within.name(id).size))
 }
 
 // For each shortened name, returns the entries in the folder that it's short for.
 fn fuller_names(within: Tree, folder: Id) -> Map<Text, List<Id>> {
+  claim are_fuller(result, within.names())
+
   var fuller = Map<Text, List<Id>>()
   for id in within.children(folder) {
-    for short in names.shortenings(within.name(id)) { fuller.get_or_insert(short, []).push(id) }
+    invariant are_fuller(fuller, within.names())
+
+    for short in names.shortenings(within.name(id)) {
+      invariant are_fuller(fuller, within.names())
+
+      fuller.get_or_insert(short, []).push(id)
+    }
   }
 
   fuller
@@ -70,6 +122,9 @@ fn fuller_names(within: Tree, folder: Id) -> Map<Text, List<Id>> {
 
 // The likeliest comes first: the next longer name, or for an alias the fullest one.
 fn candidates_by_name(within: Tree, id: Id, fuller: Map<Text, List<Id>>) -> List<Candidate> {
+  proved require are_fuller(fuller, within.names())
+  claim every candidate in result { is_named_for(within.names(), id, candidate) }
+
   var candidates = List<Candidate>()
   if fuller.get(within.name(id)) is some(siblings) {
     for sibling in siblings.sorted_by(other => within.name(other).size) {
@@ -100,6 +155,8 @@ fn leads_elsewhere(within: Tree, candidate: Id, id: Id) -> Bool {
 }
 
 fn judge_by_name(within: Tree, contents: Contents, id: Id, candidates: [Candidate]) -> Verdict {
+  claim if result is :link(chosen) { candidates.has(chosen) }
+
   twins = candidates.filter(each => contents.are_same(id, each.id))
   if twins.is_empty() {
     // An alias that matches none of the versions is just a name.
@@ -123,6 +180,9 @@ fn weigh(
   id: Id,
   take by_name: Verdict,
 ) -> Verdict {
+  proved require if by_name is :link(chosen) { is_named_for(within.names(), id, chosen) }
+  claim if result is :link(chosen) { is_backed(within.names(), precedents, id, chosen) }
+
   match precedents.at(id) {
     none => by_name
     some(:real(_)) => match by_name {
@@ -154,6 +214,8 @@ fn judge_by_older_link(
   text: Str,
   candidates: [Candidate],
 ) -> Verdict {
+  claim if result is :link(chosen) { candidates.has(chosen) }
+
   if candidates.is_empty() {
     end = within.resolve(within.parent(id), text).end
 

@@ -3,7 +3,7 @@
 // so making them in order is safe at every point.
 import ./contents { Contents }
 import ./findings { Damage, Link, Obstacle, Reason }
-import ./tree { End, File, Id, Tree }
+import ./tree { End, File, Id, Tree, is_path_to, root }
 
 pub type Draft {
   pub readonly tree: Tree,
@@ -51,6 +51,7 @@ spec fn Draft.has_added(self, earlier: [Link], id: Id, text: Str, reason: Reason
     and entry.kind is :link(held)
     and held == text
     and link.path == @tree.path(id)
+    and (id == root or is_path_to(link.path, entry.name))
 }
 
 // Replaces a duplicate with a link to its original, or else says why not and changes nothing.
@@ -63,6 +64,7 @@ pub fn Draft.link_copy(
 ) -> Obstacle? {
   claim if result is not none { @links == old @links }
   claim if result is none { @has_added(old @links, id, text, reason) }
+  claim @tree.names() == (old @tree).names()
   claim if result is none {
     @tree.target_inside(id) is some(reached)
       and contents.are_matched(id, reached)
@@ -90,6 +92,8 @@ pub fn Draft.link_copy(
 pub fn Draft.link_path_file(edit self, id: Id, text: Str, target: Id, reason: Reason) -> Obstacle? {
   claim if result is not none { @links == old @links }
   claim if result is none { @has_added(old @links, id, text, reason) }
+  claim @tree.names() == (old @tree).names()
+  claim if result is none { @links.last()?.damage is some(:path_file(_)) }
   claim if result is none {
     @tree.target_inside(id) == target and @tree.is_free_of_loops(id)
   }

@@ -2,6 +2,7 @@
 import ./contents { Contents }
 import ./copies
 import ./draft { Draft }
+import ./evidence
 import ./findings { Clue, Doubt, Plan }
 import ./path_files
 import ./precedents { Precedents }
@@ -9,6 +10,9 @@ import ./tree { Id, Tree }
 
 // With no older release, pass an empty tree.
 pub fn plan(take scanned: Tree, older: Tree) -> Plan {
+  // Matching contents alone never justify a link.
+  claim evidence.are_justified(result.links, scanned.names(), Precedents.of(scanned, older))
+
   precedents = Precedents.of(scanned, older)
   var draft = Draft.new(scanned)
   var doubts = path_files.link_all(edit draft, precedents)

@@ -55,6 +55,8 @@ pub fn Precedents.of(damaged: Tree, older: Tree) -> Precedents {
   Precedents { by_entry, versioned: Versioned.of(damaged) }
 }
 
+pub spec fn Precedents.of_entry(self, id: Int) -> Precedent? { @by_entry.get(id) }
+
 pub fn Precedents.at(self, id: Id) -> Precedent? { @by_entry.get(id) }
 
 pub fn Precedents.was_real(self, id: Id) -> Bool { @at(id) is some(:real(_)) }

@@ -53,8 +53,12 @@ pub fn Tree.add(edit self, parent: Id, name: Str, take kind: Kind, mode: Int) ->
 // Returns the kind that it had. A folder keeps its children out of sight, so that this can be
 // undone.
 pub fn Tree.replace_kind(edit self, id: Id, take kind: Kind) -> Kind {
+  claim @names() == (old self).names()
+
   replace(edit @entries[id].kind, kind)
 }
+
+pub spec fn Tree.names(self) -> [Text] { @entries.map(entry => entry.name) }
 
 pub fn Tree.name(self, id: Id) -> Str { @entries[id].name }
 pub fn Tree.parent(self, id: Id) -> Id { @entries[id].parent }
@@ -73,8 +77,12 @@ pub fn Tree.children(self, id: Id) -> List<Id> {
 
 // Returns the entries on the way down to this one, with it and without the root.
 fn Tree.lineage(self, id: Id) -> List<Id> {
+  claim id == root or result.last() == id
+
   var upward = List<Id>(), at = id
   while at != root {
+    invariant (upward.first() else at) == id
+
     upward.push(at)
     at = @parent(at)
   }
@@ -85,7 +93,18 @@ fn Tree.lineage(self, id: Id) -> List<Id> {
 // It's false once a folder above the entry has been replaced.
 pub fn Tree.is_present(self, id: Id) -> Bool { @lineage(id).all(at => @is_folder(@parent(at))) }
 
-pub fn Tree.path(self, id: Id) -> Text { @lineage(id).map(at => @name(at)).join("/") }
+// Whether the path ends with this name.
+pub spec fn is_path_to(path: Str, name: Str) -> Bool {
+  opaque
+  start = path.size - name.size
+  start >= 0 and path.bytes[start..] == name.bytes and (start == 0 or path[start - 1] == '/')
+}
+
+pub fn Tree.path(self, id: Id) -> Text {
+  claim id == root or is_path_to(result, @name(id))
+
+  @lineage(id).map(at => @name(at)).join("/")
+}
 
 // Returns the text for a link at `link` that names `target` by the shortest way.
 pub fn Tree.link_text(self, link: Id, target: Id) -> Text {
