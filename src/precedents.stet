@@ -9,9 +9,27 @@ pub type Precedent = link(path: Text, text: Text) | real(path: Text)
 // The entries that have a version, by their folder and the shape of their name.
 type Versioned { ids: Map<(Id, Text), List<Id>> }
 
+spec fn has_shape(name: Str, shape: Str) -> Bool {
+  if names.shape(name) returns masked { masked == shape }
+}
+
+spec fn are_filed_right(ids: Map<(Id, Text), List<Id>>, within: Tree) -> Bool {
+  every key, filed in ids {
+    every id in filed {
+      within.entries.get(id) is some(entry)
+        and entry.parent == key.0
+        and has_shape(entry.name, key.1)
+    }
+  }
+}
+
 fn Versioned.of(within: Tree) -> Versioned {
+  claim are_filed_right(result.ids, within)
+
   var ids = Map<(Id, Text), List<Id>>()
   for id, entry in within.entries {
+    invariant are_filed_right(ids, within)
+
     if names.has_version(entry.name) {
       ids.get_or_insert((entry.parent, names.shape(entry.name)), []).push(id)
     }
@@ -33,16 +51,61 @@ fn Versioned.closest(self, within: Tree, folder: Id, name: Str) -> Id? {
 
 pub type Precedents { by_entry: Map<Id, Precedent>, versioned: Versioned }
 
+// Whether two names differ at most in their version numbers.
+spec fn are_alike(name: Str, other: Str) -> Bool {
+  name == other or if names.shape(name) returns shape { has_shape(other, shape) }
+}
+
+// Whether the entry's path, version numbers apart, leads to `before` in the older release.
+spec fn is_in_place_of(damaged: Tree, id: Id, older: Tree, before: Id) -> Bool {
+  decreases id
+
+  entry = damaged.entries.get(id) else return false
+  was = older.entries.get(before) else return false
+  if id == root or not are_alike(entry.name, was.name) { return false }
+  if entry.parent == root { return was.parent == root }
+
+  any above: Id {
+    is_in_place_of(damaged, entry.parent, older, above) and older.target_inside(above) == was.parent
+  }
+}
+
+spec fn had_link(damaged: Tree, id: Id, older: Tree, text: Str) -> Bool {
+  any before, was in older.entries {
+    is_in_place_of(damaged, id, older, before) and was.kind is :link(held) and held == text
+  }
+}
+
 // With no older release, pass an empty tree.
 pub fn Precedents.of(damaged: Tree, older: Tree) -> Precedents {
+  // An older link is only cited if the older release has it, in the entry's place.
+  claim every id: Id {
+    if result.of_entry(id) is some(:link(_, text)) { had_link(damaged, id, older, text) }
+  }
+
   older_versioned = Versioned.of(older)
   var by_entry = Map<Id, Precedent>()
 
   // A duplicate branch stands for the folder that its link led to.
   var older_folders = Map.of_pairs([(root, root)])
   for id in 1..damaged.entries.size {
+    invariant every cited, precedent in by_entry {
+      if precedent is :link(_, text) { had_link(damaged, cited, older, text) }
+    }
+
+    invariant every done, stand_in in older_folders {
+      if done == root {
+        stand_in == root
+      } else {
+        any above: Id {
+          is_in_place_of(damaged, done, older, above) and older.target_inside(above) == stand_in
+        }
+      }
+    }
+
     folder = older_folders.get(damaged.parent(id)) else continue
     before = older_versioned.closest(older, folder, damaged.name(id)) else continue
+    prove is_in_place_of(damaged, id, older, before)
     match older.entries[before].kind {
       :link(text) => by_entry[id] = :link(older.path(before), text)
       :file(_) | :folder => by_entry[id] = :real(older.path(before))
