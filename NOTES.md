@@ -26,8 +26,9 @@
   alias links to the fullest name. If two separate files fit, the case is doubtful.
 - If the older link's target has other bytes or is outside the tree, the names may still find one.
 - An empty file or folder is only linked on the word of the older release.
-- A copy stays if it lets anyone read or run it whom the original doesn't. Its owner, times and
-  extended attributes aren't compared, and go with it.
+- A copy stays if it lets anyone read or run it whom the original doesn't, or whom a folder on the
+  way to the original keeps out. Its owner, times and extended attributes aren't compared, and go
+  with it.
 - Rebuilt links are relative. A path file is doubtful if its path is absolute, climbs above the
   tree even to come back, or doubles back as `a/../b` does.
 - Following more than 40 links counts as a loop, as it does for Linux.

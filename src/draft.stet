@@ -3,6 +3,7 @@
 // so making them in order is safe at every point.
 import ./contents { Contents }
 import ./findings { Damage, Link, Obstacle, Reason }
+import ./permissions
 import ./tree { End, File, Id, Tree, is_path_to, root }
 
 pub type Draft {
@@ -71,10 +72,10 @@ pub fn Draft.link_copy(
       and @tree.is_free_of_loops(id)
   }
 
-  end = @tree.resolve(@tree.parent(id), text).end
-  :found(original) = end else return obstacle_at(end)
+  route = @tree.resolve(@tree.parent(id), text)
+  :found(original) = route.end else return obstacle_at(route.end)
   if not contents.are_same(id, original) { return :other_bytes }
-  if not grants_as_much(@tree, original, id) { return :fewer_permissions }
+  if not permissions.grants_as_much(@tree, route, id) { return :fewer_permissions }
 
   damage: Damage = if @tree.is_folder(id) { :copied_folder } else { :copied_file }
   users = @users_of(id)
@@ -154,21 +155,4 @@ fn obstacle_to_path_file(linked: Tree, id: Id, target: Id, users: [User]) -> Obs
   }
 
   none
-}
-
-// Whether the original's modes let people read and run all that the duplicate's do. The two have
-// the same contents.
-fn grants_as_much(within: Tree, original: Id, duplicate: Id) -> Bool {
-  var pairs: List<(Id, Id)> = [(original, duplicate)]
-  while pairs.pop() is some((named, lost)) {
-    :found(kept) = within.follow(named).end else panic("what has contents can be followed")
-    if (within.entries[lost].mode & ~within.entries[kept].mode & 0o555) != 0 { return false }
-
-    for child in within.children(lost) {
-      twin = within.child(kept, within.name(child)) else panic("twins have the same names")
-      if within.is_real(child) { pairs.push((twin, child)) }
-    }
-  }
-
-  true
 }

@@ -57,3 +57,28 @@ test "nobody loses the right to read or run a file" {
   expect propose_copy(folders_with_modes(0o644, 0o600)) == :fewer_permissions
   expect propose_copy(folders_with_modes(0o644, 0o555)) is none
 }
+
+fn propose_with_modes(lines: [Text], modes: [(Text, Int)]) -> Obstacle? {
+  propose_copy(tree_of(lines, Map.of_pairs(modes)))
+}
+
+test "nor is an original any use in a folder that its readers can't enter" {
+  trees: List<List<Text>> = [
+    ["a = 1", "b -> d/x", "d/x = 1"],
+    ["a/x = 1", "b/x -> ../d/x", "d/x = 1"],
+    ["a/x -> ../y", "y = 1", "b/x -> ../d/../y", "d/"],
+  ]
+  lines = trees[each(0..trees.size)]
+  expect propose_with_modes(lines, [("d", each(0o700, 0o744))]) == :fewer_permissions
+  expect propose_with_modes(lines, [("d", 0o711)]) is none
+}
+
+test "a link in a duplicate branch counts as what it lets people read" {
+  lines: List<Text> = ["a/x -> ../y", "y = 1", "b/x = 1"]
+  expect propose_with_modes(lines, [("b/x", 0o700)]) == :fewer_permissions
+}
+
+test "those who couldn't reach a copy have nothing to lose" {
+  lines: List<Text> = ["a/x = 1", "b/x -> ../d/x", "d/x = 1"]
+  expect propose_with_modes(lines, [("a", 0o700), ("d", 0o700)]) is none
+}

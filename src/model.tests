@@ -4,23 +4,33 @@ import random
 pub type Node = file(Text) | folder | link(Text)
 
 // Each path is a list of names. The top is [], and isn't a key.
-pub data Model { nodes: Map<List<Text>, Node> = Map() }
+pub data Model { nodes: Map<List<Text>, Node> = Map(), modes: Map<Text, Int> = Map() }
+
+fn Model.mode(self, path: [Text]) -> Int { @modes.get(path.join("/")) else 0o755 }
 
 pub fn split(path: Str) -> List<Text> { path.split('/').map(name => "{name}") }
 
-// Returns where the path ends, or none if it's broken, loops or leaves the tree.
-pub fn Model.reach(self, folder: [Text], path: Str, depth: Int = 0) -> List<Text>? {
+// Returns where the path ends, or none if it's broken, loops or leaves the tree. `who` has the bits
+// of a mode that apply to the reader, who may be stopped at a folder.
+pub fn Model.reach(
+  self,
+  folder: [Text],
+  path: Str,
+  depth: Int = 0,
+  who: Int? = none,
+) -> List<Text>? {
   if depth > 12 or path.starts_with("/") { return none }
 
   var at = copy folder
   for name in split(path) {
     if @nodes.get(at) is some(:file(_)) { return none }
+    if who is some(bits) and name != "" and (@mode(at) & bits & 0o111) == 0 { return none }
     if name == ".." {
       _ = try at.pop()
     } else if name != "." and name != "" {
       next = at + [name]
       at = if (try @nodes.get(next)) is :link(text) {
-        try @reach(at, text, depth + 1)
+        try @reach(at, text, depth + 1, who)
       } else {
         next
       }
@@ -48,6 +58,15 @@ pub fn Model.view(self, path: [Text], above: [List<Text>] = []) -> Text? {
   }
 
   "({listing})"
+}
+
+// Returns the rights to read and to run that someone has, for each path at or below this one.
+// Following links from there has to end.
+pub fn Model.rights(self, path: [Text], who: Int) -> List<(Text, Int)> {
+  at = @reach([], path.join("/"), who: who) else return []
+  var rights: List<(Text, Int)> = [(path.join("/"), @mode(at) & who & 0o555)]
+  for name in @names_in(at) { rights.append(@rights(copy path + [name], who)) }
+  rights
 }
 
 // Replaces what's at the path, with all that's below it.
@@ -130,4 +149,15 @@ pub fn flatten(edit rng: random.Rng, healthy: Model) -> Model {
   }
 
   damaged
+}
+
+// Most stay as they are, or hardly any copy could be linked.
+pub fn with_random_modes(edit rng: random.Rng, take model: Model) -> Model {
+  for path in model.nodes.keys() {
+    if rng.below(4) == 0 {
+      model.modes[path.join("/")] = pick(edit rng, [0o700, 0o750, 0o711, 0o744, 0o644, 0o555])
+    }
+  }
+
+  model
 }

@@ -1,7 +1,7 @@
 // Checks the rules in NOTES.md on random trees, by carrying out each plan in a separate model.
 import random
 import ./findings { Link, Plan }
-import ./model { Model, flatten, random_tree, split }
+import ./model { Model, flatten, random_tree, split, with_random_modes }
 import ./planner
 import ./sketch { tree_of }
 
@@ -12,15 +12,23 @@ const telling_names: List<Text> = [
 const plain_names: List<Text> = ["a", "b", "c", "d1", "e.1"]
 
 fn plan_for(damaged: Model, older: Model) -> Plan {
-  planner.plan(tree_of(damaged.lines()), tree_of(older.lines()))
+  planner.plan(tree_of(damaged.lines(), damaged.modes), tree_of(older.lines()))
 }
 
 fn is_sound(within: Model, path: [Text]) -> Bool {
   within.reach([], path.join("/")) is not none and within.view(path) is not none
 }
 
+fn check_rights(before: Model, path: [Text], after: Model) {
+  for who in [0o700, 0o070, 0o007] {
+    left = Map.of_pairs(after.rights(path, who))
+    for (below, had) in before.rights(path, who) { expect (had & ~(left.get(below) else 0)) == 0 }
+  }
+}
+
 fn check_step(before: Model, link: Link, after: Model) {
   if link.damage is :path_file(text) { expect before.nodes.get(split(link.path)) == :file(text) }
+  if link.damage is not :path_file(_) { check_rights(before, split(link.path), after) }
 
   for path, _ in before.nodes {
     if before.reach([], path.join("/")) is none { continue }
@@ -51,6 +59,13 @@ test "no plan changes what a reader sees, loops or leaves the tree" (seed: u64) 
     repaired = carry_out(plan_for(damaged, older), damaged)
     expect plan_for(repaired, older).links.is_empty()
   }
+}
+
+test "whatever the modes, nobody loses the right to read or run a copy" (seed: u64) {
+  var rng = random.new(seed)
+  healthy = with_sound_links(random_tree(edit rng, telling_names))
+  damaged = with_random_modes(edit rng, flatten(edit rng, healthy))
+  _ = carry_out(plan_for(damaged, healthy), damaged)
 }
 
 test "without a version or an older release, no duplicate becomes a link" (seed: u64) {

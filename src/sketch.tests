@@ -18,17 +18,19 @@ fn parse(line: Str) -> (Str, Kind) {
   }
 }
 
-pub fn tree_of(lines: [Text]) -> Tree {
+// An entry whose path isn't in `modes` has 755.
+pub fn tree_of(lines: [Text], modes: Map<Text, Int> = Map()) -> Tree {
   var made = Tree.new()
   for line in lines {
     (path, kind) = parse(line)
     names = path.split('/').list()
     var folder = root
-    for name in names[..names.size - 1] {
-      folder = made.child(folder, name) else made.add(folder, name, :folder, 0o755)
+    for depth, name in names[..names.size - 1] {
+      mode = modes.get(names[..=depth].join("/")) else 0o755
+      folder = made.child(folder, name) else made.add(folder, name, :folder, mode)
     }
 
-    _ = made.add(folder, names[names.size - 1], kind, 0o755)
+    _ = made.add(folder, names[names.size - 1], kind, modes.get(path) else 0o755)
   }
 
   made
