@@ -3,8 +3,9 @@
 // so making them in order is safe at every point.
 import ./contents { Contents }
 import ./findings { Damage, Link, Obstacle, Reason }
+import ./names
 import ./permissions
-import ./tree { End, File, Id, Tree, is_path_to, root }
+import ./tree { End, File, Id, Route, Tree, is_path_to, root }
 
 pub type Draft {
   pub readonly tree: Tree,
@@ -26,7 +27,33 @@ pub fn Draft.new(take scanned: Tree) -> Draft {
 }
 
 fn Draft.note_route(edit self, link: Id) {
-  for passed in @tree.follow(link).passed { @users.get_or_insert(passed, Set()).add(link) }
+  route = @tree.follow(link)
+  for passed in route.passed + folders_on_the_way_back(@tree, route) {
+    @users.get_or_insert(passed, Set()).add(link)
+  }
+}
+
+// A link that leaves the tree may come back, as /build/tree/a/../y does, and where that ends
+// depends on whether `a` is a link. The tree's own path isn't known here, so any part could be the
+// way in.
+fn folders_on_the_way_back(within: Tree, route: Route) -> List<Id> {
+  if route.end != :outside { return [] }
+
+  var paths = List<List<Text>>()
+  for id in route.passed {
+    if within.entries[id].kind is :link(text) { paths.push(names.path_parts(text)) }
+  }
+
+  if not paths.any(parts => names.doubles_back(parts)) { return [] }
+
+  var passed = List<Id>()
+  for parts in paths {
+    for start in 0..parts.size {
+      passed.append(within.resolve(root, parts[start..].join("/")).passed)
+    }
+  }
+
+  passed.filter(id => within.is_folder(id))
 }
 
 fn Draft.users_of(self, id: Id) -> List<User> {

@@ -36,6 +36,13 @@ test "links into a duplicate branch have to reach the same bytes afterward" {
   expect propose_copy(sample) == :would_disturb("l")
 }
 
+test "so do links that leave the tree and come back" {
+  lines: List<Text> = ["a/x = 1", "c/d/x = 1", "b -> c/d", "y = 2", "c/y = 3", "back -> /t/a"]
+  doubling = each("../t/a/../y", "/build/t/a/../y", "back/../y")
+  expect propose_copy(tree_of(lines + ["l -> {doubling}"])) == :would_disturb("l")
+  expect propose_copy(tree_of(lines + ["l -> {each("/build/t/a/x", "/usr/lib/../y")}"])) is none
+}
+
 test "a link isn't made if it takes another past forty hops" {
   var sample = tree_of(["a = x", "b = x", "1 -> a"])
   for n in 2..=39 { _ = sample.add(root, "{n}", :link("{n - 1}"), 0o777) }
