@@ -161,3 +161,22 @@ pub fn with_random_modes(edit rng: random.Rng, take model: Model) -> Model {
 
   model
 }
+
+pub fn is_sound(within: Model, path: [Text]) -> Bool {
+  within.reach([], path.join("/")) is not none and within.view(path) is not none
+}
+
+// Removes the links that no repair may make, and so can't be expected back.
+pub fn with_sound_links(take within: Model) -> Model {
+  loop {
+    unsound = within.nodes.filter_map((path, node) => match node {
+      :link(text)
+        if not is_sound(within, path) or text.trim_chars(ascii_set("./")).contains("..") =>
+          some(path)
+      else => none
+    })
+
+    if unsound.is_empty() { return within }
+    within.nodes.retain((path, _) => not unsound.has(path))
+  }
+}

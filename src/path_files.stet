@@ -41,6 +41,7 @@ fn Pointer.link_text(self) -> Text {
 // That its path leads somewhere isn't enough, or a file VERSION would become a link to 3.12.
 fn Pointer.reason(self, name: Str, precedent: Precedent?) -> Reason? {
   if precedent is some(:link(path, text))
+      and text.starts_with("/") == @path.starts_with("/")
       and names.path_parts(text).map(part => names.shape(part))
         == @parts.map(part => names.shape(part)) {
     return :older_link(path, text)

@@ -211,6 +211,12 @@ test "an older link isn't rebuilt over other bytes, out of the tree or in a loop
   expect made.doubts[0].clues == [:suggests(:older_link("a", "b")), :differs("b")]
 }
 
+test "an older link that was absolute says nothing for a relative path" {
+  made = plan_with_older(["note = bin", "bin/x = 1"], ["note -> /bin"])
+  expect made.links.is_empty()
+  expect doubts(made) == [("note", :path_only)]
+}
+
 test "what was real in the older release isn't linked" {
   lines: List<Text> = ["a.so = A", "a.so.1 = A", "d/up = ../x", "x = X", "y = X", "VERSION = d"]
   made = plan_with_older(lines, lines)

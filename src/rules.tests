@@ -1,7 +1,7 @@
 // Checks the rules in NOTES.md on random trees, by carrying out each plan in a separate model.
 import random
 import ./findings { Link, Plan }
-import ./model { Model, flatten, random_tree, split, with_random_modes }
+import ./model { Model, flatten, is_sound, random_tree, split, with_random_modes, with_sound_links }
 import ./planner
 import ./sketch { tree_of }
 
@@ -13,10 +13,6 @@ const plain_names: List<Text> = ["a", "b", "c", "d1", "e.1"]
 
 fn plan_for(damaged: Model, older: Model) -> Plan {
   planner.plan(tree_of(damaged.lines(), damaged.modes), tree_of(older.lines()))
-}
-
-fn is_sound(within: Model, path: [Text]) -> Bool {
-  within.reach([], path.join("/")) is not none and within.view(path) is not none
 }
 
 fn check_rights(before: Model, path: [Text], after: Model) {
@@ -73,21 +69,6 @@ test "without a version or an older release, no duplicate becomes a link" (seed:
   healthy = random_tree(edit rng, plain_names)
   expect plan_for(flatten(edit rng, healthy), Model {}).links
     .all(link => link.damage is :path_file(_))
-}
-
-// Removes the links that no repair may make, and so can't be expected back.
-fn with_sound_links(take within: Model) -> Model {
-  loop {
-    unsound = within.nodes.filter_map((path, node) => match node {
-      :link(text)
-        if not is_sound(within, path) or text.trim_chars(ascii_set("./")).contains("..") =>
-          some(path)
-      else => none
-    })
-
-    if unsound.is_empty() { return within }
-    within.nodes.retain((path, _) => not unsound.has(path))
-  }
 }
 
 test "given the tree as it was, every sound link comes back" (seed: u64) {
