@@ -31,8 +31,9 @@
   with it.
 - Rebuilt links are relative. A path file is doubtful if its path is absolute, climbs above the
   tree even to come back, or doubles back as `a/../b` does.
-- A duplicate branch stays if a link that leaves the tree might come back into it and climb out
-  again, as `/build/tree/a/../y` does. Links outside the tree aren't looked at.
+- A link that leaves the tree is assumed to come back wherever the end of its path fits. So
+  `/build/tree/a/../y` keeps the branch `a` from being replaced, and `b/y -> /build/tree/a` makes
+  `a/x -> ../b` a loop. Links outside the tree aren't looked at.
 - Following more than 40 links counts as a loop, as it does for Linux.
 - Path files are rebuilt before copies are compared, so one inside a duplicate branch is reported
   as well as the branch.

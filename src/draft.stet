@@ -33,27 +33,10 @@ fn Draft.note_route(edit self, link: Id) {
   }
 }
 
-// A link that leaves the tree may come back, as /build/tree/a/../y does, and where that ends
-// depends on whether `a` is a link. The tree's own path isn't known here, so any part could be the
-// way in.
+// Where /build/tree/a/../y ends depends on whether `a` is a link.
 fn folders_on_the_way_back(within: Tree, route: Route) -> List<Id> {
-  if route.end != :outside { return [] }
-
-  var paths = List<List<Text>>()
-  for id in route.passed {
-    if within.entries[id].kind is :link(text) { paths.push(names.path_parts(text)) }
-  }
-
-  if not paths.any(parts => names.doubles_back(parts)) { return [] }
-
-  var passed = List<Id>()
-  for parts in paths {
-    for start in 0..parts.size {
-      passed.append(within.resolve(root, parts[start..].join("/")).passed)
-    }
-  }
-
-  passed.filter(id => within.is_folder(id))
+  if not names.doubles_back(route.beyond) { return [] }
+  within.ways_back(route).flat_map(way => way.passed).filter(id => within.is_folder(id))
 }
 
 fn Draft.users_of(self, id: Id) -> List<User> {

@@ -152,6 +152,14 @@ test "the link that would close a cycle of folders is left out" {
   expect doubts(revived) == [("a/x", :would_loop)]
 }
 
+test "so is one that would close it through a link that leaves the tree and comes back" {
+  back = each("/build/t/a", "../../t/a", "../out/a", "/build/t/alias")
+  made = plan_for(["a/x = ../b", "b/y -> {back}", "out -> /build/t", "alias -> /build/t/a"])
+  expect made.links.is_empty()
+  expect doubts(made) == [("a/x", :would_loop)]
+  expect links(plan_for(["a/x = ../b", "b/y -> /usr/lib"])) == ["a/x -> ../b"]
+}
+
 test "two files with the same broken path aren't copies of each other" {
   made = plan_for(["liba.so = liba.so.3.1", "liba.so.3 = liba.so.3.1"])
   expect made.links.is_empty()

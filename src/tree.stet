@@ -1,4 +1,5 @@
 // A file tree in memory, in which paths are resolved as Linux resolves them.
+import ./names
 
 // An entry's position in its tree. A folder always comes before what's in it.
 pub type Id = Size
@@ -25,7 +26,8 @@ pub data Entry { name: Text, parent: Id, kind: Kind, mode: Int, children: Map<Te
 pub type End = found(Id) | missing | outside | looped | opaque
 
 // `passed` has each entry that was looked up on the way, and `hops` counts the links among them.
-pub data Route { end: End, passed: List<Id>, hops: Int }
+// If it ends outside, `beyond` has the names that were still to follow.
+pub data Route { end: End, passed: List<Id>, hops: Int, beyond: List<Text> = [] }
 
 pub type Tree { pub readonly entries: List<Entry> }
   // It's really a tree, so going up from a child leads back to the folder that lists it.
@@ -126,11 +128,11 @@ pub spec fn Tree.end_inside(self, folder: Id, path: Str) -> Id? {
 }
 
 // The name to take next is the last.
-spec fn Tree.end_after(self, at: Id, names: [[u8]], hops: Int) -> Id? {
-  decreases (max(max_hops - hops, 0), names.size)
+spec fn Tree.end_after(self, at: Id, pending: [[u8]], hops: Int) -> Id? {
+  decreases (max(max_hops - hops, 0), pending.size)
 
-  name = names.last() else return at
-  rest = names[..names.size - 1]
+  name = pending.last() else return at
+  rest = pending[..pending.size - 1]
   entry = try @entries.get(at)
   if entry.kind is not :folder { return none }
   if name == "" or name == "." { return @end_after(at, rest, hops) }
@@ -157,16 +159,21 @@ pub fn Tree.resolve(self, folder: Id, path: Str) -> Route {
   }
 
   var passed = List<Id>(), hops = 0, at = folder
-  if path.starts_with("/") { return Route { end: :outside, passed, hops } }
-
   var pending = path.split('/').list().reversed()
+  if path.starts_with("/") {
+    return Route { end: :outside, passed, hops, beyond: names_left(pending) }
+  }
+
   while pending.pop() is some(name) {
     invariant 0 <= hops <= max_hops and @end_after(at, pending, hops) == @end_inside(folder, path)
 
     if not @is_folder(at) { return Route { end: :missing, passed, hops } }
     if name == "" or name == "." { continue }
     if name == ".." {
-      if at == root { return Route { end: :outside, passed, hops } }
+      if at == root {
+        return Route { end: :outside, passed, hops, beyond: names_left(pending) }
+      }
+
       at = @parent(at)
       continue
     }
@@ -179,13 +186,34 @@ pub fn Tree.resolve(self, folder: Id, path: Str) -> Route {
       :link(text) => {
         hops += 1
         if hops > max_hops { return Route { end: :looped, passed, hops } }
-        if text.starts_with("/") { return Route { end: :outside, passed, hops } }
         pending.append(text.split('/').list().reversed())
+        if text.starts_with("/") {
+          return Route { end: :outside, passed, hops, beyond: names_left(pending) }
+        }
       }
     }
   }
 
   Route { end: :found(at), passed, hops }
+}
+
+fn names_left(pending: [Str]) -> List<Text> { names.path_parts(pending.reversed().join("/")) }
+
+// A path that leaves the tree may come back, as /build/tree/a does. The tree's own path isn't known
+// here, so this tries each name as the first one inside.
+pub fn Tree.ways_back(self, route: Route) -> List<Route> {
+  var ways = List<Route>()
+  var exits: List<List<Text>> = [route.beyond]
+  for _ in 0..max_hops {
+    beyond = exits.pop() else break
+    for start in 0..beyond.size {
+      way = @resolve(root, beyond[start..].join("/"))
+      if way.end == :outside and way.hops > 0 { exits.push(way.beyond) }
+      ways.push(way)
+    }
+  }
+
+  ways
 }
 
 // What opening the entry would reach, if the way there stays in the tree.
@@ -215,14 +243,17 @@ pub spec fn Tree.is_step(self, from: Id, to: Id) -> Bool {
   }
 }
 
-// Returns where a walk that follows links goes next.
+// Returns where a walk that follows links may go next.
 fn Tree.successors(self, id: Id) -> List<Id> {
   claim every next: Id {
     if @is_step(id, next) { result.has(next) }
   }
 
   if @entries[id].kind is not :link(_) { return @children(id) }
-  if @follow(id).end is :found(target) { [target] } else { [] }
+
+  route = @follow(id)
+  if route.end is :found(target) { return [target] }
+  @ways_back(route).filter_map(way => if way.end is :found(end) { some(end) } else { none })
 }
 
 // `order` has each entry after all that it leads to, apart from those that lead back to it.
