@@ -51,6 +51,11 @@ fn preview(path: Path, older: Tree) -> Plan {
 }
 
 fn rebuild(path: Path, older: Tree) -> Plan {
+  // The links that are made are the planner's, so its claims are about them.
+  claim before repair.make_links(_, links) {
+    last planner.plan(_, _) returned planned and links == planned.links
+  }
+
   // What was set aside is only removed without another look once its repair is committed.
   claim before repair.finish(_, links) {
     last repair.make_links(_, made) returned _ and made == links

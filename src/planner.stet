@@ -13,6 +13,9 @@ pub fn plan(take scanned: Tree, older: Tree) -> Plan {
   // Matching contents alone never justify a link.
   claim evidence.are_justified(result.links, scanned.names(), Precedents.of(scanned, older))
 
+  // No link joins the plan without the draft's checks.
+  claim never uses Draft.record except [Draft.link_copy, Draft.link_path_file]
+
   precedents = Precedents.of(scanned, older)
   var draft = Draft.new(scanned)
   var doubts = path_files.link_all(edit draft, precedents)
