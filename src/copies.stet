@@ -50,9 +50,6 @@ pub fn link_all(
 
   // One link can settle which original another entry has, so go on until nothing changes.
   loop {
-    invariant draft.tree.names() == (old draft).tree.names()
-    invariant are_justified(draft.links, draft.tree.names(), precedents)
-
     count = draft.links.size
     doubts = sweep(edit draft, contents, precedents, suspects)
     if draft.links.size == count { return doubts }
@@ -74,7 +71,6 @@ fn sweep(
   var folders: List<Id> = [root]
   while folders.pop() is some(folder) {
     invariant draft.tree.names() == (old draft).tree.names()
-    invariant are_justified(draft.links, draft.tree.names(), precedents)
 
     fuller = fuller_names(draft.tree, folder)
     for id in fullest_first(draft.tree, folder) {

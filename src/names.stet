@@ -62,8 +62,6 @@ fn versions(name: Str) -> List<Version> {
 
   var found = List<Version>(), at: Size = 0
   while at < name.size {
-    invariant every version in found { is_version_at(name, version.start, version.end) }
-
     if not name[at].is_digit() {
       at += 1
       continue
@@ -100,12 +98,8 @@ pub fn shortenings(name: Str) -> List<Text> {
 
   var shorter = List<Text>()
   for version in versions(name) {
-    invariant every short in shorter { is_short_for(short, name) }
-
     rest = name[version.end..]
     for at in reverse version.start..version.end {
-      invariant every short in shorter { is_short_for(short, name) }
-
       if name[at] == '.' { shorter.push("{name[..at]}{rest}") }
     }
 

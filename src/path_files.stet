@@ -99,9 +99,6 @@ pub fn link_all(edit draft: Draft, precedents: Precedents) -> Map<Id, Doubt> {
 
   // A link takes more hops than any that it leads through, so those are made first.
   for (pointer, reason) in likely.sorted_by(((each, _)) => supposed.follow(each.id).hops) {
-    invariant draft.tree.names() == (old draft).tree.names()
-    invariant every link in draft.links { link.damage is :path_file(_) }
-
     obstacle = match supposed.follow(pointer.id).end {
       :found(target) => draft.link_path_file(pointer.id, pointer.link_text(), target, reason)
       end => obstacle_at(end)

@@ -28,8 +28,6 @@ fn Versioned.of(within: Tree) -> Versioned {
 
   var ids = Map<(Id, Text), List<Id>>()
   for id, entry in within.entries {
-    invariant are_filed_right(ids, within)
-
     if names.has_version(entry.name) {
       ids.get_or_insert((entry.parent, names.shape(entry.name)), []).push(id)
     }

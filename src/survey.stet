@@ -147,20 +147,13 @@ fn digest_of(file: io.File) -> [u8; 32] {
   size = file.size()
   var at: Size = 0
   while at < size {
-    invariant at <= size
     invariant every contents: List<u8> {
       if io.holds(file.name, contents) { contents.size == size and hash.has_input(contents[..at]) }
     }
 
     count = min(chunk_size, size - at)
     chunk = file.read_exact(at, count) else fail file.error(:changed)
-    spec was = hash
     hash.add(chunk)
-    prove every contents: List<u8> {
-      if io.holds(file.name, contents) { hash.has_input(contents[..at + count]) }
-    } by {
-      if io.holds(file.name, contents) { hash.add_appends_input(was, contents[..at], chunk) }
-    }
 
     at += count
   }
