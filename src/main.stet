@@ -57,6 +57,7 @@ fn rebuild(path: Path, older: Tree) -> Plan {
   }
 
   // What was set aside is only removed without another look once its repair is committed.
+  claim never uses repair.discard except [repair.settle, repair.finish]
   claim before repair.finish(_, links) {
     last repair.make_links(_, made) returned _ and made == links
   }

@@ -45,6 +45,7 @@ fn swaps_for(links: [Link]) -> List<Swap> {
 // Call `finish` next if it succeeds, and `settle` if it fails.
 pub fn make_links(site: Site, links: [Link]) {
   claim never uses files except [files.read, prepare, set_aside, commit]
+  claim if succeeds { commit returned _ }
   claim before set_aside(_, replaced, _) {
     last confirm.is_replaceable(_, checked, moves, route) returned true
       and checked == replaced

@@ -122,14 +122,14 @@ pub fn Tree.link_text(self, link: Id, target: Id) -> Text {
 }
 
 // Where a path leads from a folder, if every step of the way is in the tree. So there's no answer
-// if it or a link on the way is absolute, climbs above the root or takes too many hops.
+// if it or a link on the way is absolute, climbs above the root or follows over 40 links.
 pub spec fn Tree.end_inside(self, folder: Id, path: Str) -> Id? {
   if path.starts_with("/") { none } else { @end_after(folder, path.parts('/').reversed(), 0) }
 }
 
 // The name to take next is the last.
 spec fn Tree.end_after(self, at: Id, pending: [[u8]], hops: Int) -> Id? {
-  decreases (max(max_hops - hops, 0), pending.size)
+  decreases (max(40 - hops, 0), pending.size)
 
   name = pending.last() else return at
   rest = pending[..pending.size - 1]
@@ -145,7 +145,7 @@ spec fn Tree.end_after(self, at: Id, pending: [[u8]], hops: Int) -> Id? {
   next = try entry.children.get(name)
   match (try @entries.get(next)).kind {
     :file(_) | :folder => @end_after(next, rest, hops)
-    :link(text) if hops < max_hops and not text.starts_with("/") =>
+    :link(text) if hops < 40 and not text.starts_with("/") =>
       @end_after(at, rest + text.parts('/').reversed(), hops + 1)
     else => none
   }
