@@ -8,6 +8,9 @@
   It counts as a loop here, so `include/blas -> .` is listed as doubtful and isn't rebuilt.
 - **Which wins when the names say "link" and the older release had a real file there?** Neither.
   The case is listed as doubtful.
+- **What if an original is edited after a repair was committed, but before it was cleared away?**
+  The next run can't tell that from a forged journal. So it keeps the old copy and asks the user to
+  remove it, though an uninterrupted repair would have done so.
 
 ## Rules that must always hold
 1. A duplicate becomes a link only if the link leads to exactly the same bytes.
