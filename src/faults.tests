@@ -88,6 +88,17 @@ test "an entry that an earlier run put back without a sync survives a power cut"
   })
 }
 
+test "an original that wasn't on the disk yet survives a power cut after the repair"
+    with scenarios {
+  scenarios.run(main.main, autostart: false, () => {
+    make_tree("t", ["a.so = A"])
+    main_host().run_function(() => io.save("t/a.so.1", "A", durable: false))
+    expect run_command("t").exit_code == 0
+    main_host().edit_disk(disk => disk.restart(0))
+    expect list_tree("t") == ["a.so -> a.so.1", "a.so.1 = A"]
+  })
+}
+
 test "two runs at once act as if one came after the other" with scenarios {
   set_time_limit(120s)
   with_damaged_tree(true, () => check_concurrent(each("t", "t -n"), "t"))
