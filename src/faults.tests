@@ -4,7 +4,7 @@ import io
 import sim
 import system
 import server/scenarios { check_concurrent, main_host, power_loss, remove_file, run_command }
-import ./machine { list_tree, make_tree }
+import ./machine { add_unsynced, list_tree, make_tree }
 import ./main
 import ./places { Site }
 import ./repair
@@ -96,6 +96,41 @@ test "an original that wasn't on the disk yet survives a power cut after the rep
     expect run_command("t").exit_code == 0
     main_host().edit_disk(disk => disk.restart(0))
     expect list_tree("t") == ["a.so -> a.so.1", "a.so.1 = A"]
+  })
+}
+
+// What the copies a.so and v give way to, directly or through other links.
+const originals: List<Text> = [
+  "a.so.1 -> d/a",
+  "d/a = A",
+  "e/g = G",
+  "v-1.2/g -> ../e/g",
+  "v-1.2/s/f = F",
+]
+
+test "whatever a new link relies on is on the disk before the copy goes" with scenarios {
+  set_time_limit(120s)
+  scenarios.run(main.main, autostart: false, () => {
+    recent = originals[each(0..originals.size)]
+    journal = `{"swaps":[{"path":"a.so","text":"a.so.1"},{"path":"v","text":"v-1.2"}]}`
+    copies: List<Text> = if each(true, false) {
+      ["a.so = A", "v/g = G", "v/s/f = F"]
+    } else {
+      [
+        ".relink-work/committed = {journal}",
+        ".relink-work/0/a.so = A",
+        ".relink-work/1/v/g = G",
+        ".relink-work/1/v/s/f = F",
+        "a.so -> a.so.1",
+        "v -> v-1.2",
+      ]
+    }
+
+    make_tree("t", copies + originals.filter(line => line != recent))
+    add_unsynced("t", recent)
+    expect run_command("t").exit_code == 0
+    main_host().edit_disk(disk => disk.restart(each(0..4)))
+    expect list_tree("t").sorted() == (originals + ["a.so -> a.so.1", "v -> v-1.2"]).sorted()
   })
 }
 

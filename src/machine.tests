@@ -12,15 +12,20 @@ pub fn make_tree(name: Str, lines: [Text]) {
   })
 }
 
+// Adds an entry as `cp` or `ln` would, so that a power cut may take it away again.
+pub fn add_unsynced(name: Str, line: Str) {
+  main_host().run_function(() => add_entry(io.Folder.open_to_edit("./{name}"), line))
+}
+
 fn add_entry(top: io.Folder, line: Str) {
   (link, target) = line.cut_text(" -> ")
   (path, text) = link.cut_text(" = ")
-  if path.cut_last('/') is (folder, some(_)) { top.make_folders(folder) }
+  if path.cut_last('/') is (folder, some(_)) { top.make_folders(folder, durable: false) }
   if target is some(to) {
     file_details.make_symlink(system.any_path(to), system.any_path(top.name_of(path)))
   }
 
-  if text is some(bytes) { top.save(path, bytes) }
+  if text is some(bytes) { top.save(path, bytes, durable: false) }
 }
 
 // Lists every file, link and empty folder, sorted by path.

@@ -42,10 +42,15 @@ fn swaps_for(links: [Link]) -> List<Swap> {
   links.map(link => Swap { path: link.path, text: link.text })
 }
 
+// An original may have been written just before this run. Until it's on the disk, with all that's
+// on the way to it, its copy is the only one that a power cut would leave.
+spec fn was_tree_synced() -> Bool { any io.Folder.sync_tree(_, path) returned _ { path == "" } }
+
 // Call `finish` next if it succeeds, and `settle` if it fails.
 pub fn make_links(site: Site, links: [Link]) {
   claim never uses files except [files.read, prepare, set_aside, commit]
   claim if succeeds { commit returned _ }
+  claim before set_aside(_, _, _) { was_tree_synced() }
   claim before set_aside(_, replaced, _) {
     last confirm.is_replaceable(_, checked, moves, route) returned true
       and checked == replaced
@@ -131,6 +136,7 @@ pub fn settle(site: Site) -> Settled {
     last is_spare(_, _, checked) returned true and checked == slot
   }
 
+  claim before discard(_, _) { was_tree_synced() }
   claim never uses io.Folder.remove_tree except [discard]
 
   if not is_unsettled(site.top) {
