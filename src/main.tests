@@ -34,6 +34,19 @@ test "version control's files are left out" with scenarios {
   })
 }
 
+const overlay_file_system = 0x794c7630
+
+test "nor do they have to be readable, where a sync goes through every folder" with scenarios {
+  with_tree([".git/objects/x = 1", "a.so = A", "a.so.1 = A"], () => {
+    main_host().edit_disk(disk => {
+      disk.file_system = overlay_file_system
+      disk.denied = ["t/.git/objects"]
+    })
+
+    expect run_command("t").exit_code == 0
+  })
+}
+
 test "a name can't forge a line of the report" with scenarios {
   with_tree(["a = x", "b\nlinked c = x"], () => {
     expect run_command("t").stdout.lines().size == 3

@@ -16,6 +16,7 @@ import ./confirm
 import ./findings { Link }
 import ./path_files
 import ./places { Moves, Site, folder_of, work_folder }
+import ./survey
 
 const journal = "{work_folder}/journal"
 const committed_journal = "{work_folder}/committed"
@@ -42,15 +43,11 @@ fn swaps_for(links: [Link]) -> List<Swap> {
   links.map(link => Swap { path: link.path, text: link.text })
 }
 
-// An original may have been written just before this run. Until it's on the disk, with all that's
-// on the way to it, its copy is the only one that a power cut would leave.
-spec fn was_tree_synced() -> Bool { any io.Folder.sync_tree(_, path) returned _ { path == "" } }
-
 // Call `finish` next if it succeeds, and `settle` if it fails.
 pub fn make_links(site: Site, links: [Link]) {
-  claim never uses files except [files.read, prepare, set_aside, commit]
+  claim never uses files except [files.read, sync_originals, prepare, set_aside, commit]
   claim if succeeds { commit returned _ }
-  claim before set_aside(_, _, _) { was_tree_synced() }
+  claim before set_aside(_, _, _) { sync_originals returned _ }
   claim before set_aside(_, replaced, _) {
     last confirm.is_replaceable(_, checked, moves, route) returned true
       and checked == replaced
@@ -62,6 +59,7 @@ pub fn make_links(site: Site, links: [Link]) {
     last confirm_all(_, confirmed) returned _ and confirmed == links
   }
 
+  sync_originals(site.top)
   prepare(site.top, links)
   for number, link in links {
     if not confirm.is_replaceable(site, link, Moves {}, route_of(link)) {
@@ -75,6 +73,34 @@ pub fn make_links(site: Site, links: [Link]) {
   // between a check and its swap.
   confirm_all(site, links)
   commit(site.top)
+}
+
+// An original may have been written just before this run. Until it's on the disk, with all that's
+// on the way to it, its copy is the only one that a power cut would leave. `sync_tree` won't do,
+// since it goes into .git and other disks, and fails if it can't.
+fn sync_originals(top: io.Folder) {
+  claim never uses files except [files.read, io.Folder.sync_all]
+  claim if succeeds {
+    any survey.layout(_) returned found {
+      any io.Folder.sync_all(_, synced) returned _ {
+        every id in 0..found.entries.size {
+          if found.is_real(id) { synced.has(found.path(id)) }
+        }
+      }
+    }
+  }
+
+  found = survey.layout(top)
+  var paths = List<Text>()
+  for id in 0..found.entries.size {
+    invariant every earlier in 0..id {
+      if found.is_real(earlier) { paths.has(found.path(earlier)) }
+    }
+
+    if found.is_real(id) { paths.push(found.path(id)) }
+  }
+
+  top.sync_all(paths)
 }
 
 fn prepare(top: io.Folder, links: [Link]) {
@@ -136,7 +162,7 @@ pub fn settle(site: Site) -> Settled {
     last is_spare(_, _, checked) returned true and checked == slot
   }
 
-  claim before discard(_, _) { was_tree_synced() }
+  claim before discard(_, _) { sync_originals returned _ or undo returned _ }
   claim never uses io.Folder.remove_tree except [discard]
 
   if not is_unsettled(site.top) {
@@ -148,6 +174,7 @@ pub fn settle(site: Site) -> Settled {
   if site.top.exists(committed_journal) {
     swaps = read_swaps(site.top, committed_journal)
     remove_old_name(site.top, swaps)
+    sync_originals(site.top)
     clear(site, swaps, committed_journal, are_confirmed: false)
     return :finished
   }
