@@ -268,3 +268,21 @@ test "branches that can't be compared aren't said to differ" {
   expect made.links.is_empty()
   expect made.doubts[0].clues == [:suggests(:shorter_than("v-1.0")), :incomparable("v-1.0")]
 }
+
+test "a copy of a file that only looks like a path isn't linked along that path" {
+  copied = plan_with_older(
+    ["sub/c.pth = ../data", "shared/c.pth = ../data", "data/x = 1"],
+    ["sub/c.pth -> ../shared/c.pth", "shared/c.pth = ../data", "data/x = 0"],
+  )
+  expect links(copied) == ["sub/c.pth -> ../shared/c.pth"]
+
+  // With two older versions, neither says what 3.1/VERSION was.
+  alias = plan_with_older(
+    ["latest = 3.1", "3.1/VERSION = 3.1"],
+    ["latest -> 3.0/VERSION", "3.0/VERSION = 3.0", "2.9/VERSION = 2.9"],
+  )
+  expect links(alias) == ["latest -> 3.1/VERSION"]
+
+  branch = plan_with_older(["latest/p = ../x", "v-1.0/p = ../x", "x = 1"], ["v-0.9/p = ../x"])
+  expect links(branch) == ["latest -> v-1.0"]
+}
