@@ -151,6 +151,18 @@ pub fn flatten(edit rng: random.Rng, healthy: Model) -> Model {
   damaged
 }
 
+// Gives some real files a text that a flattened link in their place could have.
+pub fn with_misleading_files(edit rng: random.Rng, healthy: Model, names: [Text]) -> Model {
+  var model = copy healthy
+  for path, node in healthy.nodes {
+    if node is :file(_) and rng.below(2) == 0 {
+      model.put(path, :file(pick(edit rng, ["", "../"]) + pick(edit rng, names)))
+    }
+  }
+
+  model
+}
+
 // Most stay as they are, or hardly any copy could be linked.
 pub fn with_random_modes(edit rng: random.Rng, take model: Model) -> Model {
   for path in model.nodes.keys() {

@@ -1,7 +1,10 @@
 // Checks the rules in NOTES.md on random trees, by carrying out each plan in a separate model.
 import random
 import ./findings { Link, Plan }
-import ./model { Model, flatten, is_sound, random_tree, split, with_random_modes, with_sound_links }
+import ./model {
+  Model, flatten, is_sound, random_tree, split, with_misleading_files, with_random_modes,
+  with_sound_links,
+}
 import ./planner
 import ./sketch { tree_of }
 
@@ -76,6 +79,26 @@ test "given the tree as it was, every sound link comes back" (seed: u64) {
   healthy = with_sound_links(random_tree(edit rng, telling_names))
   damaged = flatten(edit rng, healthy)
   expect carry_out(plan_for(damaged, healthy), damaged).lines() == healthy.lines()
+}
+
+// Some of the links are new since the older release, so there are only names to go by.
+fn without_some_links(edit rng: random.Rng, take release: Model) -> Model {
+  release.nodes.retain((_, node) => node is not :link(_) or rng.below(3) > 0)
+  with_sound_links(release)
+}
+
+test "a copy of a real file keeps its bytes, whatever they look like" (seed: u64) {
+  var rng = random.new(seed)
+  sound = with_sound_links(random_tree(edit rng, telling_names))
+  healthy = with_misleading_files(edit rng, sound, telling_names)
+  damaged = flatten(edit rng, healthy)
+  for older in [healthy, without_some_links(edit rng, healthy)] {
+    repaired = carry_out(plan_for(damaged, older), damaged)
+    for path, node in damaged.nodes {
+      is_path_file = healthy.nodes.get(path) is some(:link(text)) and node == :file(text)
+      if node is :file(_) and not is_path_file { expect repaired.view(path) == damaged.view(path) }
+    }
+  }
 }
 
 test "the random trees reach each kind of damage, and the dangerous cases" {
