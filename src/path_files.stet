@@ -25,18 +25,20 @@ pub fn holds_path(bytes: [u8], link_text: Str) -> Bool {
 fn without_line_ending(text: Str) -> Str { text.strip_suffix("\r\n") else text.trim_suffix("\n") }
 
 // A file that could be a path.
-data Pointer { id: Id, path: Text, parts: List<Text>, has_line_ending: Bool }
+data Pointer { id: Id, text: Text, path: Text, parts: List<Text> }
 
 fn pointer_at(within: Tree, id: Id) -> Pointer? {
   :file(file) = within.entries[id].kind else return none
   text = try file.text
   path = without_line_ending(text)
-  Pointer { id, path, parts: names.path_parts(path), has_line_ending: path.size < text.size }
+  Pointer { id, text, path, parts: names.path_parts(path) }
 }
 
 fn Pointer.link_text(self) -> Text {
   if @parts.is_empty() { "." } else { @parts.join("/") }
 }
+
+fn Pointer.suppose_link(self, edit within: Tree) { _ = within.replace_kind(@id, :link(@path)) }
 
 // That its path leads somewhere isn't enough, or a file VERSION would become a link to 3.12.
 fn Pointer.reason(self, name: Str, precedent: Precedent?) -> Reason? {
@@ -51,7 +53,7 @@ fn Pointer.reason(self, name: Str, precedent: Precedent?) -> Reason? {
   if names.shortenings(target).any(short => short == name) { return :shorter_than(target) }
 
   // People and scripts end a line, and a flattened link seldom does.
-  if @has_line_ending { return none }
+  if @path.size < @text.size { return none }
   if target == name and @parts.size > 1 { return :same_name }
   if names.is_alias(name) and names.has_version(target) { return :alias_for(target) }
   if @parts[0] == ".." { :climbs } else { none }
@@ -63,6 +65,33 @@ fn Pointer.doubt(self, within: Tree, obstacle: Obstacle, reason: Reason?) -> Dou
   Doubt { path: within.path(@id), obstacle, clues }
 }
 
+// The bytes of the files that could be paths but won't be rebuilt, and of those among them that the
+// older release had as real files.
+data OrdinaryTexts { all: Set<Text> = Set(), real: Set<Text> = Set() }
+
+// Whether it has an ordinary file's bytes, and isn't just the link that the older release had.
+fn Pointer.may_be_copy(self, reason: Reason, ordinary: OrdinaryTexts) -> Bool {
+  if reason is :older_link(_, text) and names.path_parts(text) == @parts { return false }
+  ordinary.all.has(@text)
+}
+
+// Whether the older release shows that these are a file's bytes, and not a link's text.
+fn Pointer.is_copy(
+  self,
+  within: Tree,
+  precedents: Precedents,
+  reason: Reason,
+  ordinary: OrdinaryTexts,
+) -> Bool {
+  if reason is not :older_link(_, _) and ordinary.real.has(@text) { return true }
+
+  some(:link(_, text)) = precedents.at(@id) else return false
+  precedents.targets(within, @id, text).any(target => {
+    :found(end) = within.follow(target.id).end else return false
+    end != @id and pointer_at(within, end)?.text == @text
+  })
+}
+
 // Links what it can, and returns the doubtful cases.
 pub fn link_all(edit draft: Draft, precedents: Precedents) -> Map<Id, Doubt> {
   proved require draft.links.is_empty()
@@ -71,9 +100,14 @@ pub fn link_all(edit draft: Draft, precedents: Precedents) -> Map<Id, Doubt> {
 
   var doubts = Map<Id, Doubt>()
   var likely = List<(Pointer, Reason)>(), unlikely = List<Pointer>()
+  var ordinary = OrdinaryTexts {}
   for id in 0..draft.tree.entries.size {
     pointer = pointer_at(draft.tree, id) else continue
-    match pointer.reason(draft.tree.name(id), precedents.at(id)) {
+    evidence = pointer.reason(draft.tree.name(id), precedents.at(id))
+    if precedents.was_real(id) { ordinary.real.add(pointer.text) }
+    if precedents.was_real(id) or evidence is none { ordinary.all.add(pointer.text) }
+
+    match evidence {
       none => if not precedents.was_real(id) { unlikely.push(pointer) }
       some(reason) if precedents.was_real(id) => {
         doubts[id] = pointer.doubt(draft.tree, :was_real, reason)
@@ -88,7 +122,22 @@ pub fn link_all(edit draft: Draft, precedents: Precedents) -> Map<Id, Doubt> {
 
   // Path files lead through one another, so see where each would end if all were links.
   var supposed = copy draft.tree
-  for (pointer, _) in likely { _ = supposed.replace_kind(pointer.id, :link(pointer.path)) }
+  for (pointer, reason) in likely {
+    if not pointer.may_be_copy(reason, ordinary) { pointer.suppose_link(edit supposed) }
+  }
+
+  // A copy of a file that looks like a path looks like one too.
+  var sure = List<(Pointer, Reason)>()
+  for (pointer, reason) in likely {
+    if pointer.may_be_copy(reason, ordinary)
+        and pointer.is_copy(supposed, precedents, reason, ordinary) {
+      unlikely.push(pointer)
+    } else {
+      sure.push((pointer, reason))
+    }
+  }
+
+  for (pointer, _) in sure { pointer.suppose_link(edit supposed) }
 
   for pointer in unlikely {
     end = supposed.resolve(supposed.parent(pointer.id), pointer.path).end
@@ -98,7 +147,7 @@ pub fn link_all(edit draft: Draft, precedents: Precedents) -> Map<Id, Doubt> {
   }
 
   // A link takes more hops than any that it leads through, so those are made first.
-  for (pointer, reason) in likely.sorted_by(((each, _)) => supposed.follow(each.id).hops) {
+  for (pointer, reason) in sure.sorted_by(((each, _)) => supposed.follow(each.id).hops) {
     obstacle = match supposed.follow(pointer.id).end {
       :found(target) => draft.link_path_file(pointer.id, pointer.link_text(), target, reason)
       end => obstacle_at(end)

@@ -286,3 +286,19 @@ test "a copy of a file that only looks like a path isn't linked along that path"
   branch = plan_with_older(["latest/p = ../x", "v-1.0/p = ../x", "x = 1"], ["v-0.9/p = ../x"])
   expect links(branch) == ["latest -> v-1.0"]
 }
+
+test "an ordinary file with a link's text doesn't overrule the older link, or a name on its own" {
+  lines: List<Text> = ["latest = 3.1", "VERSION = 3.1", "3.0/x = 0", "3.1/x = 1"]
+  older: List<Text> = ["latest -> 3.0", "VERSION = 3.0", "3.0/x = 0"]
+  expect links(plan_with_older(lines, older)) == ["latest -> 3.1"]
+  expect links(plan_for(lines)) == ["latest -> 3.1"]
+  expect doubts(plan_with_older(lines, older[1..])) == [("latest", :path_only)]
+}
+
+test "two path files with one text are both rebuilt, though one used to lead to the other" {
+  made = plan_with_older(
+    ["a.so = a.so.3.2", "a.so.3 = a.so.3.2", "a.so.3.2 = A"],
+    ["a.so -> a.so.3", "a.so.3 -> a.so.3.1", "a.so.3.1 = 0"],
+  )
+  expect links(made) == ["a.so -> a.so.3.2", "a.so.3 -> a.so.3.2"]
+}
