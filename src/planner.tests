@@ -302,3 +302,18 @@ test "two path files with one text are both rebuilt, though one used to lead to 
   )
   expect links(made) == ["a.so -> a.so.3.2", "a.so.3 -> a.so.3.2"]
 }
+
+test "a path that climbs out of a duplicate branch isn't read from the wrong place" {
+  made = plan_with_older(
+    ["b/up = ../x", "deep/a/up = ../x", "deep/x = right", "x = wrong"],
+    ["b -> deep/a", "deep/a/up -> ../x", "deep/x = 1", "x = 2"],
+  )
+  expect links(made) == ["deep/a/up -> ../x"]
+  expect made.doubts.map(doubt => doubt.path) == ["b", "b/up"]
+
+  copied = plan_with_older(
+    ["x = ../x", "a/up -> ../x", "deep/x = wrong", "deep/b/up = ../x"],
+    ["x = ../x", "a/up -> ../x", "deep/x = 1", "deep/b -> ../a"],
+  )
+  expect links(copied) == ["deep/b -> ../a"]
+}
