@@ -40,6 +40,10 @@ pub fn Model.reach(
   at
 }
 
+pub fn Model.is_file(self, path: [Text]) -> Bool {
+  @reach([], path.join("/")) is some(end) and @nodes.get(end) is some(:file(_))
+}
+
 pub fn Model.names_in(self, folder: [Text]) -> List<Text> {
   paths =
     @nodes.keys().filter(path => path.size == folder.size + 1 and path[..folder.size] == folder)
@@ -117,6 +121,27 @@ pub fn random_tree(edit rng: random.Rng, names: [Text]) -> Model {
   model
 }
 
+// Every folder has its own file x, so a path that's read from the wrong one still finds something.
+pub fn random_nest(edit rng: random.Rng) -> Model {
+  var model = Model {}
+  var folders: List<List<Text>> = [[]]
+  for n in 0..4 { folders.push(pick(edit rng, folders) + ["d{n}"]) }
+  for folder in folders[1..] { model.put(folder, :folder) }
+  for folder in folders { model.put(folder + ["x"], :file("in {folder}!")) }
+  for n in 0..5 {
+    folder = pick(edit rng, folders)
+    target = pick(edit rng, model.nodes.keys())
+    var common = 0
+    while common < min(folder.size, target.size - 1) and folder[common] == target[common] {
+      common += 1
+    }
+
+    model.put(folder + ["l{n}"], :link("../".repeat(folder.size - common) + target[common..].join("/")))
+  }
+
+  model
+}
+
 fn random_text(edit rng: random.Rng, folder: [Text], target: [Text], names: [Text]) -> Text {
   is_below = target.size > folder.size and target[..folder.size] == folder
   direct = if is_below {
@@ -146,6 +171,21 @@ pub fn flatten(edit rng: random.Rng, healthy: Model) -> Model {
       1 => damaged.put(path, :file(text))
       else => if healthy.view(path) is not none { damaged.put_copy(path, healthy, path) }
     }
+  }
+
+  damaged
+}
+
+// Does what an archiver does that goes into linked folders, and stores the text of any other link.
+pub fn flatten_by_kind(healthy: Model) -> Model {
+  var with_path_files = copy healthy
+  for path, node in healthy.nodes {
+    if node is :link(text) and healthy.is_file(path) { with_path_files.put(path, :file(text)) }
+  }
+
+  var damaged = copy with_path_files
+  for path, node in with_path_files.nodes {
+    if node is :link(_) { damaged.put_copy(path, with_path_files, path) }
   }
 
   damaged

@@ -2,8 +2,8 @@
 import random
 import ./findings { Link, Plan }
 import ./model {
-  Model, flatten, is_sound, random_tree, split, with_misleading_files, with_random_modes,
-  with_sound_links,
+  Model, flatten, flatten_by_kind, is_sound, random_nest, random_tree, split, with_misleading_files,
+  with_random_modes, with_sound_links,
 }
 import ./planner
 import ./sketch { tree_of }
@@ -97,6 +97,18 @@ test "a copy of a real file keeps its bytes, whatever they look like" (seed: u64
     for path, node in damaged.nodes {
       is_path_file = healthy.nodes.get(path) is some(:link(text)) and node == :file(text)
       if node is :file(_) and not is_path_file { expect repaired.view(path) == damaged.view(path) }
+    }
+  }
+}
+
+test "a path file leads where its link did, even in a duplicate branch" (seed: u64) {
+  var rng = random.new(seed)
+  healthy = with_sound_links(random_nest(edit rng))
+  damaged = flatten_by_kind(healthy)
+  repaired = carry_out(plan_for(damaged, healthy), damaged)
+  for path, node in damaged.nodes {
+    if node is :file(_) and repaired.view(path) != damaged.view(path) {
+      expect repaired.view(path) == healthy.view(path)
     }
   }
 }
