@@ -25,6 +25,7 @@ pub type Obstacle =
   | was_real
   | fewer_permissions
   | doubles_back
+  | climbs_out_of_branch
   | through_doubtful
   | would_loop
   | would_leave

@@ -136,7 +136,10 @@ pub fn random_nest(edit rng: random.Rng) -> Model {
       common += 1
     }
 
-    model.put(folder + ["l{n}"], :link("../".repeat(folder.size - common) + target[common..].join("/")))
+    model.put(
+      folder + ["l{n}"],
+      :link("../".repeat(folder.size - common) + target[common..].join("/")),
+    )
   }
 
   model

@@ -40,6 +40,10 @@ fn Pointer.link_text(self) -> Text {
 
 fn Pointer.suppose_link(self, edit within: Tree) { _ = within.replace_kind(@id, :link(@path)) }
 
+fn Pointer.climbed_elsewhere(self, within: Tree, precedents: Precedents) -> Bool {
+  precedents.climbed_elsewhere(within, within.parent(@id), @parts.count(name => name == ".."))
+}
+
 // That its path leads somewhere isn't enough, or a file VERSION would become a link to 3.12.
 fn Pointer.reason(self, name: Str, precedent: Precedent?) -> Reason? {
   if precedent is some(:link(path, text))
@@ -115,6 +119,9 @@ pub fn link_all(edit draft: Draft, precedents: Precedents) -> Map<Id, Doubt> {
       // Where a/.. leads depends on whether `a` was a link, which is just what has been lost.
       some(reason) if names.doubles_back(pointer.parts) => {
         doubts[id] = pointer.doubt(draft.tree, :doubles_back, reason)
+      }
+      some(reason) if pointer.climbed_elsewhere(draft.tree, precedents) => {
+        doubts[id] = pointer.doubt(draft.tree, :climbs_out_of_branch, reason)
       }
       some(reason) => likely.push((pointer, reason))
     }

@@ -317,3 +317,11 @@ test "a path that climbs out of a duplicate branch isn't read from the wrong pla
   )
   expect links(copied) == ["deep/b -> ../a"]
 }
+
+test "but it's rebuilt if it ends in the same place from the branch and from its original" {
+  made = plan_with_older(
+    ["c/b/up = ../../x", "deep/a/up = ../../x", "x = X"],
+    ["c/b -> ../deep/a", "deep/a/up -> ../../x", "x = 1"],
+  )
+  expect links(made).sorted() == ["c/b -> ../deep/a", "c/b/up -> ../../x", "deep/a/up -> ../../x"]
+}

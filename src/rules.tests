@@ -107,9 +107,11 @@ test "a path file leads where its link did, even in a duplicate branch" (seed: u
   damaged = flatten_by_kind(healthy)
   repaired = carry_out(plan_for(damaged, healthy), damaged)
   for path, node in damaged.nodes {
-    if node is :file(_) and repaired.view(path) != damaged.view(path) {
-      expect repaired.view(path) == healthy.view(path)
-    }
+    if node is not :file(_) { continue }
+
+    // It may end at a doubtful path file, which stands for what its own link showed.
+    end = repaired.reach([], path.join("/")) else panic("carry_out has followed it")
+    expect healthy.view(end) == healthy.view(path)
   }
 }
 
