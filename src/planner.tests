@@ -325,3 +325,17 @@ test "but it's rebuilt if it ends in the same place from the branch and from its
   )
   expect links(made).sorted() == ["c/b -> ../deep/a", "c/b/up -> ../../x", "deep/a/up -> ../../x"]
 }
+
+test "a twin is listed, whatever is known about its folder or its other twins" {
+  made = plan_with_older(
+    ["lib/x = 1", "lib/y = 2", "lib64/x = 1", "lib64/y = 2"],
+    ["lib/x = 0", "lib64/x -> ../lib/x"],
+  )
+  expect links(made) == ["lib64/x -> ../lib/x"]
+  expect doubts(made) == [("lib/y", :contents_only)]
+
+  expect doubts(plan_for(["a/x -> ../b/x", "b/x = 1", "c = 1"])).has(("b/x", :contents_only))
+
+  third = plan_for(["a.so = 1", "a.so.1 = 2", "b.so = 1", "b.so.1 = 3", "c = 1"])
+  expect third.doubts.all(doubt => doubt.clues.has(:same_bytes("c")))
+}
