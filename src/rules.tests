@@ -115,6 +115,38 @@ test "a path file leads where its link did, even in a duplicate branch" (seed: u
   }
 }
 
+// Whether the report names the entry, or a folder that it's in.
+fn is_reported(plan: Plan, path: [Text]) -> Bool {
+  any size in 1..=path.size {
+    named = path[..size].join("/")
+    plan.doubts.any(doubt => doubt.path == named or doubt.clues.has(:same_bytes(named)))
+  }
+}
+
+fn was_real(older: Model, path: [Text]) -> Bool {
+  folder = older.reach([], path[..path.size - 1].join("/")) else return false
+  older.nodes.get(folder + [path[path.size - 1]]) is some(:file(_) | :folder)
+}
+
+// With so few names, whole folders often match.
+const few_names: List<Text> = ["a", "a.so", "a.so.1"]
+
+test "every twin that's left is reported, unless it was real in the older release" (seed: u64) {
+  var rng = random.new(seed)
+  for _ in 0..10 {
+    healthy = with_sound_links(random_tree(edit rng, few_names))
+    damaged = flatten(edit rng, healthy)
+    for older in [Model {}, without_some_links(edit rng, healthy)] {
+      plan = plan_for(damaged, older)
+      repaired = carry_out(plan, damaged)
+      for path, node in repaired.nodes {
+        if node is not :file(_) or node == :file("") or was_real(older, path) { continue }
+        if repaired.nodes.count((_, other) => other == node) > 1 { expect is_reported(plan, path) }
+      }
+    }
+  }
+}
+
 test "the random trees reach each kind of damage, and the dangerous cases" {
   var seen = Set<Text>()
   for seed in 0..1000 {
