@@ -270,20 +270,33 @@ fn settle(edit draft: Draft, contents: Contents, id: Id, verdict: Verdict) -> Do
   }
 }
 
-// Returns the groups of real entries that still have the same contents. It doesn't look into a
-// folder that repeats an earlier one, where everything would match again.
-pub fn remaining_twins(within: Tree, contents: Contents) -> List<List<Id>> {
-  var groups = Map<Size, List<Id>>()
-  var pending = within.children(root).reversed()
-  while pending.pop() is some(id) {
-    if within.is_real(id) and contents.at(id) is some(content) and content.has_bytes {
+// Returns the groups of real entries that still have the same contents. In a folder that repeats an
+// earlier one, everything would match again, so it leaves out what has a real counterpart there.
+pub fn remaining_twins(within: Tree, contents: Contents, precedents: Precedents) -> List<List<Id>> {
+  var groups = Map<Size, List<Id>>(), were_real = Set<Size>()
+  var pending: List<(Id, Id?)> = [(root, none)]
+  while pending.pop() is some((id, counterpart)) {
+    if not within.is_real(id) { continue }
+
+    var repeated = counterpart
+    if repeated is none and contents.at(id) is some(content) and content.has_bytes {
       edit group = groups.get_or_insert(content.number, [])
+
+      // Two folders that were both real won't be listed, so they can't speak for what's in them.
+      is_its_own = precedents.was_real(id) and not were_real.add(content.number)
+      if not is_its_own { repeated = group.first() }
       group.push(id)
-      if group.size > 1 { continue }
     }
 
-    pending.append(within.children(id).reversed())
+    for child in reverse within.children(id) {
+      pending.push((child, real_child(within, repeated, within.name(child))))
+    }
   }
 
   groups.values().filter(group => group.size > 1)
+}
+
+fn real_child(within: Tree, folder: Id?, name: Str) -> Id? {
+  child = try within.child(try folder, name)
+  if within.is_real(child) { child } else { none }
 }

@@ -28,7 +28,7 @@ pub fn plan(take scanned: Tree, older: Tree) -> Plan {
   }
 
   doubts.retain((id, _) => draft.tree.is_present(id) and draft.tree.is_real(id))
-  for group in copies.remaining_twins(draft.tree, contents) {
+  for group in copies.remaining_twins(draft.tree, contents, precedents) {
     add_twins(edit doubts, draft.tree, precedents, group)
   }
 
@@ -38,12 +38,13 @@ pub fn plan(take scanned: Tree, older: Tree) -> Plan {
 }
 
 // The entries that nothing else is known about make one case between them, unless the older release
-// shows that none was a link. One that's doubtful already gets a twin as a further clue.
+// shows that none was a link. One that's doubtful already gets a twin as a further clue, if
+// possible one that may not be named anywhere else.
 fn add_twins(edit doubts: Map<Id, Doubt>, within: Tree, precedents: Precedents, group: [Id]) {
   unexplained = group.filter(id => not doubts.has(id))
   for id in group {
     edit doubt = doubts.get(id) else continue
-    twin = if id == group[0] { group[1] } else { group[0] }
+    twin = unexplained.first() else (if id == group[0] { group[1] } else { group[0] })
     doubt.clues.push_unique(:same_bytes(within.path(twin)))
   }
 
