@@ -155,3 +155,27 @@ test "a read-only folder stops the repair, and the links before it are undone" w
     expect list_tree("t") == before
   })
 }
+
+test "a path file isn't rebuilt if a link to the tree's top, or above, makes it a loop"
+    with scenarios {
+  back = each("/here/t", "../../t/", "../..", "/here", "/", "/here/t/..")
+  with_tree(["a/x = ../b", "b/y -> {back}"], () => {
+    expect run_command("t").stdout.starts_with("doubtful a/x: a link would form a loop\n")
+  })
+}
+
+test "nor if it brings an absolute link to life, and so makes an earlier one a loop"
+    with scenarios {
+  lines: List<Text> = [
+    "m/k/e = ../../c",
+    "c/l -> /here/t/z/p/../k",
+    "z/p = ../m/w",
+    "m/w -> q",
+    "m/q/f = 1",
+  ]
+  with_tree(lines, () => {
+    stdout = run_command("t").stdout
+    expect stdout.starts_with("linked m/k/e -> ../../c\n")
+    expect stdout.contains("doubtful z/p: a link would form a loop\n")
+  })
+}
