@@ -75,7 +75,7 @@ def seen_at(name, above=()):
     end = os.path.realpath(path)
     if not os.path.exists(path):
         return {name: Entry("broken", "nothing", 0)}
-    if end == TREE or end in above:
+    if os.path.commonpath([end, TREE]) == end or end in above:
         raise Endless(name)
     if not end.startswith(TREE + "/"):
         return {name: Entry("outside", end, 0)}
@@ -137,6 +137,24 @@ def random_release(rng, is_tame):
                 write(TREE, entries)
                 if name not in sound_views([name]):
                     del entries[name]
+    return entries
+
+
+def random_maze(rng):
+    """Folders that are joined by path files, and by links that go out of the tree and come back."""
+    folders = [""]
+    for n in range(6):
+        folders.append(os.path.join(rng.choice(folders), f"d{n}"))
+    entries = {name: Entry("folder", None, 0o755) for name in folders[1:]}
+    ways = folders + [".."]
+    for n in range(4):
+        folder, target = rng.choice(folders[1:]), rng.choice(folders[1:])
+        entries[f"{folder}/p{n}"] = Entry("file", os.path.relpath(target, folder).encode(), 0o644)
+        ways += [f"{folder}/p{n}/{os.path.relpath(end, target)}" for end in folders[1:]]
+    for n in range(2):
+        folder = rng.choice(folders[1:])
+        top = rng.choice([TREE, os.path.relpath("..", folder) + "/tree"])
+        entries[f"{folder}/l{n}"] = link(f"{top}/{rng.choice(ways)}")
     return entries
 
 
@@ -242,6 +260,11 @@ for seed in range(FIRST_SEED, FIRST_SEED + COUNT):
         links = check_repair(damaged, ["--older", "older"])
         assert read("older") == older
         assert not is_tame or read(TREE) == healthy
+
+        for _ in range(5):
+            write(TREE, random_maze(rng))
+            for name, _, _ in run():
+                assert is_real(seen_at(name)[name])
     except (AssertionError, Endless):
         print(f"the tree with seed {seed} went wrong")
         raise
