@@ -28,15 +28,17 @@ pub fn Draft.new(take scanned: Tree) -> Draft {
 
 fn Draft.note_route(edit self, link: Id) {
   route = @tree.follow(link)
-  for passed in route.passed + folders_on_the_way_back(@tree, route) {
+  for passed in route.passed + passed_on_the_way_back(@tree, route) {
     @users.get_or_insert(passed, Set()).add(link)
   }
 }
 
-// Where /build/tree/a/../y ends depends on whether `a` is a link.
-fn folders_on_the_way_back(within: Tree, route: Route) -> List<Id> {
+// Where /build/tree/a/../y ends depends on whether `a` is a link, even if it's a path file now.
+// It doesn't depend on that of a file at which the way ends.
+fn passed_on_the_way_back(within: Tree, route: Route) -> List<Id> {
   if not names.doubles_back(route.beyond) { return [] }
-  within.ways_back(route).flat_map(way => way.passed).filter(id => within.is_folder(id))
+  within.ways_back(route)
+    .flat_map(way => way.passed.filter(id => within.is_folder(id) or way.end != :found(id)))
 }
 
 fn Draft.users_of(self, id: Id) -> List<User> {

@@ -47,7 +47,7 @@ fn preview(path: Path, older: Tree) -> Plan {
     fail Stop { message: "an earlier repair was interrupted; run without --dry-run to settle it" }
   }
 
-  planner.plan(survey.with_contents(top), older)
+  planner.plan(survey.with_contents(top, io.real_path(path)), older)
 }
 
 fn rebuild(path: Path, older: Tree) -> Plan {
@@ -70,7 +70,7 @@ fn rebuild(path: Path, older: Tree) -> Plan {
     :finished => Log.line("relink: finished an interrupted repair")
   }
 
-  plan = planner.plan(survey.with_contents(site.top), older)
+  plan = planner.plan(survey.with_contents(site.top, io.real_path(path)), older)
   if plan.links.is_empty() { return plan }
 
   repair.make_links(site, plan.links) catch cause {

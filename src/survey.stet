@@ -14,9 +14,9 @@ const chunk_size = 1 << 16
 const skipped_names: List<Text> = [".git", ".hg", ".svn", places.work_folder]
 
 // Reads the names, sizes, modes and links, and opens no file.
-pub fn layout(top: io.Folder) -> Tree {
+pub fn layout(top: io.Folder, real_path: Str = "") -> Tree {
   device = file_details.metadata_of(top).device
-  var found = Tree.new()
+  var found = Tree.new(real_path)
   var pending: List<Id> = [root]
   while pending.pop() is some(parent) {
     folder = found.path(parent)
@@ -41,7 +41,7 @@ pub fn layout(top: io.Folder) -> Tree {
 
 // Reads the layout, and as much of the files as it takes to tell them apart and to see
 // which hold a path.
-pub fn with_contents(top: io.Folder) -> Tree {
+pub fn with_contents(top: io.Folder, real_path: Str) -> Tree {
   // Two files can't look alike because neither was read.
   claim if succeeds {
     every a, first in result.entries {
@@ -58,7 +58,7 @@ pub fn with_contents(top: io.Folder) -> Tree {
     last read_file(_, path, _, _) returned file and kind == :file(file) and path == within.path(id)
   }
 
-  var found = layout(top)
+  var found = layout(top, real_path)
   spec laid_out = found.entries
   shared = shared_sizes(found)
   for id in 0..found.entries.size {

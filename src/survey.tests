@@ -9,7 +9,7 @@ fn surveyed(lines: [Text]) -> Tree {
   var found = Tree.new()
   scenarios.run(no_program, autostart: false, () => {
     make_tree("t", lines)
-    found = main_host().run_function(() => with_contents(io.Folder.open_to_read("t")))
+    found = main_host().run_function(() => with_contents(io.Folder.open_to_read("t"), "/here/t"))
   })
 
   found

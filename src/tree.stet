@@ -29,7 +29,8 @@ pub type End = found(Id) | missing | outside | looped | opaque
 // If it ends outside, `beyond` has the names that were still to follow.
 pub data Route { end: End, passed: List<Id>, hops: Int, beyond: List<Text> = [] }
 
-pub type Tree { pub readonly entries: List<Entry> }
+// `location` has the names on the way from / to its top.
+pub type Tree { pub readonly entries: List<Entry>, location: List<Text> }
   // It's really a tree, so going up from a child leads back to the folder that lists it.
   claim @entries.size > 0
   claim every id in 1..@entries.size { @entries[id].parent < id }
@@ -39,8 +40,9 @@ pub type Tree { pub readonly entries: List<Entry> }
     }
   }
 
-pub fn Tree.new() -> Tree {
-  Tree { entries: [Entry { name: "", parent: root, kind: :folder, mode: 0o755, children: Map() }] }
+pub fn Tree.new(real_path: Str = "") -> Tree {
+  top = Entry { name: "", parent: root, kind: :folder, mode: 0o755, children: Map() }
+  Tree { entries: [top], location: names.path_parts(real_path) }
 }
 
 pub fn Tree.add(edit self, parent: Id, name: Str, take kind: Kind, mode: Int) -> Id {
@@ -199,13 +201,16 @@ pub fn Tree.resolve(self, folder: Id, path: Str) -> Route {
 
 fn names_left(pending: [Str]) -> List<Text> { names.path_parts(pending.reversed().join("/")) }
 
-// A path that leaves the tree may come back, as /build/tree/a does. The tree's own path isn't known
-// here, so this tries each name as the first one inside.
+// A path that leaves the tree may come back, as /build/tree/a does. Links outside may give the tree
+// other names than its own, so this tries each name as the first one inside.
 pub fn Tree.ways_back(self, route: Route) -> List<Route> {
   var ways = List<Route>()
+  if route.end != :outside { return ways }
+
   var exits: List<List<Text>> = [route.beyond]
   for _ in 0..max_hops {
     beyond = exits.pop() else break
+    if @may_end_above(beyond) { ways.push(@resolve(root, ".")) }
     for start in 0..beyond.size {
       way = @resolve(root, beyond[start..].join("/"))
       if way.end == :outside and way.hops > 0 { exits.push(way.beyond) }
@@ -214,6 +219,12 @@ pub fn Tree.ways_back(self, route: Route) -> List<Route> {
   }
 
   ways
+}
+
+// Whether a path outside may end at the tree's top, or at a folder from which a walk gets there.
+fn Tree.may_end_above(self, beyond: [Text]) -> Bool {
+  last = beyond.last() else return true
+  last == ".." or @location.has(last)
 }
 
 // What opening the entry would reach, if the way there stays in the tree.
