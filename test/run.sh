@@ -86,6 +86,14 @@ expect_text err 'nothing was changed'
 [ ! -L busy/liba.so ]
 [ ! -e busy/.relink-work ]
 
+# A tree that's named by way of a branch that would be replaced.
+mkdir -p named/v named/v-1.2
+echo blas | tee named/v/x > named/v-1.2/x
+expect_exit 2 "$PROGRAM" named/v/..
+expect_text err 'nothing was changed'
+[ ! -L named/v ]
+[ ! -e named/.relink-work ]
+
 expect_exit 2 "$PROGRAM" missing
 expect_text err 'no such file or folder'
 
