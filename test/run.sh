@@ -86,13 +86,26 @@ expect_text err 'nothing was changed'
 [ ! -L busy/liba.so ]
 [ ! -e busy/.relink-work ]
 
-# A tree that's named by way of a branch that would be replaced.
-mkdir -p named/v named/v-1.2
-echo blas | tee named/v/x > named/v-1.2/x
-expect_exit 2 "$PROGRAM" named/v/..
-expect_text err 'nothing was changed'
-[ ! -L named/v ]
-[ ! -e named/.relink-work ]
+# However a tree is named, it's repaired in full, or else left as it was if the name needs `v`.
+mkdir -p whole/v/d whole/v-1.2/d other/w
+echo blas | tee whole/v/d/x > whole/v-1.2/d/x
+for name in named/v/.. named/v/d/../../ named/v/../../named named/v/../v-1.2/.. \
+    named/. ./named// named/v-1.2/.. named/v-1.2/d/../.. other/w/../../named "$PWD/named"; do
+  rm -rf named
+  cp -R whole named
+  case $name in
+    named/v/*)
+      expect_exit 2 "$PROGRAM" "$name"
+      expect_text err 'nothing was changed'
+      expect_same_tree named whole
+      ;;
+    *)
+      expect_exit 0 "$PROGRAM" "$name"
+      [ "$(readlink named/v)" = v-1.2 ]
+      [ ! -e named/.relink-work ]
+      ;;
+  esac
+done
 
 expect_exit 2 "$PROGRAM" missing
 expect_text err 'no such file or folder'
