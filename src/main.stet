@@ -6,7 +6,8 @@ import io
 import json
 import system
 import ./findings { Plan }
-import ./places { Site, work_folder }
+import ./names
+import ./places { Site, name_of, work_folder }
 import ./planner
 import ./repair { Conflict, Stray }
 import ./report
@@ -72,6 +73,7 @@ fn rebuild(path: Path, older: Tree) -> Plan {
 
   plan = planner.plan(survey.with_contents(site.top, io.real_path(path)), older)
   if plan.links.is_empty() { return plan }
+  check_name_lasts(path, plan)
 
   repair.make_links(site, plan.links) catch cause {
     outcome = settle(site) catch e { fail Stop { message: "{cause}; {e.message}" } }
@@ -81,6 +83,21 @@ fn rebuild(path: Path, older: Tree) -> Plan {
 
   explaining(() => repair.finish(site, plan.links))
   plan
+}
+
+// A name such as release/latest/.. stops working when that branch is replaced, and then the repair
+// could neither go on nor be undone. What's outside the tree can't be looked at, so it goes by
+// name.
+fn check_name_lasts(path: Path, plan: Plan) {
+  parts = names.path_parts(path.display())
+  last_climb = parts.find_last_where(name => name == "..") else return
+  for link in plan.links {
+    if link.damage is :copied_folder and parts[..last_climb].has(name_of(link.path)) {
+      fail Stop {
+        message: "name the tree without going through {link.path}, which is to become a link; nothing was changed",
+      }
+    }
+  }
 }
 
 fn settle(site: Site) -> repair.Settled { explaining(() => repair.settle(site)) }

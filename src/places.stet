@@ -88,3 +88,5 @@ pub fn child_path(folder: Str, name: Str) -> Text {
 pub fn folder_of(path: Str) -> Str {
   if path.cut_last('/') is (folder, some(_)) { folder } else { "" }
 }
+
+pub fn name_of(path: Str) -> Str { path.cut_last('/').1 else path }
