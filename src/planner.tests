@@ -339,3 +339,17 @@ test "a twin is listed, whatever is known about its folder or its other twins" {
   third = plan_for(["a.so = 1", "a.so.1 = 2", "b.so = 1", "b.so.1 = 3", "c = 1"])
   expect third.doubts.all(doubt => doubt.clues.has(:same_bytes("c")))
 }
+
+fn clue_count(made: Plan) -> Int { made.doubts.sum(doubt => doubt.clues.size) }
+
+test "a folder of many versions whose links no longer match gets a short case for each" {
+  var lines = List<Text>(), older = List<Text>()
+  for n in 0..300 {
+    lines.append(["case-1.{n} = changed {n}", "data-1.{n} = data {n}"])
+    older.append(["case-1.{n} -> data-1.{n}", "data-1.{n} = data {n}"])
+  }
+
+  made = plan_with_older(lines, older)
+  expect made.doubts.size == 300 and clue_count(made) <= 300 * 20
+  expect made.doubts[0].clues[1] == :differs("data-1.0")
+}
