@@ -353,3 +353,21 @@ test "a folder of many versions whose links no longer match gets a short case fo
   expect made.doubts.size == 300 and clue_count(made) <= 300 * 20
   expect made.doubts[0].clues[1] == :differs("data-1.0")
 }
+
+test "the report grows with the tree and not with its square, however the versions relate" {
+  count = 200
+  case_bytes = each("same", "case #", "data #")
+  data_bytes = each("same", "data #")
+  target = each("data-1.#", "data-0.9", "data", "case-1.0")
+  is_renumbered = each(false, true)
+
+  var lines: List<Text> = ["case = same", "data = same", "latest = same"]
+  var older = List<Text>()
+  for n in 0..count {
+    lines.push("case-1.{n} = {case_bytes}".replace("#", "{n}"))
+    lines.push("data-1.{n} = {data_bytes}".replace("#", "{n}"))
+    if not is_renumbered or n == 0 { older.push("case-1.{n} -> {target}".replace("#", "{n}")) }
+  }
+
+  expect clue_count(plan_with_older(lines, older)) <= 20 * lines.size
+}
