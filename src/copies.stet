@@ -7,6 +7,10 @@ import ./names
 import ./precedents { Precedents }
 import ./tree { Id, Tree, root }
 
+// In a folder of many versions each can be a candidate for every other, so a case only lists the
+// likeliest.
+const max_listed = 10
+
 // An entry that another may be a copy of, and the text for a link to it.
 data Candidate { id: Id, text: Text, reason: Reason }
 
@@ -242,12 +246,13 @@ fn choose(within: Tree, contents: Contents, id: Id, twins: [Candidate]) -> Verdi
 
 fn clues_for(within: Tree, contents: Contents, id: Id, candidates: [Candidate]) -> List<Clue> {
   var clues = List<Clue>()
-  for candidate in candidates {
+  for candidate in candidates.first_items(max_listed) {
     // An older link gives all of its candidates the same reason.
     if clues.first() != :suggests(candidate.reason) { clues.push(:suggests(candidate.reason)) }
     clues.push(compare(within, contents, id, candidate.id))
   }
 
+  if candidates.size > max_listed { clues.push(:more_candidates(candidates.size - max_listed)) }
   clues
 }
 

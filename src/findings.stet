@@ -38,6 +38,7 @@ pub type Clue =
   | same_bytes(path: Text)
   | differs(path: Text)
   | incomparable(path: Text)
+  | more_candidates(count: Int)
   | holds(path: Text)
   | older_real(path: Text)
 

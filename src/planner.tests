@@ -352,6 +352,7 @@ test "a folder of many versions whose links no longer match gets a short case fo
   made = plan_with_older(lines, older)
   expect made.doubts.size == 300 and clue_count(made) <= 300 * 20
   expect made.doubts[0].clues[1] == :differs("data-1.0")
+  expect made.doubts[0].clues.last() == :more_candidates(290)
 }
 
 test "the report grows with the tree and not with its square, however the versions relate" {

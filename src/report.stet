@@ -46,6 +46,7 @@ fn describe_clue(clue: Clue) -> Text {
     :same_bytes(path) => "it has the same contents as {path}"
     :differs(path) => "its contents differ from those of {path}"
     :incomparable(path) => "it or {path} has a broken link, a loop or something unexamined in it"
+    :more_candidates(count) => "and {count.with_noun("more candidate", "more candidates")}"
     :holds(path) => "it holds the path {path}"
     :older_real(path) => "in the older release, {path} isn't a link"
   }
