@@ -372,3 +372,10 @@ test "the report grows with the tree and not with its square, however the versio
 
   expect clue_count(plan_with_older(lines, older)) <= 20 * lines.size
 }
+
+test "an older link that ends by going up isn't called a loop unless it is one" {
+  lines: List<Text> = ["l/e/x = 1", "d/e/x = 1"]
+  expect doubts(plan_with_older(lines, ["l -> d/e/..", "d/e/x = 0"])) == [("l", :doubles_back)]
+  expect doubts(plan_with_older(["d/l = 1"], ["d/l -> {each("..", ".", "l")}"]))
+    == [("d/l", :would_loop)]
+}
