@@ -147,6 +147,24 @@ test "every twin that's left is reported, unless it was real in the older releas
   }
 }
 
+test "however a sound link was spelled, it isn't said to loop, leave or dangle" (seed: u64) {
+  var rng = random.new(seed)
+  for _ in 0..5 {
+    var healthy = random_nest(edit rng)
+    healthy.nodes.retain((_, node) => node is not :link(_))
+    target = rng.choice(healthy.nodes.keys()) else panic("it has folders")
+    text = target.join("/") + (rng.choice(["", "/", "/.", "/..", "/../x", "/../.."]) else "")
+    healthy.put(["l"], :link(text))
+    if not is_sound(healthy, ["l"]) { continue }
+
+    var damaged = copy healthy
+    damaged.put_copy(["l"], healthy, ["l"])
+    for doubt in plan_for(damaged, healthy).doubts {
+      expect doubt.obstacle is not :would_loop | :would_leave | :would_dangle
+    }
+  }
+}
+
 test "the random trees reach each kind of damage, and the dangerous cases" {
   var seen = Set<Text>()
   for seed in 0..1000 {
