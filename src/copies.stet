@@ -218,6 +218,9 @@ fn judge_by_older_link(
 
   if candidates.is_empty() {
     end = within.resolve(within.parent(id), text).end
+    if end is :found(_) and names.doubles_back(names.path_parts(text)) {
+      return :doubt(:doubles_back, [])
+    }
 
     // What's found is this entry, or above it.
     return :doubt(obstacle_at(end) else :would_loop, [])
