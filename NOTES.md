@@ -11,6 +11,18 @@
 - **What if an original is edited after a repair was committed, but before it was cleared away?**
   The next run can't tell that from a forged journal. So it keeps the old copy and asks the user to
   remove it, though an uninterrupted repair would have done so.
+- **Should a copy stay if it has another owner or group, or a setuid bit?** Only the bits for reading
+  and running are compared. So a private copy is linked to someone else's private original, and its
+  owner can no longer read it. Listing these as doubtful would also list harmless mixed owners.
+- **Must a repair guard against a program that's working inside a duplicate branch?** It keeps its
+  hold on the folder after the swap, and a file that it writes there after the last check is lost,
+  despite rule 5. Checking each file again as it's removed would all but close that gap. It would
+  take a third reading, and stop the run if an original was edited just then.
+- **May the program look outside the tree, to see where a link comes back?** It guesses. So with
+  `door -> tree/a` outside, a link to `/door/../y` can come to show other bytes, despite rule 4. And
+  `lib/x -> /usr/lib` makes a sound path file that leads to `lib` doubtful.
+- **Should one link that can't be made undo all the others?** It does. For anyone but root, a
+  duplicate branch whose top folder is read-only is enough. It could be listed as doubtful instead.
 
 ## Rules that must always hold
 1. A duplicate becomes a link only if the link leads to exactly the same bytes.
@@ -28,19 +40,25 @@
 - A short name links to the next longer one: `libblas.so -> libblas.so.3 -> libblas.so.3.12.0`. An
   alias links to the fullest name. If two separate files fit, the case is doubtful.
 - If the older link's target has other bytes or is outside the tree, the names may still find one.
+- A file with the same bytes as one that was real in the older release is only rebuilt as a path
+  file on the word of an older link. If the older link in its place leads to an ordinary file with
+  its bytes, and has another text, it's a copy of that file.
 - An empty file or folder is only linked on the word of the older release.
 - A copy stays if it lets anyone read or run it whom the original doesn't, or whom a folder on the
-  way to the original keeps out. Its owner, times and extended attributes aren't compared, and go
-  with it.
+  way to the original keeps out. That supposes one owner and one group. Its owner, other mode bits,
+  times and extended attributes aren't compared, and go with it.
 - Rebuilt links are relative. A path file is doubtful if its path is absolute, climbs above the
-  tree even to come back, or doubles back as `a/../b` does.
+  tree even to come back, or doubles back as `a/../b` does. It's also doubtful if it climbs out
+  of a branch that the older release had as a link, and so led elsewhere. That branch then stays.
 - A link that leaves the tree is assumed to come back wherever the end of its path fits. So
   `/build/tree/a/../y` keeps the branch `a` from being replaced, and `b/y -> /build/tree/a` makes
-  `a/x -> ../b` a loop. Links outside the tree aren't looked at.
+  `a/x -> ../b` a loop. One that ends in `..`, or in the name of the tree or of a folder above it,
+  is assumed to lead to the tree's top. Links outside the tree aren't looked at.
 - Following more than 40 links counts as a loop, as it does for Linux.
 - Path files are rebuilt before copies are compared, so one inside a duplicate branch is reported
   as well as the branch.
 - Twins aren't listed if they're empty, or if the older release had all of them as real entries.
+  A folder that's listed speaks for the twins in it. A case lists at most ten possible originals.
 - `.git`, `.hg`, `.svn`, other mounted disks, pipes and devices aren't looked into or linked to. A
   branch that has one of those or a broken link in it is never replaced.
 - A part of the tree that can't be read stops the run before any change. A link that can't be made,
@@ -57,3 +75,4 @@
   crash until the next run.
 - Runs on the same folder wait for each other. A dry run refuses a tree whose repair was
   interrupted. The tree and the older release can't be inside each other.
+- A repair refuses a TREE such as `release/latest/..` if it would replace a branch with that name.
