@@ -33,8 +33,8 @@ fn Draft.note_route(edit self, link: Id) {
   }
 }
 
-// Where /build/tree/a/../y ends depends on whether `a` is a link, even if it's a path file now.
-// It doesn't depend on that of a file at which the way ends.
+// Where /build/tree/a/../y ends depends on whether `a` is a link, be it a folder or a path file
+// now. Only a file at the very end of the way makes no difference.
 fn passed_on_the_way_back(within: Tree, route: Route) -> List<Id> {
   if not names.doubles_back(route.beyond) { return [] }
   within.ways_back(route)

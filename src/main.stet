@@ -86,8 +86,7 @@ fn rebuild(path: Path, older: Tree) -> Plan {
 }
 
 // A name such as release/latest/.. stops working when that branch is replaced, and then the repair
-// could neither go on nor be undone. What's outside the tree can't be looked at, so it goes by
-// name.
+// could neither go on nor be undone. This goes by names, since it can't look outside the tree.
 fn check_name_lasts(path: Path, plan: Plan) {
   parts = names.path_parts(path.display())
   last_climb = parts.find_last_where(name => name == "..") else return

@@ -62,7 +62,6 @@ pub fn with_contents(top: io.Folder, real_path: Str) -> Tree {
   spec laid_out = found.entries
   shared = shared_sizes(found)
   for id in 0..found.entries.size {
-    invariant found.entries.size == laid_out.size
     invariant every at in 0..laid_out.size {
       if found.entries[at].kind is :file(file) {
         laid_out[at].kind is :file(was)
@@ -158,6 +157,7 @@ fn digest_of(file: io.File) -> [u8; 32] {
     at += count
   }
 
+  // The chunks add up to the file, so their running digest is the file's.
   prove every contents: List<u8> {
     if io.holds(file.name, contents) { hash.digest_spec() == sha256.sha256_of(contents) }
   } by {
