@@ -179,3 +179,82 @@ test "nor if it brings an absolute link to life, and so makes an earlier one a l
     expect stdout.contains("doubtful z/p: a link would form a loop\n")
   })
 }
+
+// Makes the tree, and beside it an older release whose links a repair has brought back.
+fn with_repaired_older(lines: [Text], scene: fn()) {
+  with_tree(lines, () => {
+    make_tree("old", [
+      "LICENSE = terms\n",
+      "v-1.0/COPYING = ../LICENSE",
+      "v-1.1/COPYING = own terms\n",
+      "NEWS-1.0 = first news\n",
+      "doc/NEWS = ../NEWS-1.0",
+    ])
+    stdout = """
+      linked doc/NEWS -> ../NEWS-1.0
+        a file that holds this path, and its name is NEWS-1.0 with less of the version
+      linked v-1.0/COPYING -> ../LICENSE
+        a file that holds this path, and the path starts with .. and has no line ending
+      2 links rebuilt, 0 doubtful cases
+
+      """
+    expect run_command("old") == CommandResult { stdout }
+    scene()
+  })
+}
+
+fn expect_only_listed(command: Str, stdout: Str) {
+  before = list_tree("t")
+  expect run_command(command) == CommandResult { exit_code: 1, stdout }
+  expect list_tree("t") == before
+}
+
+test "if several older entries differ from a name only in version, none speaks for it"
+    with scenarios {
+  with_repaired_older(["LICENSE = terms\n", "v-1.2/COPYING = terms\n"], () => {
+    stdout = """
+      doubtful v-1.2/COPYING: only the contents match
+        it has the same contents as LICENSE
+      0 links rebuilt, 1 doubtful case
+
+      """
+    expect_only_listed("t --older old", stdout)
+  })
+}
+
+test "if an older link's target has changed version, two files that fit make it doubtful"
+    with scenarios {
+  lines: List<Text> = ["NEWS-1.1 = more news\n", "NEWS-1.2 = more news\n", "doc/NEWS = more news\n"]
+  with_repaired_older(lines, () => {
+    stdout = """
+      doubtful doc/NEWS: there's more than one possible original
+        the older release has the link doc/NEWS -> ../NEWS-1.0
+        it has the same contents as NEWS-1.1
+        it has the same contents as NEWS-1.2
+      0 links rebuilt, 1 doubtful case
+
+      """
+    expect_only_listed("t --older old", stdout)
+  })
+}
+
+test "a path that ends in CR LF needs more evidence than its form" with scenarios {
+  with_repaired_older(["LICENSE = terms\n", "v-1.0/COPYING = ../LICENSE\r\n"], () => {
+    listed = """
+      doubtful v-1.0/COPYING: it holds a path, but may be ordinary text
+        it holds the path ../LICENSE
+      0 links rebuilt, 1 doubtful case
+
+      """
+    expect_only_listed("t", listed)
+
+    stdout = """
+      linked v-1.0/COPYING -> ../LICENSE
+        a file that holds this path, and the older release has the link v-1.0/COPYING -> ../LICENSE
+      1 link rebuilt, 0 doubtful cases
+
+      """
+    expect run_command("t --older old") == CommandResult { stdout }
+    expect list_tree("t") == ["LICENSE = terms\n", "v-1.0/COPYING -> ../LICENSE"]
+  })
+}

@@ -379,3 +379,32 @@ test "an older link that ends by going up isn't called a loop unless it is one" 
   expect doubts(plan_with_older(["d/l = 1"], ["d/l -> {each("..", ".", "l")}"]))
     == [("d/l", :would_loop)]
 }
+
+test "two older versions don't speak for a third, whichever of them had the link" {
+  (linked, real) = each(("v-1.0", "v-1.1"), ("v-1.1", "v-1.0"))
+  older: List<Text> = ["{linked}/a -> ../b", "{real}/a = 0", "b = 0"]
+  made = plan_with_older(["v-1.2/a = 1", "b = 1"], older.sorted())
+  expect made.links.is_empty()
+  expect doubts(made) == [("v-1.2/a", :contents_only)]
+}
+
+test "nor is an older link carried over into one of two new versions of a folder" {
+  made = plan_with_older(["a = 1", "v-1.1/x = 1", "v-1.2/x = 1"], ["a -> v-1.0/x", "v-1.0/x = 0"])
+  expect made.links.is_empty()
+}
+
+test "two versions that fit an older link aren't a tie if they're one file" {
+  made = plan_with_older(["a = 1", "b-1.1 = 1", "b-1.2 -> b-1.1"], ["a -> b-1.0", "b-1.0 = 0"])
+  expect links(made) == ["a -> b-1.1"]
+}
+
+test "no form of a path is evidence if it has a line ending" {
+  (name, path) = each(("d/up", "../x"), ("f", "v-1.0/f"), ("latest", "v-1.0"))
+  ending = each("", "\n", "\r\n")
+  made = plan_for(["{name} = {path}{ending}", "x = 1", "v-1.0/f = 2"])
+  if ending == "" {
+    expect links(made) == ["{name} -> {path}"]
+  } else {
+    expect made.links.is_empty() and doubts(made) == [(name, :path_only)]
+  }
+}
