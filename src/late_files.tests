@@ -1,12 +1,14 @@
 // Runs the real main while a build works inside a duplicate branch. The build keeps its hold on the
 // folder, so it goes on writing there after the branch is set aside.
+import file_details
 import io
 import sim
 import server/scenarios { CommandResult, run_command, main_host }
 import ./machine { list_tree, make_tree }
 import ./main
+import ./places { folder_of }
 
-const last_operation = 300
+const last_operation = 500
 
 fn kept_message(path: Str) -> Text {
   "relink: {path} may be the only copy of something, so it was kept; move or remove it, and run again\n"
@@ -37,5 +39,109 @@ test "a log that's written just after the commit is kept and named, and the link
     expect outcome == CommandResult { exit_code: 2, stderr: kept_message(log) }
     expect list_tree("t").filter(line => not line.starts_with(".relink-work/committed"))
       == ["{log} = built", "lapack -> lapack-3.12", "lapack-3.12/a.f = A"]
+  })
+}
+
+type Change = create | overwrite | append | save_over | link_over
+
+// Makes the change if it can, as a program inside the branch would, and returns the line that
+// `list_tree` should give for it.
+fn make_change(top: io.Folder, branch: Str, change: Change, name: Str) -> Text? {
+  path = "{branch}/{name}"
+  if not top.exists(if change == :create { branch } else { path }) { return none }
+
+  match change {
+    :create | :save_over => {
+      top.remove(path)
+      top.make_folders(folder_of(path))
+      top.save(path, "late")
+    }
+    :overwrite => top.open_to_write(path).write_at(0, "late")
+    :append => {
+      top.open_to_write(path).write_at(4, "late")
+      return "{path} = samelate"
+    }
+    :link_over => {
+      top.remove(path)
+      file_details.make_symlink_below(top, path, "late")
+      return "{path} -> late"
+    }
+  }
+
+  "{path} = late"
+}
+
+const slot = ".relink-work/0/v"
+
+fn branch_at(folder: Str) -> List<Text> {
+  ["d/f = same", "f = same", "l -> f"].map(line => "{folder}/{line}")
+}
+
+fn tree_to_clear(is_recovery: Bool) -> List<Text> {
+  if not is_recovery { return branch_at("v") + branch_at("v-1.2") }
+
+  journal = `{"swaps":[{"path":"v","text":"v-1.2"}]}`
+  branch_at(slot) + branch_at("v-1.2") + ["v -> v-1.2", ".relink-work/committed = {journal}"]
+}
+
+type Fate = too_late | kept | lost
+
+// Makes the change just before this operation of a run. If it's kept in the work folder, the run
+// has to say so.
+fn fate_of(change: Change, name: Str, is_recovery: Bool, operation: Int) -> Fate {
+  main_host().run_function(() => io.remove_tree("t"))
+  make_tree("t", tree_to_clear(is_recovery))
+  (outcome, made) = sim.pause_at_file_operation(
+    operation,
+    1m,
+    () => run_command("t"),
+    _ => main_host().run_function(() => {
+      top = io.Folder.open_to_edit("t")
+      make_change(top, if top.stat("v")?.kind == :folder { "v" } else { slot }, change, name)
+    }),
+  )
+
+  some(some(line)) = made else return :too_late
+  left = list_tree("t")
+  if left.has(line.trim_prefix(".relink-work/0/")) { return :kept }
+  if not left.has(line) { return :lost }
+
+  expect outcome.exit_code == 2 and left.has("v -> v-1.2")
+  if outcome.stderr == kept_message("{slot}/{name}") { return :kept }
+
+  // A recovery first looks over the whole branch, and names that if the change came before.
+  expect is_recovery and outcome.stderr == kept_message(slot)
+  :kept
+}
+
+test "a change in a branch is kept whenever it comes, but for the instant before a file's removal"
+    with scenarios {
+  set_time_limit(120s)
+  is_recovery = each(false, true)
+  (change, name) = each(
+    (Change.create, "new"),
+    (Change.create, "d/new"),
+    (Change.create, "d/e/new"),
+    (Change.overwrite, "f"),
+    (Change.append, "d/f"),
+    (Change.save_over, "d/f"),
+    (Change.save_over, "l"),
+    (Change.link_over, "f"),
+    (Change.link_over, "l"),
+  )
+
+  // A recovery can't know what a link used to hold, so it only matches links by name.
+  if is_recovery and change == :link_over { return }
+
+  scenarios.run(main.main, autostart: false, () => {
+    var fates = List<Fate>()
+    while fates.last() != :too_late {
+      fates.push(fate_of(change, name, is_recovery, fates.size + 1))
+    }
+
+    // A removal opens the entry's folder, and then takes the name out of it.
+    instant = if change == :create { 0 } else { 2 }
+    expect fates.size > 50
+    expect not fates[..fates.size - 1 - instant].has(:lost)
   })
 }
