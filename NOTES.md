@@ -4,10 +4,6 @@
 - **Should a copy stay if it has another owner or group, or a setuid bit?** Only the bits for reading
   and running are compared. So a private copy is linked to someone else's private original, and its
   owner can no longer read it. Listing these as doubtful would also list harmless mixed owners.
-- **Must a repair guard against a program that's working inside a duplicate branch?** It keeps its
-  hold on the folder after the swap, and a file that it writes there after the last check is lost,
-  despite rule 5. Checking each file again as it's removed would all but close that gap. It would
-  take a third reading, and stop the run if an original was edited just then.
 
 ## Rules that must always hold
 1. A duplicate becomes a link only if the link leads to exactly the same bytes.
@@ -16,7 +12,7 @@
 4. A link that already worked still leads to the same bytes, unless it led to a path file that
    has been rebuilt. README.md gives the limit for a link that leaves the tree.
 5. I never lose a file, even if the repair is killed, the power fails or someone edits the tree
-   meanwhile.
+   meanwhile. If one turns up during a repair, I'm told where it is.
 6. A dry run changes nothing, and the older release is never changed.
 
 ## Other rules
@@ -57,9 +53,13 @@
 - One link that can't be made undoes the whole repair. That may be in a read-only folder, over a file
   that's open for writing, at a path of over 4,095 bytes or, for anyone but root, over a branch whose
   top folder is read-only.
-- If a file or its original is edited during a repair, the repair is undone. An edit that was made
+- If a file or its original is edited before the commit, the repair is undone. An edit that was made
   through a new link stays in the original. If a new link itself was replaced, both versions are
   kept, and the run says where.
+- After the commit, whatever is new, changed or open for writing when its turn comes to be removed
+  is kept in `.relink-work`, and so is a copy whose original was just edited. The links stay and the
+  rest is cleared away. The run names each on a line, prints no report and exits with 2. A new
+  folder with nothing in it isn't kept.
 - After an interruption, a file in `.relink-work` is only removed if a journal lists it, and the tree
   has the same bytes at its path, or it only holds its link's path. Anything else stops the run,
   which names it. Links that were set aside, empty folders on the way to a listed file, and

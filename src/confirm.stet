@@ -12,7 +12,7 @@ const chunk_size = 1 << 18
 data Pair { duplicate: Text, original: Text }
 
 // Both files were opened, and all their bytes are the same, unless one changed while it was read.
-spec fn had_same_bytes(a: Str, b: Str) -> Bool {
+pub spec fn had_same_bytes(a: Str, b: Str) -> Bool {
   any io.Folder.open(_, path_a) returned file_a {
     path_a == a and any io.Folder.open(_, path_b) returned file_b {
       path_b == b and were_equal(file_a.name, file_b.name)
@@ -98,6 +98,19 @@ pub fn is_duplicated(site: Site, held: Str, route: Str) -> Bool {
   }
 
   true
+}
+
+// Whether a file has its twin's bytes, and is still as it was `listed`. That comes last, since a
+// long file can be written to while it's being compared.
+pub fn is_unchanged_copy(site: Site, held: Str, listed: system.Stat, twin: Str) -> Bool {
+  claim never uses files except [files.read]
+  claim if succeeds and result { had_same_bytes(held, twin) }
+
+  listed.kind == :file
+    and site.kind_at(twin) == :file
+    and have_same_bytes(site.top.open(held), site.top.open(twin))
+    and site.top.is_open_for_writing(held) != true
+    and site.top.stat(held) == listed
 }
 
 // What's written to an open file later would be lost with it.

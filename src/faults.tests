@@ -139,7 +139,7 @@ test "two runs at once act as if one came after the other" with scenarios {
   with_damaged_tree(true, () => check_concurrent(each("t", "t -n"), "t"))
 }
 
-const last_operation = 600
+const last_operation = 750
 
 test "an edit during a repair is never lost" with scenarios {
   set_time_limit(120s)

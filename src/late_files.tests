@@ -3,10 +3,15 @@
 import file_details
 import io
 import sim
+import system { FakeDisk }
 import server/scenarios { CommandResult, run_command, main_host }
 import ./machine { list_tree, make_tree }
 import ./main
-import ./places { folder_of }
+import ./places { Site, folder_of }
+import ./planner
+import ./repair
+import ./survey
+import ./tree { Tree }
 
 const last_operation = 500
 
@@ -143,5 +148,52 @@ test "a change in a branch is kept whenever it comes, but for the instant before
     instant = if change == :create { 0 } else { 2 }
     expect fates.size > 50
     expect not fates[..fates.size - 1 - instant].has(:lost)
+  })
+}
+
+// Repairs a tree of like files, calls `work` after the commit, and returns what is kept.
+fn kept_after(files: [Text], work: fn(io.Folder) -> io.File? fails io.Error) -> List<Text> {
+  site = Site { top: io.Folder.open_or_create("t"), path: "t" }
+  for path in files {
+    site.top.make_folders(folder_of(path))
+    site.top.save(path, "same")
+  }
+
+  links = planner.plan(survey.with_contents(site.top, "/here/t"), Tree.new()).links
+  held_links = repair.make_links(site, links)
+  _still_open = work(site.top)
+  repair.finish(site, links, held_links) catch repair.Stray { paths } { return paths }
+  []
+}
+
+test "every late file is named, in every branch, and so is one that's still open"
+    with Fs, Disk, FileInfo, FileControl = FakeDisk.new() {
+  kept = kept_after(["v/f", "v/g", "v-1.2/f", "v-1.2/g", "w/f", "w-1.2/f"], top => {
+    top.save(".relink-work/0/v/a.log", "late")
+    top.save(".relink-work/1/w/b.log", "late")
+    top.open_to_write(".relink-work/0/v/g")
+  })
+
+  expect kept == ["0/v/a.log", "0/v/g", "1/w/b.log"].map(path => ".relink-work/{path}")
+}
+
+test "a copy is kept if its original is edited just before its turn, and not if it's only rewritten"
+    with Fs, Disk, FileInfo, FileControl = FakeDisk.new() {
+  kept = kept_after(["d/a.so", "d/a.so.1", "v/f", "v/g", "v-1.2/f", "v-1.2/g"], top => {
+    top.save("d/a.so.1", "edit")
+    top.save("v-1.2/f", "edit")
+    top.save(".relink-work/0/v/g", "same")
+    none
+  })
+
+  expect kept == [".relink-work/0/v/f", ".relink-work/1/d/a.so"]
+}
+
+test "nothing is removed from under a mount point in a branch" with scenarios {
+  scenarios.run(main.main, autostart: false, () => {
+    make_tree("t", tree_to_clear(is_recovery: true))
+    main_host().edit_disk(disk => disk.mount("t/{slot}/d"))
+    expect run_command("t").exit_code == 2
+    expect list_tree("t").has("{slot}/d/f = same")
   })
 }

@@ -27,7 +27,7 @@ Options is cli.Cli {
 }
 
 // Why a run can't go on, in words for the user.
-data Stop { message: Text }
+data Stop { message: Text, further_lines: List<Text> = [] }
 
 fn read_older(options: Options) -> Tree {
   older = options.older else return Tree.new()
@@ -57,9 +57,10 @@ fn rebuild(path: Path, older: Tree) -> Plan {
     last planner.plan(_, _) returned planned and links == planned.links
   }
 
-  // What was set aside is only removed without another look once its repair is committed.
+  // What was set aside is only removed a file at a time, and by this run once it has committed.
+  claim never uses io.Folder.remove_tree
   claim never uses repair.discard except [repair.settle, repair.finish]
-  claim before repair.finish(_, links) {
+  claim before repair.finish(_, links, _) {
     last repair.make_links(_, made) returned _ and made == links
   }
 
@@ -75,13 +76,13 @@ fn rebuild(path: Path, older: Tree) -> Plan {
   if plan.links.is_empty() { return plan }
   check_name_lasts(path, plan)
 
-  repair.make_links(site, plan.links) catch cause {
-    outcome = settle(site) catch e { fail Stop { message: "{cause}; {e.message}" } }
+  held_links = repair.make_links(site, plan.links) catch cause {
+    outcome = settle(site) catch e { fail Stop { ..e, message: "{cause}; {e.message}" } }
     if outcome is :finished { return plan }
     fail Stop { message: "{cause}; nothing was changed" }
   }
 
-  explaining(() => repair.finish(site, plan.links))
+  explaining(() => repair.finish(site, plan.links, held_links))
   plan
 }
 
@@ -104,14 +105,18 @@ fn settle(site: Site) -> repair.Settled { explaining(() => repair.settle(site)) 
 // Says what the user can do if the work folder can't be cleared away.
 fn explaining<T>(step: fn() -> T fails io.Error | json.Error | Conflict | Stray) -> T {
   step() catch e {
-    fail Stop {
-      message: match e {
-        io.Error(cause) => "the repair is unfinished, so run again once this is mended: {cause}"
-        json.Error(cause) => "the journal in {work_folder} is damaged: {cause}"
-        Conflict { path, slot } => "{path} was replaced during a repair, and what was there before is in {slot}; move or remove that, and run again"
-        Stray { path } => "{path} may be the only copy of something, so it was kept; move or remove it, and run again"
-      },
+    lines: List<Text> = match e {
+      io.Error(cause) => ["the repair is unfinished, so run again once this is mended: {cause}"]
+      json.Error(cause) => ["the journal in {work_folder} is damaged: {cause}"]
+      Conflict { path, slot } => [
+        "{path} was replaced during a repair, and what was there before is in {slot}; move or remove that, and run again",
+      ]
+      Stray { paths } => paths.map(
+        path => "{path} may be the only copy of something, so it was kept; move or remove it, and run again"
+      )
     }
+
+    fail Stop { message: lines[0], further_lines: lines[1..] }
   }
 }
 
@@ -129,7 +134,10 @@ fn main() -> u8 {
   plan = run(options) catch e {
     return match e {
       io.Error(cause) => io.report(2, "relink: {cause}")
-      Stop { message } => io.report(2, "relink: {system.unquoted_line(message)}")
+      Stop { message, further_lines } => {
+        for line in [message] + further_lines { Log.line("relink: {system.unquoted_line(line)}") }
+        2
+      }
     }
   }
 

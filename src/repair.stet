@@ -5,17 +5,18 @@
 // commits the repair, and only then is what was set aside removed. Until then, `settle` can undo it
 // all.
 //
-// A later run can't know who wrote a journal, or what has happened since. So it removes only what
-// it can see is a spare.
+// A program that was working inside a branch can still write there, and a later run can't know who
+// wrote a journal. So a file is only removed just after it's been seen to be a spare.
 import file_details
 import file_trees
 import io
 import json { Json }
 import system
+import unix { FileInfo }
 import ./confirm
 import ./findings { Link }
 import ./path_files
-import ./places { Moves, Site, folder_of, work_folder }
+import ./places { Moves, Site, child_path, folder_of, name_of, work_folder }
 import ./survey
 
 const journal = "{work_folder}/journal"
@@ -28,8 +29,12 @@ Journal is Json { is_saved = true }
 // Someone has put something at `path` since its entry was set aside at `slot`, so both are kept.
 pub data Conflict { path: Text, slot: Text }
 
-// Something in the work folder that no repair put there, or that the tree has no copy of.
-pub data Stray { path: Text }
+// What's in the work folder that no repair put there, or that the tree has no copy of.
+pub data Stray { paths: List<Text> } where not paths.is_empty()
+
+// The text of each link in the work folder, by its path, from before its branch was checked. Once
+// part of a branch is gone its links can't be followed, so this is what shows that one has changed.
+pub type HeldLinks { texts: Map<Text, List<u8>> }
 
 pub type Settled = nothing | undone | finished
 
@@ -44,7 +49,7 @@ fn swaps_for(links: [Link]) -> List<Swap> {
 }
 
 // Call `finish` next if it succeeds, and `settle` if it fails.
-pub fn make_links(site: Site, links: [Link]) {
+pub fn make_links(site: Site, links: [Link]) -> HeldLinks {
   claim never uses files except [files.read, sync_originals, prepare, set_aside, commit]
   claim if succeeds { commit returned _ }
   claim before set_aside(_, _, _) { sync_originals returned _ }
@@ -69,10 +74,23 @@ pub fn make_links(site: Site, links: [Link]) {
     set_aside(site.top, link, slot_for(number, link.path))
   }
 
+  held_links = HeldLinks.of(site.top)
+
   // Nobody can open what's set aside by its old name now, so this also catches an edit that came
   // between a check and its swap.
   confirm_all(site, links)
   commit(site.top)
+  held_links
+}
+
+fn HeldLinks.of(top: io.Folder) -> HeldLinks {
+  var texts = Map<Text, List<u8>>()
+  for entry in top.walk(work_folder, enter: _ => true) {
+    path = "{work_folder}/{entry.name}"
+    if entry.stat.kind is :link { texts[path] = file_details.link_target_in(top, path) }
+  }
+
+  HeldLinks { texts }
 }
 
 // An original may have been written just before this run. Until it's on the disk, with all that's
@@ -149,21 +167,20 @@ fn confirm_all(site: Site, links: [Link]) {
 fn commit(top: io.Folder) { top.rename(journal, committed_journal) }
 
 // Removes what `make_links` has just confirmed and committed.
-pub fn finish(site: Site, links: [Link]) {
-  clear(site, swaps_for(links), committed_journal, are_confirmed: true)
+pub fn finish(site: Site, links: [Link], held_links: HeldLinks) {
+  clear(site, swaps_for(links), committed_journal, held_links)
 }
 
 pub fn is_unsettled(top: io.Folder) -> Bool { top.exists(work_folder) }
 
 // Finishes a repair that was committed, or undoes one that wasn't, and removes the work folder.
 pub fn settle(site: Site) -> Settled {
-  // It only discards what it has just found to be a spare, whatever the journal says.
-  claim before discard(_, slot) {
+  // It only starts on a slot if it has just found all of it to be spare, whatever the journal says.
+  claim before discard(_, _, slot, _) {
     last is_spare(_, _, checked) returned true and checked == slot
   }
 
-  claim before discard(_, _) { sync_originals returned _ or undo returned _ }
-  claim never uses io.Folder.remove_tree except [discard]
+  claim before discard(_, _, _, _) { sync_originals returned _ or undo returned _ }
 
   if not is_unsettled(site.top) {
     // The last run may have removed the work folder, and ended before it could sync.
@@ -175,14 +192,14 @@ pub fn settle(site: Site) -> Settled {
     swaps = read_swaps(site.top, committed_journal)
     remove_old_name(site.top, swaps)
     sync_originals(site.top)
-    clear(site, swaps, committed_journal, are_confirmed: false)
+    clear(site, swaps, committed_journal, held_links: none)
     return :finished
   }
 
   if site.top.exists(journal) {
     swaps = read_swaps(site.top, journal)
     undo(site.top, swaps)
-    clear(site, swaps, journal, are_confirmed: false)
+    clear(site, swaps, journal, held_links: none)
     return :undone
   }
 
@@ -197,7 +214,7 @@ fn read_swaps(top: io.Folder, path: Str) -> List<Swap> {
 // A power cut during a commit can leave the journal under both of its names.
 fn remove_old_name(top: io.Folder, committed: [Swap]) {
   if not top.exists(journal) { return }
-  if read_swaps(top, journal) != committed { fail Stray { path: committed_journal } }
+  if read_swaps(top, journal) != committed { fail Stray { paths: [committed_journal] } }
   top.sync_tree(work_folder)
   top.remove(journal)
 }
@@ -240,31 +257,150 @@ fn put_back(top: io.Folder, swap: Swap, slot: Str) {
   top.rename(slot, swap.path)
 }
 
-// Empties the slots, and then removes the work folder.
-fn clear(site: Site, swaps: [Swap], journal_path: Str, are_confirmed: Bool) {
+// Empties the slots, and then removes the work folder. A recovery has no `held_links`.
+fn clear(site: Site, swaps: [Swap], journal_path: Str, held_links: HeldLinks?) {
+  claim never uses files except [
+    files.read,
+    io.Folder.sync_tree,
+    io.Folder.remove_folder_if_empty,
+    discard,
+    leave,
+  ]
+
   // A run that was killed may not have synced the rename that makes this removal safe.
-  site.top.sync_tree(work_folder)
+  is_recovery = held_links is none
+  if is_recovery { site.top.sync_tree(work_folder) }
+
+  var kept = List<Text>()
   for number, swap in swaps {
     slot = slot_for(number, swap.path)
-    if not are_confirmed and not is_spare(site, swap, slot) { fail Stray { path: slot } }
-    discard(site.top, slot)
+    if is_recovery and not is_spare(site, swap, slot) { fail Stray { paths: kept + [slot] } }
+    discard(site, swap, slot, held_links)
+    kept.append(left_in(site.top, slot))
     remove_empty_folders_above(site.top, slot)
   }
 
+  if not kept.is_empty() { fail Stray { paths: kept } }
   leave(site.top, journal_path)
+}
+
+// Removes the spares in a slot, and leaves the rest.
+fn discard(site: Site, swap: Swap, slot: Str, held_links: HeldLinks?) {
+  // Nothing but an empty folder is removed unless the latest look was at it, and found a spare.
+  claim never uses files except [
+    files.read,
+    io.Folder.remove,
+    io.Folder.remove_folder_if_empty,
+    file_details.set_metadata,
+  ]
+
+  claim before io.Folder.remove(_, path, _) {
+    (last is_spare(_, _, checked) returned true and checked == path)
+      or (last is_still_spare(_, entry, _, _, _) returned true and entry == path)
+  }
+
+  if site.kind_at(slot) == :folder {
+    discard_branch(site, swap, slot, held_links)
+  } else if is_spare(site, swap, slot) {
+    site.top.remove(slot, durable: false)
+  }
+}
+
+fn discard_branch(site: Site, swap: Swap, slot: Str, held_links: HeldLinks?) {
+  // Each folder comes with the route to its twin.
+  var pending: List<(Text, Text)> = [(slot, swap.path)], entered = List<Text>()
+  while pending.pop() is some((folder, route)) {
+    if site.top.remove_folder_if_empty(folder, durable: false) { continue }
+    if mount_of(site.top.subfolder(folder)) != mount_of(site.top) {
+      fail site.top.error(folder, :busy)
+    }
+
+    twin = unless_astray(() => site.reach(route)) else continue
+    make_writable(site.top, folder)
+    entered.push(folder)
+    for entry in site.top.list(folder) {
+      path = child_path(folder, entry.name)
+      if entry.stat.kind is :folder {
+        pending.push((path, child_path(twin, entry.name)))
+      } else if is_still_spare(site, path, entry.stat, twin, held_links) {
+        site.top.remove(path, durable: false)
+      }
+    }
+  }
+
+  for folder in reverse entered { _ = site.top.remove_folder_if_empty(folder, durable: false) }
+}
+
+// What's mounted in a branch isn't the branch's to remove. Only Linux 5.8 and later tell two mounts
+// of one disk apart.
+fn mount_of(folder: io.Folder) -> (Int, Int?) {
+  mount: Int? = match FileInfo.id_of(folder.handle) {
+    :ok(identity) => identity.mount
+    :unsupported => none
+    :failed(reason) => fail folder.error("", reason)
+  }
+
+  (file_details.metadata_of(folder).device, mount)
+}
+
+// A duplicate branch may have read-only folders in it.
+fn make_writable(top: io.Folder, folder: Str) {
+  details = file_details.metadata_in(top, folder) else return
+  if (details.mode & 0o700) != 0o700 { file_details.set_metadata(top, folder, mode: 0o700) }
+}
+
+// The last look at an entry of a branch, which was `listed` with the rest of its folder.
+fn is_still_spare(
+  site: Site,
+  path: Str,
+  listed: system.Stat,
+  twin_folder: Str,
+  held_links: HeldLinks?,
+) -> Bool {
+  // Unless it's a link, a yes means that it has all the bytes of what its name leads to in the
+  // twin.
+  claim if succeeds and result and listed.kind is not :link {
+    any Site.reach_child(_, folder, name) returned twin {
+      folder == twin_folder and name == name_of(path) and confirm.had_same_bytes(path, twin)
+    }
+  }
+
+  unless_astray(() => {
+    twin = site.reach_child(twin_folder, name_of(path))
+    if listed.kind is not :link { return confirm.is_unchanged_copy(site, path, listed, twin) }
+    if not site.top.exists(twin) { return false }
+
+    text = file_details.link_target_in(site.top, path)  // This fails if it's no longer a link.
+    held_links is none or held_links?.texts.get(path) == text
+  }) == true
+}
+
+// Returns none if a path doesn't lead where it should, or what's there changes during the look.
+fn unless_astray<T>(look: fn() -> T fails io.Error) -> T? {
+  some(look()) catch io.Error {
+    reason: :missing | :not_folder | :invalid | :denied | :link | :changed,
+    ..,
+  } {
+    none
+  }
+}
+
+// Returns the files that are still in a slot, or else the slot if it's there at all.
+fn left_in(top: io.Folder, slot: Str) -> List<Text> {
+  details = top.stat(slot) else return []
+  if details.kind is not :folder { return [slot] }
+
+  files = top.walk(slot, enter: _ => true).filter(entry => entry.stat.kind is not :folder)
+  if files.is_empty() { [slot] } else { files.map(entry => "{slot}/{entry.name}") }
 }
 
 // Whether the slot has nothing in it that the tree doesn't.
 fn is_spare(site: Site, swap: Swap, slot: Str) -> Bool {
   if not holds_entry(site.top, slot, swap) { return true }
 
-  (is_rebuilt_path_file(site, swap, slot)
-      or confirm.is_duplicated(site, slot, swap.path)) catch io.Error {
-        reason: :missing | :not_folder | :invalid | :denied,
-        ..,
-      } {
-    false
-  }
+  unless_astray(
+    () => is_rebuilt_path_file(site, swap, slot) or confirm.is_duplicated(site, slot, swap.path)
+  ) == true
 }
 
 fn is_rebuilt_path_file(site: Site, swap: Swap, slot: Str) -> Bool {
@@ -289,24 +425,11 @@ fn leave(top: io.Folder, journal_path: Str) {
   for name in top.list_names(work_folder) {
     path = "{work_folder}/{name}"
     if path == journal_path { continue }
-    if not file_trees.is_unfinished(name) { fail Stray { path } }
+    if not file_trees.is_unfinished(name) { fail Stray { paths: [path] } }
     top.remove(path)
   }
 
   top.sync(work_folder)
   top.remove(journal_path)
   top.remove(work_folder)
-}
-
-fn discard(top: io.Folder, path: Str) {
-  top.remove_tree(path, durable: false) catch io.Error { reason: :denied, .. } {
-    // A duplicate branch may have read-only folders in it.
-    for entry in top.walk(path, enter: _ => true) {
-      if entry.stat.kind is :folder {
-        file_details.set_metadata(top, "{path}/{entry.name}", mode: 0o700)
-      }
-    }
-
-    top.remove_tree(path, durable: false)
-  }
 }
