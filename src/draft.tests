@@ -1,4 +1,4 @@
-import ./sketch { id_of, tree_of }
+import ./sketch { id_of, tree_of, usual_owner }
 import ./tree { root }
 
 // Proposes that `a` is a copy of `b`, and checks that a refusal changes nothing.
@@ -45,17 +45,20 @@ test "so do links that leave the tree and come back" {
 
 test "a link isn't made if it takes another past forty hops" {
   var sample = tree_of(["a = x", "b = x", "1 -> a"])
-  for n in 2..=39 { _ = sample.add(root, "{n}", :link("{n - 1}"), 0o777) }
+  for n in 2..=39 {
+    _ = sample.add(root, "{n}", :link("{n - 1}"), 0o777, usual_owner)
+  }
+
   expect propose_copy(sample) is none
 
-  _ = sample.add(root, "40", :link("39"), 0o777)
+  _ = sample.add(root, "40", :link("39"), 0o777, usual_owner)
   expect propose_copy(sample) == :would_disturb("40")
 }
 
 fn folders_with_modes(copy_mode: Int, original_mode: Int) -> Tree {
   var sample = tree_of(["a/", "b/"])
-  _ = sample.add(id_of(sample, "a"), "run", :file(File { size: 1 }), copy_mode)
-  _ = sample.add(id_of(sample, "b"), "run", :file(File { size: 1 }), original_mode)
+  _ = sample.add(id_of(sample, "a"), "run", :file(File { size: 1 }), copy_mode, usual_owner)
+  _ = sample.add(id_of(sample, "b"), "run", :file(File { size: 1 }), original_mode, usual_owner)
   sample
 }
 

@@ -4,27 +4,58 @@ import random
 pub type Node = file(Text) | folder | link(Text)
 
 // Each path is a list of names. The top is [], and isn't a key.
-pub data Model { nodes: Map<List<Text>, Node> = Map(), modes: Map<Text, Int> = Map() }
+pub data Model {
+  nodes: Map<List<Text>, Node> = Map(),
+  modes: Map<Text, Int> = Map(),
+  owners: Map<Text, (Int, Int)> = Map(),  // a user and a group
+}
+
+pub data Person { user: Int, groups: List<Int> }
+
+// Entries only belong to users and groups 1 and 2, so this is every kind of person.
+pub fn everybody() -> List<Person> {
+  memberships: List<List<Int>> = [[], [1], [2], [1, 2]]
+  [1, 2, 3].flat_map(user => memberships.map(groups => Person { user, groups }))
+}
 
 fn Model.mode(self, path: [Text]) -> Int { @modes.get(path.join("/")) else 0o755 }
 
+fn Model.owner(self, path: [Text]) -> (Int, Int) { @owners.get(path.join("/")) else (1, 1) }
+
+// Returns the three bits of the mode that Linux applies to this person.
+fn Model.bits_for(self, path: [Text], who: Person) -> Int {
+  (user, group) = @owner(path)
+  shift = if who.user == user { 6 } else if who.groups.has(group) { 3 } else { 0 }
+  (@mode(path) >> shift) & 7
+}
+
+// Returns the user and the group that a file takes on when it's run.
+fn Model.runs_as(self, path: [Text]) -> (Int?, Int?) {
+  if @nodes.get(path) is not some(:file(_)) { return (none, none) }
+  (user, group) = @owner(path)
+  (
+    if (@mode(path) & 0o4000) != 0 { some(user) } else { none },
+    if (@mode(path) & 0o2000) != 0 { some(group) } else { none },
+  )
+}
+
 pub fn split(path: Str) -> List<Text> { path.split('/').map(name => "{name}") }
 
-// Returns where the path ends, or none if it's broken, loops or leaves the tree. `who` has the bits
-// of a mode that apply to the reader, who may be stopped at a folder.
+// Returns where the path ends, or none if it's broken, loops or leaves the tree. `who` is the
+// reader, who may be stopped at a folder.
 pub fn Model.reach(
   self,
   folder: [Text],
   path: Str,
   depth: Int = 0,
-  who: Int? = none,
+  who: Person? = none,
 ) -> List<Text>? {
   if depth > 12 or path.starts_with("/") { return none }
 
   var at = copy folder
   for name in split(path) {
     if @nodes.get(at) is some(:file(_)) { return none }
-    if who is some(bits) and name != "" and (@mode(at) & bits & 0o111) == 0 { return none }
+    if who is some(reader) and name != "" and (@bits_for(at, reader) & 1) == 0 { return none }
     if name == ".." {
       _ = try at.pop()
     } else if name != "." and name != "" {
@@ -64,11 +95,15 @@ pub fn Model.view(self, path: [Text], above: [List<Text>] = []) -> Text? {
   "({listing})"
 }
 
-// Returns the rights to read and to run that someone has, for each path at or below this one.
+// `bits` has 4 for reading and 1 for running.
+pub data Rights { bits: Int, runs_as: (Int?, Int?) }
+
+// Returns the rights that someone has, for each path at or below this one.
 // Following links from there has to end.
-pub fn Model.rights(self, path: [Text], who: Int) -> List<(Text, Int)> {
+pub fn Model.rights(self, path: [Text], who: Person) -> List<(Text, Rights)> {
   at = @reach([], path.join("/"), who: who) else return []
-  var rights: List<(Text, Int)> = [(path.join("/"), @mode(at) & who & 0o555)]
+  here = Rights { bits: @bits_for(at, who) & 5, runs_as: @runs_as(at) }
+  var rights: List<(Text, Rights)> = [(path.join("/"), here)]
   for name in @names_in(at) { rights.append(@rights(copy path + [name], who)) }
   rights
 }
@@ -93,6 +128,19 @@ pub fn Model.lines(self) -> List<Text> {
     :folder => "{path.join("/")}/"
     :link(text) => "{path.join("/")} -> {text}"
   })
+}
+
+// Reads files and links in that notation.
+pub fn model_of(lines: [Text]) -> Model {
+  var model = Model {}
+  for line in lines {
+    [name, sign, text] = line.words().list() else panic("a line has three words")
+    path = split(name)
+    for size in 1..path.size { model.nodes[copy path[..size]] = :folder }
+    model.nodes[path] = if sign == "=" { :file(text) } else { :link(text) }
+  }
+
+  model
 }
 
 fn pick<T: Copy>(edit rng: random.Rng, choices: [T]) -> T { choices[rng.below(choices.size)] }
@@ -211,6 +259,22 @@ pub fn with_random_modes(edit rng: random.Rng, take model: Model) -> Model {
   for path in model.nodes.keys() {
     if rng.below(4) == 0 {
       model.modes[path.join("/")] = pick(edit rng, [0o700, 0o750, 0o711, 0o744, 0o644, 0o555])
+    }
+  }
+
+  model
+}
+
+// Gives one entry in `rarity` any owner and group, and one in `rarity` any mode.
+pub fn with_random_rights(edit rng: random.Rng, take model: Model, rarity: Int) -> Model {
+  for path in model.nodes.keys() {
+    if rng.below(rarity) == 0 {
+      model.owners[path.join("/")] = (1 + rng.below(2), 1 + rng.below(2))
+    }
+
+    if rng.below(rarity) == 0 {
+      model.modes[path.join("/")] =
+        pick(edit rng, [0o700, 0o700, 0o750, 0o750, 0o705, 0o055, 0o711, 0o644, 0o4755, 0o2755])
     }
   }
 

@@ -2,8 +2,8 @@
 import random
 import ./findings { Link, Plan }
 import ./model {
-  Model, flatten, flatten_by_kind, is_sound, random_nest, random_tree, split, with_misleading_files,
-  with_random_modes, with_sound_links,
+  Model, everybody, flatten, flatten_by_kind, is_sound, model_of, random_nest, random_tree, split,
+  with_misleading_files, with_random_modes, with_random_rights, with_sound_links,
 }
 import ./planner
 import ./sketch { tree_of }
@@ -15,13 +15,16 @@ const telling_names: List<Text> = [
 const plain_names: List<Text> = ["a", "b", "c", "d1", "e.1"]
 
 fn plan_for(damaged: Model, older: Model) -> Plan {
-  planner.plan(tree_of(damaged.lines(), damaged.modes), tree_of(older.lines()))
+  planner.plan(tree_of(damaged.lines(), damaged.modes, damaged.owners), tree_of(older.lines()))
 }
 
 fn check_rights(before: Model, path: [Text], after: Model) {
-  for who in [0o700, 0o070, 0o007] {
+  for who in everybody() {
     left = Map.of_pairs(after.rights(path, who))
-    for (below, had) in before.rights(path, who) { expect (had & ~(left.get(below) else 0)) == 0 }
+    for (below, had) in before.rights(path, who) {
+      expect (had.bits & ~(left.get(below)?.bits else 0)) == 0
+      if left.get(below) is some(has) { expect has.runs_as == had.runs_as }
+    }
   }
 }
 
@@ -65,6 +68,34 @@ test "whatever the modes, nobody loses the right to read or run a copy" (seed: u
   healthy = with_sound_links(random_tree(edit rng, telling_names))
   damaged = with_random_modes(edit rng, flatten(edit rng, healthy))
   _ = carry_out(plan_for(damaged, healthy), damaged)
+}
+
+test "whoever owns what, nobody loses a right, and nothing runs with other rights" (seed: u64) {
+  var rng = random.new(seed)
+  healthy = with_sound_links(random_tree(edit rng, telling_names))
+  damaged = with_random_rights(edit rng, flatten(edit rng, healthy), 4)
+  _ = carry_out(plan_for(damaged, healthy), damaged)
+}
+
+// In each of these p/a is a duplicate, and some way to its bytes goes through other folders.
+const crossings: List<List<Text>> = [
+  ["p/a = 1", "p/a-1.2 -> ../d/f", "d/f = 1"],
+  ["p/a/f = 1", "p/a-1.2 -> ../d/e", "d/e/f = 1"],
+  ["p/a/f = 1", "p/a-1.2/f -> ../../d/f", "d/f = 1"],
+  ["p/a/f -> ../../e/f", "e/f = 1", "p/a-1.2/f -> ../../d/f", "d/f = 1"],
+  ["p/a/f = 1", "p/a-1.2 -> ../d/e", "d/e/f = 1", "p/y = 2", "d/y = 2", "l -> p/a/../y"],
+  ["p/a/f = 1", "p/a-1.2 -> ../d/e", "d/e/f = 1", "d/a/f = 1", "l -> p/a/../a/f"],
+]
+
+test "nor on the way through other people's folders, or through an existing link" (seed: u64) {
+  var rng = random.new(seed)
+  for lines in crossings {
+    for _ in 0..10 {
+      damaged = with_random_rights(edit rng, model_of(lines), 2)
+      repaired = carry_out(plan_for(damaged, Model {}), damaged)
+      check_rights(damaged, [], repaired)
+    }
+  }
 }
 
 test "without a version or an older release, no duplicate becomes a link" (seed: u64) {

@@ -2,7 +2,7 @@
 // "a/folder/" or "a/pipe|". The folders above an entry are made as needed.
 import sha256
 import ./path_files
-import ./tree { File, Id, Kind, Tree, root }
+import ./tree { File, Id, Kind, Owner, Tree, root }
 
 fn parse(line: Str) -> (Str, Kind) {
   if line.cut_text(" -> ") is (path, some(target)) { return (path, :link(target)) }
@@ -18,22 +18,40 @@ fn parse(line: Str) -> (Str, Kind) {
   }
 }
 
-// An entry whose path isn't in `modes` has 755.
-pub fn tree_of(lines: [Text], modes: Map<Text, Int> = Map()) -> Tree {
+pub const usual_owner = Owner { user: 1, group: 1 }
+
+// An entry whose path isn't in `modes` has 755. `owners` has users and groups.
+pub fn tree_of(
+  lines: [Text],
+  modes: Map<Text, Int> = Map(),
+  owners: Map<Text, (Int, Int)> = Map(),
+) -> Tree {
   var made = Tree.new()
   for line in lines {
     (path, kind) = parse(line)
     names = path.split('/').list()
     var folder = root
     for depth, name in names[..names.size - 1] {
-      mode = modes.get(names[..=depth].join("/")) else 0o755
-      folder = made.child(folder, name) else made.add(folder, name, :folder, mode)
+      above = names[..=depth].join("/")
+      folder = made.child(folder, name)
+        else made.add(folder, name, :folder, modes.get(above) else 0o755, owner_of(above, owners))
     }
 
-    _ = made.add(folder, names[names.size - 1], kind, modes.get(path) else 0o755)
+    _ = made.add(
+      folder,
+      names[names.size - 1],
+      kind,
+      modes.get(path) else 0o755,
+      owner_of(path, owners),
+    )
   }
 
   made
+}
+
+fn owner_of(path: Str, owners: Map<Text, (Int, Int)>) -> Owner {
+  (user, group) = owners.get(path) else return usual_owner
+  Owner { user, group }
 }
 
 // Finds an entry without following links.

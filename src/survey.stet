@@ -5,7 +5,7 @@ import sha256 { Sha256 }
 import system
 import ./path_files
 import ./places
-import ./tree { File, Id, Kind, Tree, root }
+import ./tree { File, Id, Kind, Owner, Tree, root }
 
 const chunk_size = 1 << 16
 
@@ -13,7 +13,7 @@ const chunk_size = 1 << 16
 // further down belongs to a repair of that part of the tree.
 const skipped_names: List<Text> = [".git", ".hg", ".svn", places.work_folder]
 
-// Reads the names, sizes, modes and links, and opens no file.
+// Reads the names, sizes, modes, owners and links, and opens no file.
 pub fn layout(top: io.Folder, real_path: Str = "") -> Tree {
   device = file_details.metadata_of(top).device
   var found = Tree.new(real_path)
@@ -31,7 +31,8 @@ pub fn layout(top: io.Folder, real_path: Str = "") -> Tree {
         else => :opaque
       }
 
-      id = found.add(parent, name, kind, details.mode)
+      owner = Owner { user: details.user, group: details.group }
+      id = found.add(parent, name, kind, details.mode, owner)
       if found.is_folder(id) { pending.push(id) }
     }
   }

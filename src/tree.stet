@@ -20,7 +20,16 @@ pub data File {
 // `opaque` is anything that isn't looked into, such as a pipe or another disk.
 pub type Kind = file(File) | folder | link(Text) | opaque
 
-pub data Entry { name: Text, parent: Id, kind: Kind, mode: Int, children: Map<Text, Id> }
+pub data Owner { user: Int, group: Int }
+
+pub data Entry {
+  name: Text,
+  parent: Id,
+  kind: Kind,
+  mode: Int,
+  owner: Owner,
+  children: Map<Text, Id>,
+}
 
 // Where a path ends. It's only `found` at a file or a folder.
 pub type End = found(Id) | missing | outside | looped | opaque
@@ -41,15 +50,17 @@ pub type Tree { pub readonly entries: List<Entry>, location: List<Text> }
   }
 
 pub fn Tree.new(real_path: Str = "") -> Tree {
-  top = Entry { name: "", parent: root, kind: :folder, mode: 0o755, children: Map() }
+  // Every way into the tree enters its top, so that may as well let everyone in.
+  owner = Owner { user: 0, group: 0 }
+  top = Entry { name: "", parent: root, kind: :folder, mode: 0o755, owner, children: Map() }
   Tree { entries: [top], location: names.path_parts(real_path) }
 }
 
-pub fn Tree.add(edit self, parent: Id, name: Str, take kind: Kind, mode: Int) -> Id {
+pub fn Tree.add(edit self, parent: Id, name: Str, take kind: Kind, mode: Int, owner: Owner) -> Id {
   require @entries[parent].kind is :folder
 
   id = @entries.size
-  @entries.push(Entry { name, parent, kind, mode, children: Map() })
+  @entries.push(Entry { name, parent, kind, mode, owner, children: Map() })
   @entries[parent].children[name] = id
   id
 }

@@ -1,4 +1,4 @@
-import ./sketch { id_of, tree_of }
+import ./sketch { id_of, tree_of, usual_owner }
 
 fn end_of(sample: Tree, path: Str) -> Text {
   match sample.resolve(root, path).end {
@@ -28,7 +28,10 @@ test "each way that a path can fail is told apart" {
 
 test "forty links are followed, and no more" {
   var sample = tree_of(["0 = x"])
-  for n in 1..=41 { _ = sample.add(root, "{n}", :link("{n - 1}"), 0o777) }
+  for n in 1..=41 {
+    _ = sample.add(root, "{n}", :link("{n - 1}"), 0o777, usual_owner)
+  }
+
   expect end_of(sample, "40") == "/0"
   expect end_of(sample, "41") == "looped"
 }
