@@ -1,9 +1,8 @@
 # Notes
 
 ## Open questions
-- **Should a copy stay if it has another owner or group, or a setuid bit?** Only the bits for reading
-  and running are compared. So a private copy is linked to someone else's private original, and its
-  owner can no longer read it. Listing these as doubtful would also list harmless mixed owners.
+- **In a branch, whose owner is a folder compared with?** Its own twin's, and not that of each file
+  below it. So two branches with the same mix of owners are linked, which takes nothing from anyone.
 
 ## Rules that must always hold
 1. A duplicate becomes a link only if the link leads to exactly the same bytes.
@@ -14,6 +13,7 @@
 5. I never lose a file, even if the repair is killed, the power fails or someone edits the tree
    meanwhile. If one turns up during a repair, I'm told where it is.
 6. A dry run changes nothing, and the older release is never changed.
+7. Nobody loses the right to read or run a copy, and nothing comes to run with other rights.
 
 ## Other rules
 - A version is two or more numbers with dots between them. A single number only counts in the name
@@ -32,8 +32,16 @@
   its bytes, and has another text, it's a copy of that file.
 - An empty file or folder is only linked on the word of the older release.
 - A copy stays if it lets anyone read or run it whom the original doesn't, or whom a folder on the
-  way to the original keeps out. That supposes one owner and one group. Its owner, other mode bits,
-  times and extended attributes aren't compared, and go with it.
+  way to the original keeps out. If the original, or a folder that only the link's way enters, has
+  another owner or group than the copy, it counts as allowing only what it allows all three of its
+  owner, its group and others. Anyone may be in any group, and root counts as any other user.
+- If a copy or its original is a setuid or setgid file, the two must agree in those bits, owner and
+  group. Otherwise "it would run with other rights", unless the original also allows less. Those
+  bits are ignored on folders.
+- Both of those rules hold for everything in a branch. They also keep a branch if an existing link
+  that climbs out of it would come to lead to a twin with other rights.
+- A copy's other mode bits, times and extended attributes aren't compared, and go with it. A path
+  file isn't a copy, so none of its rights are compared.
 - Rebuilt links are relative. A path file is doubtful if its path is absolute, climbs above the
   tree even to come back, or doubles back as `a/../b` does. It's also doubtful if it climbs out
   of a branch that the older release had as a link, and so led elsewhere. That branch then stays.

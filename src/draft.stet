@@ -84,10 +84,17 @@ pub fn Draft.link_copy(
       and @tree.is_free_of_loops(id)
   }
 
+  claim if result is none {
+    before = old @tree
+    before.end_inside(before.parent(id), text) is some(reached)
+      and reached < before.entries.size
+      and permissions.keeps_own_rights(before.entries[id], before.entries[reached])
+  }
+
   route = @tree.resolve(@tree.parent(id), text)
   :found(original) = route.end else return obstacle_at(route.end)
   if not contents.are_same(id, original) { return :other_bytes }
-  if not permissions.grants_as_much(@tree, route, id) { return :fewer_permissions }
+  if permissions.obstacle_to_link(@tree, route, id) is some(obstacle) { return obstacle }
 
   damage: Damage = if @tree.is_folder(id) { :copied_folder } else { :copied_file }
   users = @users_of(id)
@@ -151,7 +158,20 @@ fn obstacle_to_copy(linked: Tree, id: Id, contents: Contents, users: [User]) -> 
     if not is_undisturbed { return :would_disturb(linked.path(user.id)) }
   }
 
-  none
+  // Rights can only be compared now that every link is known to lead to the same contents.
+  deprived =
+    try users.first_where(user => linked.is_present(user.id) and not keeps_rights(linked, user))
+  :would_disturb(linked.path(deprived.id))
+}
+
+// A link that climbs out of a replaced branch may come to lead to a twin of what it led to.
+fn keeps_rights(linked: Tree, user: User) -> Bool {
+  :found(before) = user.end else return true
+
+  // If that was in the branch, this is its counterpart, whose rights have been compared already.
+  :found(successor) = linked.resolve(root, linked.path(before)).end else return false
+  route = linked.follow(user.id)
+  route.end == :found(successor) or permissions.obstacle_to_link(linked, route, successor) is none
 }
 
 fn obstacle_to_path_file(linked: Tree, id: Id, target: Id, users: [User]) -> Obstacle? {

@@ -24,6 +24,7 @@ pub type Obstacle =
   | several_originals
   | was_real
   | fewer_permissions
+  | other_rights
   | doubles_back
   | climbs_out_of_branch
   | through_doubtful

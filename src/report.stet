@@ -29,6 +29,7 @@ fn describe_obstacle(obstacle: Obstacle) -> Text {
     :several_originals => "there's more than one possible original"
     :was_real => "the older release had no link here"
     :fewer_permissions => "the original's permissions allow less"
+    :other_rights => "it would run with other rights"
     :doubles_back => "the path goes into a folder and out again, so it can be read in two ways"
     :climbs_out_of_branch => "the path climbs out of what was a linked folder, so it led elsewhere"
     :through_doubtful => "the path leads through another doubtful case"

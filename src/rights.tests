@@ -97,6 +97,40 @@ test "someone else's folder stands in the way, unless it stood in the copy's way
   expect first_line(["d/a = A", "d/a-1.2 -> ../d/f", "d/f = A"], shared) == "linked d/a -> a-1.2"
 }
 
+test "a private folder above the copy only keeps out those whom it really does" with scenarios {
+  lines: List<Text> = ["e/a = A", "e/a-1.2 -> ../d/f", "d/f = A"]
+  settings: List<Setting> = [("d", 0o700, 1, 1), ("d/f", 0o644, 1, 1), ("e/a", 0o644, 1, 1)]
+  expect first_line(lines, settings + [("e", 0o700, 2, 1)]) == "doubtful e/a: {allows_less}"
+  expect first_line(lines, settings + [("e", 0o700, 1, each(1, 2))]) == "linked e/a -> a-1.2"
+}
+
+test "in a branch, a folder on the way to a file is judged by that file's owner" with scenarios {
+  lines: List<Text> = ["a/f = 1", "a-1.2/f -> ../d/f", "d/f = 1"]
+  private_file: List<Setting> = [("a/f", 0o600, 2, 0), ("d/f", 0o600, 2, 0), ("d", 0o700, 0, 0)]
+  expect first_line(lines, private_file) == "doubtful a: {allows_less}"
+
+  // Here it's the branch's owner who would be locked out.
+  private_branch: List<Setting> = [("a", 0o700, 1, 0), ("a/f", 0o644, 2, 0), ("d", 0o700, 2, 0)]
+  expect first_line(lines, private_branch) == "doubtful a: {allows_less}"
+}
+
+test "but not if the way to the file in the duplicate entered it too" with scenarios {
+  settings: List<Setting> = [("d", 0o750, 2, 2)]
+  expect first_line(["a/f -> ../d/f", "a-1.2/f -> ../d/f", "d/f = 1"], settings)
+    == "linked a -> a-1.2"
+  expect first_line(["d/a/f = 1", "d/a-1.2/f -> ../../d/f", "d/f = 1"], settings)
+    == "linked d/a -> a-1.2"
+}
+
+test "two branches with the same mix of owners are linked" with scenarios {
+  var settings = List<Setting>()
+  for top in ["a", "a-1.2"] {
+    settings.append([(top, 0o750, 1, 1), ("{top}/d", 0o710, 2, 1), ("{top}/d/f", 0o600, 3, 3)])
+  }
+
+  expect first_line(["a/d/f = 1", "a-1.2/d/f = 1"], settings) == "linked a -> a-1.2"
+}
+
 test "a link that climbs out of a branch doesn't come to lead to a twin with other rights"
     with scenarios {
   // With a link at a, a/../y would be c/y.

@@ -86,6 +86,20 @@ expect_text err 'nothing was changed'
 [ ! -L busy/liba.so ]
 [ ! -e busy/.relink-work ]
 
+# A setuid copy stays, and so does one whose original is someone else's, which only root can set up.
+mkdir rights
+echo tool | tee rights/tool > rights/tool-1.2
+chmod 4755 rights/tool
+chmod 755 rights/tool-1.2
+expect_exit 1 "$PROGRAM" rights
+expect_text out 'doubtful tool: it would run with other rights'
+echo key | tee rights/key > rights/key-1.2
+chmod 600 rights/key rights/key-1.2
+if chown 4321 rights/key 2> err; then
+  expect_exit 1 "$PROGRAM" rights
+  expect_text out "doubtful key: the original's permissions allow less"
+fi
+
 # However a tree is named, it's repaired in full, or else left as it was if the name needs `v`.
 mkdir -p whole/v/d whole/v-1.2/d other/w
 echo blas | tee whole/v/d/x > whole/v-1.2/d/x
