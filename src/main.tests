@@ -258,3 +258,17 @@ test "a path that ends in CR LF needs more evidence than its form" with scenario
     expect list_tree("t") == ["LICENSE = terms\n", "v-1.0/COPYING -> ../LICENSE"]
   })
 }
+
+test "a loop that rests on a guess isn't given as a fact" with scenarios {
+  with_tree(["lib/a = A", "lib/conf -> /etc/conf", "lib/system -> /usr/lib", "lib64 = lib"], () => {
+    make_tree("old", ["lib/a = 0", "lib64 -> lib"])
+    stdout = """
+      doubtful lib64: a link may form a loop through lib/system, which leaves the tree
+        it holds the path lib
+        the older release has the link lib64 -> lib
+      0 links rebuilt, 1 doubtful case
+
+      """
+    expect_only_listed("t --older old", stdout)
+  })
+}
