@@ -196,6 +196,35 @@ test "however a sound link was spelled, it isn't said to loop, leave or dangle" 
   }
 }
 
+// Makes path files of the links, and adds links that leave the tree. Those called `out` end in the
+// name of one of its folders.
+fn with_ways_out(edit rng: random.Rng, healthy: Model) -> Model {
+  var damaged = copy healthy
+  for path, node in healthy.nodes {
+    if node is :link(text) { damaged.put(path, :file(text)) }
+    if node is not :folder { continue }
+
+    damaged.put(path + ["away"], :link("/etc/nothing"))
+    if rng.below(3) == 0 { damaged.put(path + ["out"], :link("/usr/d{rng.below(4)}")) }
+  }
+
+  damaged
+}
+
+test "a link is only said to form a loop if it does so inside the tree" (seed: u64) {
+  var rng = random.new(seed)
+  healthy = random_nest(edit rng)
+  damaged = with_ways_out(edit rng, healthy)
+  plan = plan_for(damaged, healthy)
+  repaired = carry_out(plan, damaged)
+  for doubt in plan.doubts {
+    path = split(doubt.path)
+    var tried = copy repaired
+    tried.put(path, healthy.nodes.get(path) else continue)
+    if doubt.obstacle is :would_loop { expect tried.view(path) is none }
+  }
+}
+
 test "the random trees reach each kind of damage, and the dangerous cases" {
   var seen = Set<Text>()
   for seed in 0..1000 {
