@@ -47,8 +47,10 @@
   of a branch that the older release had as a link, and so led elsewhere. That branch then stays.
 - The program never looks outside the tree. A link that leaves it is assumed to come back wherever
   the end of its path fits. So `/build/tree/a/../y` keeps the branch `a` from being replaced, and
-  `b/y -> /build/tree/a` makes `a/x -> ../b` a loop. One that ends in `..`, or in the name of the
-  tree or of a folder above it, is assumed to lead to the tree's top.
+  `b/y -> /build/tree/a` keeps `a/x -> ../b` from being made. One that ends in `..`, or in the name
+  of the tree or of a folder above it, is assumed to lead to the tree's top.
+- Where a loop rests only on that guess, the entry stays, and the report says "a link may form a loop
+  through b/y, which leaves the tree". The link that it names is on the loop.
 - A link to a folder above itself is a loop, so `include/blas -> .` is doubtful. Following more than
   40 links counts as a loop too, as it does for Linux.
 - Path files are rebuilt before copies are compared, so one inside a duplicate branch is reported

@@ -145,7 +145,7 @@ fn obstacle_to_copy(linked: Tree, id: Id, contents: Contents, users: [User]) -> 
   end = linked.follow(id).end
   :found(reached) = end else return obstacle_at(end)
   if not contents.are_same(id, reached) { return :other_bytes }
-  if linked.walk(id).has_cycle { return :would_loop }
+  if loop_from(linked, id, []) is some(obstacle) { return obstacle }
 
   for user in users {
     if not linked.is_present(user.id) { continue }
@@ -176,15 +176,30 @@ fn keeps_rights(linked: Tree, user: User) -> Bool {
 
 fn obstacle_to_path_file(linked: Tree, id: Id, target: Id, users: [User]) -> Obstacle? {
   if linked.follow(id).end != :found(target) { return :through_doubtful }
-  if linked.walk(id).has_cycle { return :would_loop }
+  if loop_from(linked, id, users) is some(obstacle) { return obstacle }
 
   for user in users {
     if user.end is :found(_) {
       if linked.follow(user.id).end is not :found(_) { return :would_disturb(linked.path(user.id)) }
-    } else if linked.walk(user.id).has_cycle {
-      return :would_loop  // A link that was broken would come back to life, and close a cycle.
+    } else if loop_from(linked, user.id, users) is some(obstacle) {
+      return obstacle  // A link that was broken would come back to life, and close a cycle.
     }
   }
 
   none
+}
+
+// Returns the loop that a walk from `start` runs into, if any. One that goes through a link that
+// leaves the tree is a guess, unless `start` or one of the users that come back to life also has a
+// loop inside it.
+fn loop_from(linked: Tree, start: Id, users: [User]) -> Obstacle? {
+  claim if result is none { linked.is_free_of_loops(start) }
+
+  walk = linked.walk(start)
+  if not walk.has_cycle { return none }
+
+  way_out = walk.cycle.first_where(id => linked.follow(id).end == :outside) else return :would_loop
+  revived = users.filter(user => user.end is not :found(_)).map(user => user.id)
+  is_certain = (revived + [start]).any(id => linked.walk(id, with_guesses: false).has_cycle)
+  if is_certain { :would_loop } else { :may_loop(linked.path(way_out)) }
 }

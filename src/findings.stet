@@ -29,6 +29,7 @@ pub type Obstacle =
   | climbs_out_of_branch
   | through_doubtful
   | would_loop
+  | may_loop(link: Text)  // It only would if this link, which leaves the tree, comes back in.
   | would_leave
   | would_dangle
   | opaque_target

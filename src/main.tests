@@ -160,7 +160,8 @@ test "a path file isn't rebuilt if a link to the tree's top, or above, makes it 
     with scenarios {
   back = each("/here/t", "../../t/", "../..", "/here", "/", "/here/t/..")
   with_tree(["a/x = ../b", "b/y -> {back}"], () => {
-    expect run_command("t").stdout.starts_with("doubtful a/x: a link would form a loop\n")
+    expect run_command("t").stdout
+      .starts_with("doubtful a/x: a link may form a loop through b/y, which leaves the tree\n")
   })
 }
 
@@ -176,7 +177,9 @@ test "nor if it brings an absolute link to life, and so makes an earlier one a l
   with_tree(lines, () => {
     stdout = run_command("t").stdout
     expect stdout.starts_with("linked m/k/e -> ../../c\n")
-    expect stdout.contains("doubtful z/p: a link would form a loop\n")
+    expect stdout.contains(
+      "doubtful z/p: a link may form a loop through c/l, which leaves the tree\n"
+    )
   })
 }
 

@@ -156,8 +156,19 @@ test "so is one that would close it through a link that leaves the tree and come
   back = each("/build/t/a", "../../t/a", "../out/a", "/build/t/alias")
   made = plan_for(["a/x = ../b", "b/y -> {back}", "out -> /build/t", "alias -> /build/t/a"])
   expect made.links.is_empty()
-  expect doubts(made) == [("a/x", :would_loop)]
+  expect doubts(made) == [("a/x", :may_loop("b/y"))]
   expect links(plan_for(["a/x = ../b", "b/y -> /usr/lib"])) == ["a/x -> ../b"]
+}
+
+test "a loop inside the tree is certain, whatever else may loop" {
+  guess = "b/{each("g", "z")} -> /usr/b"
+  certain = each("b/y -> ../a", "c/l -> ../a/x/../c")
+  expect doubts(plan_for(["a/x = ../b", guess, certain].sorted())) == [("a/x", :would_loop)]
+}
+
+test "the link that's named is on the loop, and not just on the way to it" {
+  made = plan_for(["a/x = ../b", "b/first -> /usr/c", "c/second -> /usr/c"])
+  expect doubts(made) == [("a/x", :may_loop("c/second"))]
 }
 
 test "two files with the same broken path aren't copies of each other" {

@@ -34,6 +34,7 @@ fn describe_obstacle(obstacle: Obstacle) -> Text {
     :climbs_out_of_branch => "the path climbs out of what was a linked folder, so it led elsewhere"
     :through_doubtful => "the path leads through another doubtful case"
     :would_loop => "a link would form a loop"
+    :may_loop(link) => "a link may form a loop through {link}, which leaves the tree"
     :would_leave => "a link would leave the tree"
     :would_dangle => "a link would lead to nothing"
     :opaque_target => "a link would lead to something that isn't examined"

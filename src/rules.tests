@@ -211,7 +211,9 @@ fn with_ways_out(edit rng: random.Rng, healthy: Model) -> Model {
   damaged
 }
 
-test "a link is only said to form a loop if it does so inside the tree" (seed: u64) {
+test "a loop is only given as a fact if it's inside the tree, and no harmless link is blamed" (
+  seed: u64,
+) {
   var rng = random.new(seed)
   healthy = random_nest(edit rng)
   damaged = with_ways_out(edit rng, healthy)
@@ -222,6 +224,7 @@ test "a link is only said to form a loop if it does so inside the tree" (seed: u
     var tried = copy repaired
     tried.put(path, healthy.nodes.get(path) else continue)
     if doubt.obstacle is :would_loop { expect tried.view(path) is none }
+    if doubt.obstacle is :may_loop(link) { expect link.ends_with("/out") }
   }
 }
 

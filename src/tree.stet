@@ -266,7 +266,7 @@ pub spec fn Tree.is_step(self, from: Id, to: Id) -> Bool {
 }
 
 // Returns where a walk that follows links may go next.
-fn Tree.successors(self, id: Id) -> List<Id> {
+fn Tree.successors(self, id: Id, with_guesses: Bool) -> List<Id> {
   claim every next: Id {
     if @is_step(id, next) { result.has(next) }
   }
@@ -275,11 +275,13 @@ fn Tree.successors(self, id: Id) -> List<Id> {
 
   route = @follow(id)
   if route.end is :found(target) { return [target] }
+  if not with_guesses { return [] }
   @ways_back(route).filter_map(way => if way.end is :found(end) { some(end) } else { none })
 }
 
 // `order` has each entry after all that it leads to, apart from those that lead back to it.
-pub data Walk { order: List<Id>, has_cycle: Bool }
+// `cycle` has the entries on the first cycle that was found.
+pub data Walk { order: List<Id>, has_cycle: Bool, cycle: List<Id> }
 
 type Visit = enter(Id) | leave(Id)
 
@@ -297,14 +299,15 @@ spec fn is_due(visits: [Visit], at: Int, id: Id) -> Bool {
   any sooner, visit in visits { sooner > at and (visit == :enter(id) or visit == :leave(id)) }
 }
 
-// Visits all that can be reached from an entry, through links too.
-pub fn Tree.walk(self, from: Id) -> Walk {
+// Visits all that can be reached from an entry, through links too. The guesses are the ways back in
+// for links that leave the tree.
+pub fn Tree.walk(self, from: Id, with_guesses: Bool = true) -> Walk {
   claim result.has_cycle or (result.order.has(from) and @is_ordered(result.order))
   claim every j in 0..result.order.size {
     every i in 0..j { result.order[i] != result.order[j] }
   }
 
-  var order = List<Id>(), has_cycle = false
+  var order = List<Id>(), has_cycle = false, cycle = List<Id>()
   var is_done = Map<Id, Bool>()
   var visits: List<Visit> = [:enter(from)]
   while visits.pop() is some(visit) {
@@ -331,11 +334,14 @@ pub fn Tree.walk(self, from: Id) -> Walk {
 
     match visit {
       :enter(id) => if is_done.get(id) is some(done) {
-        if not done { has_cycle = true }
+        if not done and not has_cycle {
+          has_cycle = true
+          cycle = entered_since(visits, id)
+        }
       } else {
         is_done[id] = false
         visits.push(:leave(id))
-        visits.append(@successors(id).map(next => Visit.enter(next)))
+        visits.append(@successors(id, with_guesses).map(next => Visit.enter(next)))
       }
       :leave(id) => {
         is_done[id] = true
@@ -344,7 +350,13 @@ pub fn Tree.walk(self, from: Id) -> Walk {
     }
   }
 
-  Walk { order, has_cycle }
+  Walk { order, has_cycle, cycle }
+}
+
+// Returns the entries that a walk is still inside, from this one down.
+fn entered_since(visits: [Visit], first: Id) -> List<Id> {
+  start = visits.find(:leave(first)) else panic("the walk is still inside it")
+  visits[start..].filter_map(visit => if visit is :leave(id) { some(id) } else { none })
 }
 
 // Whether a walk that follows links has to end, whichever way it goes from this entry.
