@@ -1,0 +1,80 @@
+// Runs the real main on trees in which a folder is mounted twice. The simulated disk has no bind
+// mounts, so two like folders are given the same inodes, which is how a bind mount shows itself.
+import file_details
+import io
+import system
+import unix { FileInfo, Metadata }
+import server/scenarios { CommandResult, run_command }
+import ./machine { list_tree, make_tree }
+import ./main
+
+// What each inode is reported as.
+type Bound { inodes: Map<Int, Int> }
+
+fn Bound.shown(self, details: Metadata) -> Metadata {
+  Metadata { ..details, inode: @inodes.get(details.inode) else details.inode }
+}
+
+Bound is FileInfo {
+  forward id_of,
+    open_parent,
+    read_folder,
+    read_names,
+    read_link_in,
+    disk_space,
+    get_attribute,
+    read_attributes,
+    check_access,
+    has_writer_in,
+    real_path_of,
+    take_cause,
+    forget_causes,
+    are_new_files_private
+
+  fn stat(self, at: system.At, follow: Bool) -> FileInfo.stat {
+    answer = FileInfo.stat(at, follow)
+    if answer is :ok(details) { :ok(@shown(details)) } else { answer }
+  }
+
+  fn stat_of(self, f: system.OpenFile) -> FileInfo.stat_of {
+    answer = FileInfo.stat_of(f)
+    if answer is :ok(details) { :ok(@shown(details)) } else { answer }
+  }
+}
+
+// The file `mount` has the path of a folder, and of the place where it's mounted again.
+fn bound_inodes() -> Map<Int, Int> {
+  here = io.Folder.open_to_read(".")
+  [source, place] = here.read_text("mount").lines() else panic("it has two lines")
+  var inodes = Map<Int, Int>()
+  for below in [""] + here.walk(place, enter: _ => true).map(entry => "/{entry.name}") {
+    if here.stat(source + below) is some(real) and here.stat(place + below) is some(shown) {
+      inodes[shown.inode] = real.inode
+    }
+  }
+
+  inodes
+}
+
+fn main_with_mount() -> u8 {
+  inodes = bound_inodes() catch e { panic("{e}") }
+  with FileInfo = Bound { inodes } { main.main() }
+}
+
+fn with_mount(lines: [Text], source: Str, place: Str, scene: fn()) {
+  scenarios.run(main_with_mount, autostart: false, files: [("mount", "{source}\n{place}")], () => {
+    make_tree("t", lines)
+    scene()
+  })
+}
+
+fn expect_refused(first: Str, second: Str) {
+  before = list_tree("t")
+  stderr = "relink: {first} and {second} are the same folder\n"
+  expect run_command(each("t", "t --dry-run")) == CommandResult { exit_code: 2, stderr }
+  expect list_tree("t") == before
+}
+
+test "an original that's a bind mount of its duplicate is refused" with scenarios {
+  with_mount(["v/d/f = 1", "v-1.2/d/f = 1"], "t/v", "t/v-1.2", () => expect_refused("v", "v-1.2"))
+}
