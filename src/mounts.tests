@@ -78,3 +78,45 @@ fn expect_refused(first: Str, second: Str) {
 test "an original that's a bind mount of its duplicate is refused" with scenarios {
   with_mount(["v/d/f = 1", "v-1.2/d/f = 1"], "t/v", "t/v-1.2", () => expect_refused("v", "v-1.2"))
 }
+
+// In byte order, which isn't the order in which a walk finds them.
+const places: List<Text> = [".git", "B", "a-z/x", "a/x", "b", "v", "v-1.2"]
+
+test "so is any folder that appears twice, whether or not a link is due" with scenarios {
+  second = each(1..places.size)
+  first = each(0..second)
+  (source, place) = each((first, second), (second, first))
+  lines = places.map(folder => "{folder}/d/f = 1") + ["x.so = X", "x.so.1 = X"]
+  with_mount(lines, "t/{places[source]}", "t/{places[place]}", () => {
+    expect_refused(places[first], places[second])
+  })
+}
+
+test "the tree's top is called ." with scenarios {
+  with_mount(["v/again/v/again/"], "t", "t/v/again", () => expect_refused(".", "v/again"))
+}
+
+test "byte order holds for a name that isn't UTF-8" with scenarios {
+  latin = system.decode_file_name([0x80])
+  with_mount(["é/f = 1", "{latin}/f = 1"], "t/é", "t/{latin}", () => expect_refused(`\x{80}`, "é"))
+}
+
+test "an interrupted repair isn't settled if what it set aside is mounted in the tree"
+    with scenarios {
+  lines: List<Text> = [
+    ".relink-work/{each("committed", "journal")} = " + `{"swaps":[{"path":"v","text":"v-1.2"}]}`,
+    ".relink-work/0/v/f = 1",
+    "v -> v-1.2",
+    "v-1.2/f = 1",
+  ]
+  with_mount(lines, "t/.relink-work/0/v", "t/v-1.2", () => {
+    expect_refused(".relink-work/0/v", "v-1.2")
+  })
+}
+
+test "the older release is only read, so it may have a folder twice" with scenarios {
+  with_mount(["a.so = A", "a.so.1 = A"], "old/x", "old/y", () => {
+    make_tree("old", ["x/f = 1", "y/f = 1"])
+    expect run_command("t --older old").exit_code == 0
+  })
+}
