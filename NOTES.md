@@ -59,6 +59,11 @@
   A folder that's listed speaks for the twins in it. A case lists at most ten possible originals.
 - `.git`, `.hg`, `.svn`, other mounted disks, pipes and devices aren't looked into or linked to. A
   branch that has one of those or a broken link in it is never replaced.
+- When one folder appears twice in the tree, a repair or a dry run refuses before any change, with
+  exit code 2 and `relink: A and B are the same folder`. The paths are in byte order and start at the
+  tree's top, which is `.`. That comes before an interrupted repair is settled, and covers what it set
+  aside. The older release may have a folder twice.
+- Nothing is removed from under a mount point in a set-aside branch. The run stops there.
 - A part of the tree that can't be read stops the run before any change.
 - One link that can't be made undoes the whole repair. That may be in a read-only folder, over a file
   that's open for writing, at a path of over 4,095 bytes or, for anyone but root, over a branch whose

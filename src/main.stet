@@ -39,11 +39,20 @@ fn read_older(options: Options) -> Tree {
   survey.layout(io.Folder.open_to_read(older.path()))
 }
 
+// A folder that's mounted twice looks like its own duplicate, and clearing one away would empty
+// both.
+fn check_mounts(top: io.Folder) {
+  (one, other) = survey.same_folder(top) else return
+  paths = [one, other].sorted_by(path => system.raw_name_bytes(path))
+  fail Stop { message: "{paths[0]} and {paths[1]} are the same folder" }
+}
+
 fn preview(path: Path, older: Tree) -> Plan {
   claim never uses files except [files.read, io.Folder.lock]
 
   top = io.Folder.open_to_read(path)
   _lock = top.lock(shared: true)
+  check_mounts(top)
   if repair.is_unsettled(top) {
     fail Stop { message: "an earlier repair was interrupted; run without --dry-run to settle it" }
   }
@@ -64,8 +73,21 @@ fn rebuild(path: Path, older: Tree) -> Plan {
     last repair.make_links(_, made) returned _ and made == links
   }
 
+  // Nothing is changed until the search for a folder that appears twice has found none.
+  claim never uses files except [
+    files.read,
+    io.Folder.open_to_edit,
+    io.Folder.lock,
+    repair.settle,
+    repair.make_links,
+    repair.finish,
+  ]
+  claim before repair.settle(_) { survey.same_folder returned none }
+  claim before repair.make_links(_, _) { survey.same_folder returned none }
+
   site = Site { top: io.Folder.open_to_edit(path), path }
   _lock = site.top.lock()
+  check_mounts(site.top)
   match settle(site) {
     :nothing => {}
     :undone => Log.line("relink: undid an interrupted repair")

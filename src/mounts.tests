@@ -1,6 +1,5 @@
 // Runs the real main on trees in which a folder is mounted twice. The simulated disk has no bind
 // mounts, so two like folders are given the same inodes, which is how a bind mount shows itself.
-import file_details
 import io
 import system
 import unix { FileInfo, Metadata }

@@ -3,6 +3,7 @@ import file_details
 import io
 import sha256 { Sha256 }
 import system
+import unix { FileInfo }
 import ./path_files
 import ./places
 import ./tree { File, Id, Kind, Owner, Tree, root }
@@ -38,6 +39,51 @@ pub fn layout(top: io.Folder, real_path: Str = "") -> Tree {
   }
 
   found
+}
+
+// Returns two paths that name one folder, as a bind mount and its source do. It looks wherever
+// `layout` does, and in the tree's own work folder.
+pub fn same_folder(top: io.Folder) -> (Text, Text)? {
+  details = file_details.metadata_of(top)
+  var paths = Map<(Int, Int), Text>()
+  paths[(details.device, details.inode)] = "."
+
+  // A folder is seen before what's in it, so the first pair is the mount and its source.
+  var pending: List<Text> = [""]
+  while pending.pop() is some(folder) {
+    for name in possible_folders(top, folder) {
+      path = places.child_path(folder, name)
+      stat = top.stat(path) else continue
+      if stat.kind is not :folder { continue }
+
+      earlier = paths.get_or_insert((stat.device, stat.inode), path)
+      if earlier != path { return (earlier, path) }
+
+      is_skipped = skipped_names.has(name) and path != places.work_folder
+      if stat.device == details.device and not is_skipped { pending.push(path) }
+    }
+  }
+
+  none
+}
+
+// The listing itself says what most entries are, which saves looking up every file again.
+fn possible_folders(top: io.Folder, folder: Str) -> List<Text> {
+  answer = if folder.is_empty() {
+    FileInfo.read_folder(top.handle)
+  } else {
+    FileInfo.read_folder(top.subfolder(folder).handle)
+  }
+
+  entries = match answer {
+    :ok(listed) => listed
+    :failed(reason) => fail top.error(folder, reason)
+  }
+
+  entries
+    .filter(entry => entry.kind is :folder | :unknown)
+    .map(entry => system.decode_file_name(entry.name))
+    .sorted()
 }
 
 // Reads the layout, and as much of the files as it takes to tell them apart and to see
