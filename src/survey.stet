@@ -207,8 +207,6 @@ fn digest_of(file: io.File) -> [u8; 32] {
   // The chunks add up to the file, so their running digest is the file's.
   prove every contents: List<u8> {
     if io.holds(file.name, contents) { hash.digest_spec() == sha256.sha256_of(contents) }
-  } by {
-    if io.holds(file.name, contents) { hash.digest_matches_spec(contents) }
   }
 
   hash.digest()
