@@ -177,6 +177,16 @@ test "every late file is named, in every branch, and so is one that's still open
   expect kept == ["0/v/a.log", "0/v/g", "1/w/b.log"].map(path => ".relink-work/{path}")
 }
 
+test "so is one that's written just above a branch, by way of .."
+    with Fs, Disk, FileInfo, FileControl = FakeDisk.new() {
+  kept = kept_after(["d/v/f", "d/v-1.2/f"], top => {
+    top.save(".relink-work/0/d/build.log", "late")
+    none
+  })
+
+  expect kept == [".relink-work/0/d/build.log"]
+}
+
 test "a copy is kept if its original is edited just before its turn, and not if it's only rewritten"
     with Fs, Disk, FileInfo, FileControl = FakeDisk.new() {
   kept = kept_after(["d/a.so", "d/a.so.1", "v/f", "v/g", "v-1.2/f", "v-1.2/g"], top => {

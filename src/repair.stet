@@ -276,8 +276,11 @@ fn clear(site: Site, swaps: [Swap], journal_path: Str, held_links: HeldLinks?) {
     slot = slot_for(number, swap.path)
     if is_recovery and not is_spare(site, swap, slot) { fail Stray { paths: kept + [slot] } }
     discard(site, swap, slot, held_links)
-    kept.append(left_in(site.top, slot))
     remove_empty_folders_above(site.top, slot)
+
+    // From inside a branch, .. now leads to the folders above its slot. A recovery can't tell who
+    // wrote there, and lets `leave` name them.
+    kept.append(left_in(site.top, if is_recovery { slot } else { "{work_folder}/{number}" }))
   }
 
   if not kept.is_empty() { fail Stray { paths: kept } }
@@ -385,13 +388,13 @@ fn unless_astray<T>(look: fn() -> T fails io.Error) -> T? {
   }
 }
 
-// Returns the files that are still in a slot, or else the slot if it's there at all.
-fn left_in(top: io.Folder, slot: Str) -> List<Text> {
-  details = top.stat(slot) else return []
-  if details.kind is not :folder { return [slot] }
+// Returns the files that are still below a path, or else the path if anything is there.
+fn left_in(top: io.Folder, path: Str) -> List<Text> {
+  details = top.stat(path) else return []
+  if details.kind is not :folder { return [path] }
 
-  files = top.walk(slot, enter: _ => true).filter(entry => entry.stat.kind is not :folder)
-  if files.is_empty() { [slot] } else { files.map(entry => "{slot}/{entry.name}") }
+  files = top.walk(path, enter: _ => true).filter(entry => entry.stat.kind is not :folder)
+  if files.is_empty() { [path] } else { files.map(entry => "{path}/{entry.name}") }
 }
 
 // Whether the slot has nothing in it that the tree doesn't.
