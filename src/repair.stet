@@ -310,21 +310,21 @@ fn discard(site: Site, swap: Swap, slot: Str, held_links: HeldLinks?) {
 }
 
 fn discard_branch(site: Site, swap: Swap, slot: Str, held_links: HeldLinks?) {
-  // Each folder comes with the route to its twin.
-  var pending: List<(Text, Text)> = [(slot, swap.path)], entered = List<Text>()
-  while pending.pop() is some((folder, route)) {
+  original = unless_astray(() => site.reach(swap.path)) else return
+  var pending: List<(Text, Text)> = [(slot, original)], entered = List<Text>()
+  while pending.pop() is some((folder, twin)) {
     if site.top.remove_folder_if_empty(folder, durable: false) { continue }
     if mount_of(site.top.subfolder(folder)) != mount_of(site.top) {
       fail site.top.error(folder, :busy)
     }
 
-    twin = unless_astray(() => site.reach(route)) else continue
     make_writable(site.top, folder)
     entered.push(folder)
     for entry in site.top.list(folder) {
       path = child_path(folder, entry.name)
       if entry.stat.kind is :folder {
-        pending.push((path, child_path(twin, entry.name)))
+        below = unless_astray(() => site.reach_child(twin, entry.name)) else continue
+        pending.push((path, below))
       } else if is_still_spare(site, path, entry.stat, twin, held_links) {
         site.top.remove(path, durable: false)
       }
