@@ -1,8 +1,10 @@
 # Notes
 
 ## Open questions
-- **In a branch, whose owner is a folder compared with?** Its own twin's, and not that of each file
-  below it. So two branches with the same mix of owners are linked, which takes nothing from anyone.
+- **May a `link` line climb out of a branch that the older release had as a link?** Yes. That's one
+  of the rules for a path file's path, but it rests on the older release, which a line outranks.
+- **What if the file of decisions is in the tree, and would itself be replaced?** It's only to be
+  read, so the run refuses with exit code 2, until a line keeps it or it's moved.
 
 ## Rules that must always hold
 1. A duplicate becomes a link only if the link leads to exactly the same bytes.
@@ -14,8 +16,14 @@
    meanwhile. If one turns up during a repair, I'm told where it is.
 6. A dry run changes nothing, and the older release is never changed.
 7. Nobody loses the right to read or run a copy, and nothing comes to run with other rights.
+8. What I keep is never replaced, alone or with a branch above it, and an entry that I ask a link
+   for gets that link or none.
+9. No line of my decisions can make a link that shows other bytes, loops, leaves the tree or takes
+   anyone's rights.
 
 ## Other rules
+What's said here of names and of the older release is for entries that no line of the decisions names.
+
 - A version is two or more numbers with dots between them. A single number only counts in the name
   of a library (.so, .a, .dylib, .dll, .lib), so `log` isn't linked to `log.1`.
 - A short name links to the next longer one: `libblas.so -> libblas.so.3 -> libblas.so.3.12.0`. An
@@ -30,7 +38,7 @@
 - A file with the same bytes as one that was real in the older release is only rebuilt as a path
   file on the word of an older link. If the older link in its place leads to an ordinary file with
   its bytes, and has another text, it's a copy of that file.
-- An empty file or folder is only linked on the word of the older release.
+- An empty file or folder is only linked on the word of the older release, or of a `link` line.
 - A copy stays if it lets anyone read or run it whom the original doesn't, or whom a folder on the
   way to the original keeps out. If the original, or a folder that only the link's way enters, has
   another owner or group than the copy, it counts as allowing only what it allows all three of its
@@ -40,6 +48,8 @@
   bits are ignored on folders.
 - Both of those rules hold for everything in a branch. They also keep a branch if an existing link
   that climbs out of it would come to lead to a twin with other rights.
+- In a branch, a folder's owner is compared with its own twin's, and not with that of each file below
+  it. So two branches with the same mix of owners are linked.
 - A copy's other mode bits, times and extended attributes aren't compared, and go with it. A path
   file isn't a copy, so none of its rights are compared.
 - Rebuilt links are relative. A path file is doubtful if its path is absolute, climbs above the
@@ -55,8 +65,9 @@
   40 links counts as a loop too, as it does for Linux.
 - Path files are rebuilt before copies are compared, so one inside a duplicate branch is reported
   as well as the branch.
-- Twins aren't listed if they're empty, or if the older release had all of them as real entries.
-  A folder that's listed speaks for the twins in it. A case lists at most ten possible originals.
+- Twins are listed under the first that's neither kept nor real in the older release, if there is one,
+  and not at all if they're empty. A folder that's listed or kept speaks for the twins in it. A case
+  lists at most ten possible originals.
 - `.git`, `.hg`, `.svn`, other mounted disks, pipes and devices aren't looked into or linked to. A
   branch that has one of those or a broken link in it is never replaced.
 - When one folder appears twice in the tree, a repair or a dry run refuses before any change, with
@@ -85,3 +96,28 @@
 - Runs on the same folder wait for each other. A dry run refuses a tree whose repair was
   interrupted. The tree and the older release can't be inside each other.
 - A repair refuses a TREE such as `release/latest/..` if it would replace a branch with that name.
+
+### Decisions
+- A `link` line splits at its first ` -> `. PATH and TEXT lose needless `.` parts and slashes, and so
+  does the path in a file or an existing link before it's compared with TEXT. Other spaces count.
+- A line of only spaces and tabs is blank. A byte order mark at the start of the file is skipped.
+- A TEXT that's absolute, climbs above the tree or doubles back is refused, as a path file's is. It's
+  taken as written, and no other version number is tried.
+- A refused entry has the clues that an older link would give, with the line in that link's place. It
+  has none from names, or from the older release itself. A file that holds some other path than TEXT
+  is judged as a copy.
+- Path files are rebuilt first, each after those that it leads through, and otherwise those with a
+  line first, in the file's order. Path files that only lead to each other are all refused.
+- Among copies, the lines go before inferred links, in the file's order, so of two that close a loop
+  the later is refused. A refused line is tried again after other links are made, since one may clear
+  its way. If none does, it's listed with the first obstacle that it met.
+- A kept entry can still be an original or a clue, and says nothing about its twins. A link can be
+  kept too.
+- A branch stays if any line's PATH is inside it, even if another line asks for its link. A TEXT that
+  leads into it doesn't count. "line 1 of the decisions names something in it" is only given where
+  nothing else is in the way, with the first such line.
+- A line is a mistake if it has neither form, if an earlier line named its PATH, or if it asks for a
+  link where there's one with another text. So is one whose PATH is absent, absolute, the top or not
+  examined, or goes through `..` or a link. Each gets one message, in the file's order.
+- The file is read before anything is changed. Its mistakes are only reported once an interrupted
+  repair has been settled.
