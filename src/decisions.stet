@@ -1,0 +1,87 @@
+// What the user has decided about a tree's entries, from a file that has a line for each.
+import system
+import ./names
+import ./places { folder_of }
+import ./tree { Id, Tree, root }
+
+// Lines are counted from 1.
+pub data Decision { line: Int, id: Id }
+
+// A path here starts at the tree's top, and has no needless parts.
+pub type Decisions {
+  // In the file's order.
+  pub readonly by_path: Map<Text, Decision>,
+  // For each folder, the first line that names something inside it.
+  first_inside: Map<Text, Int>,
+}
+
+pub data Mistake { line: Int, problem: Text }
+
+// All the mistakes in a file, in its order.
+pub data Mistakes { all: List<Mistake> } where not all.is_empty()
+
+// What's wrong with a line, in words for the user.
+data Problem { message: Text }
+
+pub fn Decisions.new() -> Decisions { Decisions { by_path: Map(), first_inside: Map() } }
+
+// Fails unless every line is right, since a mistyped `keep` would leave its entry unprotected.
+pub fn parse(file: [u8], within: Tree) -> Decisions {
+  var decisions = Decisions.new(), mistakes = List<Mistake>()
+  text = system.decode_file_name(file)
+  for index, words in text.lines() {
+    if words.is_blank() or words.starts_with("#") { continue }
+
+    line = index + 1
+    decisions.add_line(line, words, within) catch problem {
+      mistakes.push(Mistake { line, problem: problem.message })
+    }
+  }
+
+  if not mistakes.is_empty() { fail Mistakes { all: mistakes } }
+  decisions
+}
+
+fn Decisions.add_line(edit self, line: Int, words: Str, within: Tree) {
+  written = words.strip_prefix("keep ") else fail Problem { message: "expected `keep PATH`" }
+  id = look_up(within, written)
+  path = within.path(id)
+  if @by_path.get(path) is some(earlier) {
+    fail Problem { message: "line {earlier.line} has already named {path}" }
+  }
+
+  @add(path, Decision { line, id })
+}
+
+fn Decisions.add(edit self, path: Str, decision: Decision) {
+  var folder = folder_of(path)
+  while not folder.is_empty() {
+    _ = @first_inside.get_or_insert(folder, decision.line)
+    folder = folder_of(folder)
+  }
+
+  @by_path[path] = decision
+}
+
+// Follows no link, so that each entry has just one path.
+fn look_up(within: Tree, path: Str) -> Id {
+  parts = names.path_parts(path)
+  if path.starts_with("/") { fail Problem { message: "{path} is absolute" } }
+  if parts.is_empty() { fail Problem { message: "the path names the tree's top" } }
+  if parts.has("..") { fail Problem { message: "{path} goes through .." } }
+
+  var at = root
+  for name in parts {
+    if within.entries[at].kind is :link(_) {
+      fail Problem { message: "{path} goes through the link {within.path(at)}" }
+    }
+
+    at = within.child(at, name) else fail Problem { message: "{path} isn't in the tree" }
+    if within.entries[at].kind is :opaque { fail Problem { message: "{path} isn't examined" } }
+  }
+
+  at
+}
+
+// Returns the first line that names something inside the folder at this path.
+pub fn Decisions.line_inside(self, folder: Str) -> Int? { @first_inside.get(folder) }

@@ -1,0 +1,63 @@
+import ./sketch { id_of, tree_of }
+
+fn sample() -> Tree {
+  tree_of(["a = 1", "my docs/read me = 2", "d/e/f = 3", "d/g = 4", "l -> ./d/", ".git|", "#x = 5"])
+}
+
+fn paths_in(file: Str) -> List<(Int, Text)> {
+  parse(file, sample()).by_path.map((path, decision) => (decision.line, path))
+}
+
+fn mistakes_in(file: Str) -> List<Text> {
+  _ = parse(file, sample()) catch mistakes {
+    return mistakes.all.map(each => "{each.line}: {each.problem}")
+  }
+
+  []
+}
+
+test "blank lines and comments are skipped but counted, whatever ends a line" {
+  file = ["# why", "keep a", "", " \t", "keep my docs/read me"].join(each("\n", "\r\n"))
+  expect paths_in(each("", "\u{feff}") + file + each("", "\n", "\r\n"))
+    == [(2, "a"), (5, "my docs/read me")]
+  expect paths_in("") == []
+}
+
+test "a path loses its needless parts, and may name a link" {
+  expect paths_in("keep ./d//e/./\nkeep l/\nkeep #x") == [(1, "d/e"), (2, "l"), (3, "#x")]
+  expect parse("keep ./d//g", sample()).by_path.get("d/g")?.id == id_of(sample(), "d/g")
+}
+
+test "a name needn't be UTF-8" {
+  name: List<u8> = ['c', 0xe9]
+  within = tree_of(["{system.decode_file_name(name)} = 1"])
+  expect parse(concat(["keep ", name, "\n"]), within).by_path.size == 1
+}
+
+test "each folder knows the first line that names something in it" {
+  decisions = parse("keep d/e\nkeep d/g\nkeep d/e/f\nkeep my docs", sample())
+  expect decisions.line_inside("d") == 1 and decisions.line_inside("d/e") == 3
+  expect decisions.line_inside(each("my docs", "a", "d/g")) is none
+}
+
+test "a line of another form is a mistake" {
+  line = each("keep", "Keep a", " keep a", "keep\ta", "keepa", "a", " # why")
+  expect mistakes_in(line) == ["1: expected `keep PATH`"]
+}
+
+test "so is a path that doesn't plainly name an entry" {
+  expect mistakes_in("keep b") == ["1: b isn't in the tree"]
+  expect mistakes_in("keep a ") == ["1: a  isn't in the tree"]
+  expect mistakes_in("keep a/x") == ["1: a/x isn't in the tree"]
+  expect mistakes_in("keep /a") == ["1: /a is absolute"]
+  expect mistakes_in(each("keep .", "keep ./", "keep ")) == ["1: the path names the tree's top"]
+  expect mistakes_in("keep .git") == ["1: .git isn't examined"]
+  expect mistakes_in("keep .git/config") == ["1: .git/config isn't examined"]
+  expect mistakes_in("keep d/../a") == ["1: d/../a goes through .."]
+  expect mistakes_in("keep l/g") == ["1: l/g goes through the link l"]
+}
+
+test "every mistake is found, and a path can only be named once, however it's spelled" {
+  expect mistakes_in("keep d/g\nkeep b\n\nkeep ./d//g/\nkeep a")
+    == ["2: b isn't in the tree", "4: line 1 has already named d/g"]
+}
