@@ -1,5 +1,6 @@
 // Finds the links that became full copies of files or folders.
 import ./contents { Contents }
+import ./decisions { Decisions }
 import ./draft { Draft, obstacle_at }
 import ./evidence { are_justified, is_evidence }
 import ./findings { Clue, Doubt, Obstacle, Reason }
@@ -82,6 +83,10 @@ fn sweep(
       invariant are_justified(draft.links, draft.tree.names(), precedents)
 
       if not draft.tree.is_real(id) { continue }
+      if draft.is_decided(id) {
+        if draft.tree.is_folder(id) { folders.push(id) }
+        continue
+      }
 
       candidates = candidates_by_name(draft.tree, id, fuller)
       by_name = judge_by_name(draft.tree, contents, id, candidates)
@@ -280,7 +285,12 @@ fn settle(edit draft: Draft, contents: Contents, id: Id, verdict: Verdict) -> Do
 
 // Returns the groups of real entries that still have the same contents. In a folder that repeats an
 // earlier one, everything would match again, so it leaves out what has a real counterpart there.
-pub fn remaining_twins(within: Tree, contents: Contents, precedents: Precedents) -> List<List<Id>> {
+pub fn remaining_twins(
+  within: Tree,
+  contents: Contents,
+  precedents: Precedents,
+  decisions: Decisions,
+) -> List<List<Id>> {
   var groups = Map<Size, List<Id>>(), were_real = Set<Size>()
   var pending: List<(Id, Id?)> = [(root, none)]
   while pending.pop() is some((id, counterpart)) {
@@ -291,7 +301,10 @@ pub fn remaining_twins(within: Tree, contents: Contents, precedents: Precedents)
       edit group = groups.get_or_insert(content.number, [])
 
       // Two folders that were both real won't be listed, so they can't speak for what's in them.
-      is_its_own = precedents.was_real(id) and not were_real.add(content.number)
+      // One that a line names can, as a listed one does.
+      is_its_own = precedents.was_real(id)
+        and decisions.about(within, id) is none
+        and not were_real.add(content.number)
       if not is_its_own { repeated = group.first() }
       group.push(id)
     }

@@ -83,5 +83,10 @@ fn look_up(within: Tree, path: Str) -> Id {
   at
 }
 
+// Returns the line that names this entry, if any does.
+pub fn Decisions.about(self, within: Tree, id: Id) -> Decision? {
+  if @by_path.is_empty() { none } else { @by_path.get(within.path(id)) }
+}
+
 // Returns the first line that names something inside the folder at this path.
 pub fn Decisions.line_inside(self, folder: Str) -> Int? { @first_inside.get(folder) }

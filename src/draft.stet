@@ -2,6 +2,7 @@
 // this one decides whether each is safe. It judges a link in the tree that the earlier ones leave,
 // so making them in order is safe at every point.
 import ./contents { Contents }
+import ./decisions { Decisions }
 import ./findings { Damage, Link, Obstacle, Reason }
 import ./names
 import ./permissions
@@ -10,6 +11,7 @@ import ./tree { End, File, Id, Route, Tree, is_path_to, root }
 pub type Draft {
   pub readonly tree: Tree,
   pub readonly links: List<Link>,
+  pub readonly decisions: Decisions,
   // For each entry, the links that pass it as they're followed, or that once did.
   users: Map<Id, Set<Id>>,
 }
@@ -17,14 +19,17 @@ pub type Draft {
 // A link that passes an entry, and where it ends before that entry is replaced.
 data User { id: Id, end: End }
 
-pub fn Draft.new(take scanned: Tree) -> Draft {
-  var draft = Draft { tree: scanned, links: [], users: Map() }
+pub fn Draft.new(take scanned: Tree, take decisions: Decisions = Decisions.new()) -> Draft {
+  var draft = Draft { tree: scanned, links: [], decisions, users: Map() }
   for id in 0..draft.tree.entries.size {
     if draft.tree.entries[id].kind is :link(_) { draft.note_route(id) }
   }
 
   draft
 }
+
+// Whether a line of the decisions names the entry.
+pub fn Draft.is_decided(self, id: Id) -> Bool { @decisions.about(@tree, id) is not none }
 
 fn Draft.note_route(edit self, link: Id) {
   route = @tree.follow(link)
@@ -99,12 +104,17 @@ pub fn Draft.link_copy(
   damage: Damage = if @tree.is_folder(id) { :copied_folder } else { :copied_file }
   users = @users_of(id)
   was = @tree.replace_kind(id, :link(text))
-  if obstacle_to_copy(@tree, id, contents, users) is some(obstacle) {
+  path = @tree.path(id)
+
+  // The decisions come last, so that they're only blamed if nothing else is in the way.
+  refusal = obstacle_to_copy(@tree, id, contents, users)
+    else @decisions.line_inside(path).map(line => Obstacle.named_inside(line))
+  if refusal is some(obstacle) {
     _ = @tree.replace_kind(id, was)
     return obstacle
   }
 
-  @record(id, Link { path: @tree.path(id), text, damage, reason }, users)
+  @record(id, Link { path, text, damage, reason }, users)
   none
 }
 

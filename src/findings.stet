@@ -34,6 +34,7 @@ pub type Obstacle =
   | would_dangle
   | opaque_target
   | would_disturb(link: Text)
+  | named_inside(line: Int)  // This line of the decisions names something in the branch.
 
 pub type Clue =
   | suggests(Reason)

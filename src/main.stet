@@ -1,10 +1,11 @@
-// relink TREE [--older DIR] [--dry-run]
+// relink TREE [--older DIR] [--decisions FILE] [--dry-run]
 //
 // Exits with 0 if nothing is doubtful, with 1 if something is, and with 2 after an error.
 import cli
 import io
 import json
 import system
+import ./decisions { Decisions }
 import ./findings { Plan }
 import ./names
 import ./places { Site, name_of, work_folder }
@@ -18,16 +19,33 @@ import ./tree { Tree }
 // path, and lists the doubtful cases.
 data Options {
   tree: cli.File,
-  older: cli.File?,  // an older release whose links are intact
-  dry_run: Bool,     // only list what would be done
+  older: cli.File?,      // an older release whose links are intact
+  decisions: cli.File?,  // lines that say `keep PATH`
+  dry_run: Bool,         // only list what would be done
 }
 
 Options is cli.Cli {
-  tree as "TREE", older as "--older DIR", dry_run as "-n --dry-run"
+  tree as "TREE", older as "--older DIR", decisions as "--decisions FILE", dry_run as "-n --dry-run"
 }
 
 // Why a run can't go on, in words for the user.
 data Stop { message: Text, further_lines: List<Text> = [] }
+
+// A file of decisions, whose paths have yet to be looked up.
+data DecisionsFile { path: Path, bytes: List<u8> }
+
+fn read_decisions(options: Options) -> DecisionsFile? {
+  path = (try options.decisions).path()
+  DecisionsFile { path, bytes: io.read(path) }
+}
+
+fn decisions_in(file: DecisionsFile?, scanned: Tree) -> Decisions {
+  given = file else return Decisions.new()
+  decisions.parse(given.bytes, scanned) catch mistakes {
+    lines = mistakes.all.map(each => "{given.path.display()}:{each.line}: {each.problem}")
+    fail Stop { message: lines[0], further_lines: lines[1..] }
+  }
+}
 
 fn read_older(options: Options) -> Tree {
   older = options.older else return Tree.new()
@@ -47,7 +65,13 @@ fn check_mounts(top: io.Folder) {
   fail Stop { message: "{paths[0]} and {paths[1]} are the same folder" }
 }
 
-fn preview(path: Path, older: Tree) -> Plan {
+fn make_plan(top: io.Folder, path: Path, older: Tree, file: DecisionsFile?) -> Plan {
+  scanned = survey.with_contents(top, io.real_path(path))
+  decided = decisions_in(file, scanned)
+  planner.plan(scanned, older, decided)
+}
+
+fn preview(path: Path, older: Tree, file: DecisionsFile?) -> Plan {
   claim never uses files except [files.read, io.Folder.lock]
 
   top = io.Folder.open_to_read(path)
@@ -57,13 +81,13 @@ fn preview(path: Path, older: Tree) -> Plan {
     fail Stop { message: "an earlier repair was interrupted; run without --dry-run to settle it" }
   }
 
-  planner.plan(survey.with_contents(top, io.real_path(path)), older)
+  make_plan(top, path, older, file)
 }
 
-fn rebuild(path: Path, older: Tree) -> Plan {
+fn rebuild(path: Path, older: Tree, file: DecisionsFile?) -> Plan {
   // The links that are made are the planner's, so its claims are about them.
   claim before repair.make_links(_, links) {
-    last planner.plan(_, _) returned planned and links == planned.links
+    last planner.plan(_, _, _) returned planned and links == planned.links
   }
 
   // What was set aside is only removed a file at a time, and by this run once it has committed.
@@ -94,7 +118,7 @@ fn rebuild(path: Path, older: Tree) -> Plan {
     :finished => Log.line("relink: finished an interrupted repair")
   }
 
-  plan = planner.plan(survey.with_contents(site.top, io.real_path(path)), older)
+  plan = make_plan(site.top, path, older, file)
   if plan.links.is_empty() { return plan }
   check_name_lasts(path, plan)
 
@@ -146,9 +170,10 @@ fn run(options: Options) -> Plan {
   claim if options.dry_run { rebuild never called }
   claim never uses files except [files.read, io.Folder.lock, rebuild]
 
+  file = read_decisions(options)
   older = read_older(options)
   path = options.tree.path()
-  if options.dry_run { preview(path, older) } else { rebuild(path, older) }
+  if options.dry_run { preview(path, older, file) } else { rebuild(path, older, file) }
 }
 
 fn main() -> u8 {

@@ -110,6 +110,7 @@ pub fn link_all(edit draft: Draft, precedents: Precedents) -> Map<Id, Doubt> {
     evidence = pointer.reason(draft.tree.name(id), precedents.at(id))
     if precedents.was_real(id) { ordinary.real.add(pointer.text) }
     if precedents.was_real(id) or evidence is none { ordinary.all.add(pointer.text) }
+    if draft.is_decided(id) { continue }
 
     match evidence {
       none => if not precedents.was_real(id) { unlikely.push(pointer) }

@@ -1,6 +1,7 @@
 // Works out which links to rebuild in a tree, and which cases are doubtful.
 import ./contents { Contents }
 import ./copies
+import ./decisions { Decisions }
 import ./draft { Draft }
 import ./evidence
 import ./findings { Clue, Doubt, Plan }
@@ -9,7 +10,7 @@ import ./precedents { Precedents }
 import ./tree { Id, Tree }
 
 // With no older release, pass an empty tree.
-pub fn plan(take scanned: Tree, older: Tree) -> Plan {
+pub fn plan(take scanned: Tree, older: Tree, decisions: Decisions = Decisions.new()) -> Plan {
   // Matching contents alone never justify a link.
   claim evidence.are_justified(result.links, scanned.names(), Precedents.of(scanned, older))
 
@@ -17,7 +18,7 @@ pub fn plan(take scanned: Tree, older: Tree) -> Plan {
   claim never uses Draft.record except [Draft.link_copy, Draft.link_path_file]
 
   precedents = Precedents.of(scanned, older)
-  var draft = Draft.new(scanned)
+  var draft = Draft.new(scanned, decisions)
   var doubts = path_files.link_all(edit draft, precedents)
 
   // Linking a copy changes nobody's contents, so these stay right from here on.
@@ -28,8 +29,8 @@ pub fn plan(take scanned: Tree, older: Tree) -> Plan {
   }
 
   doubts.retain((id, _) => draft.tree.is_present(id) and draft.tree.is_real(id))
-  for group in copies.remaining_twins(draft.tree, contents, precedents) {
-    add_twins(edit doubts, draft.tree, precedents, group)
+  for group in copies.remaining_twins(draft.tree, contents, precedents, decisions) {
+    add_twins(edit doubts, draft, precedents, group)
   }
 
   var listed = List<Doubt>()
@@ -37,10 +38,11 @@ pub fn plan(take scanned: Tree, older: Tree) -> Plan {
   Plan { links: draft.links, doubts: listed.sorted_by(doubt => doubt.path[..]) }
 }
 
-// The entries that nothing else is known about make one case between them, unless the older release
-// shows that none was a link. One that's doubtful already gets a twin as a further clue, if
+// The entries that nothing else is known about make one case between them, unless each is kept or
+// was real in the older release. One that's doubtful already gets a twin as a further clue, if
 // possible one that may not be named anywhere else.
-fn add_twins(edit doubts: Map<Id, Doubt>, within: Tree, precedents: Precedents, group: [Id]) {
+fn add_twins(edit doubts: Map<Id, Doubt>, draft: Draft, precedents: Precedents, group: [Id]) {
+  within = draft.tree
   unexplained = group.filter(id => not doubts.has(id))
   for id in group {
     edit doubt = doubts.get(id) else continue
@@ -48,7 +50,8 @@ fn add_twins(edit doubts: Map<Id, Doubt>, within: Tree, precedents: Precedents, 
     doubt.clues.push_unique(:same_bytes(within.path(twin)))
   }
 
-  subject = unexplained.first_where(id => not precedents.was_real(id)) else return
+  subject = unexplained.first_where(id => not precedents.was_real(id) and not draft.is_decided(id))
+    else return
   clues = unexplained.filter(id => id != subject).map(id => Clue.same_bytes(within.path(id)))
   if not clues.is_empty() {
     doubts[subject] = Doubt { path: within.path(subject), obstacle: :contents_only, clues }

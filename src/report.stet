@@ -39,6 +39,7 @@ fn describe_obstacle(obstacle: Obstacle) -> Text {
     :would_dangle => "a link would lead to nothing"
     :opaque_target => "a link would lead to something that isn't examined"
     :would_disturb(link) => "a link here would break or redirect the link {link}"
+    :named_inside(line) => "line {line} of the decisions names something in it"
   }
 }
 
