@@ -1,10 +1,11 @@
 // Finds the links that became full copies of files or folders.
 import ./contents { Contents }
-import ./decisions { Decisions }
+import ./decisions { Decision, Decisions }
 import ./draft { Draft, obstacle_at }
 import ./evidence { are_justified, is_evidence }
 import ./findings { Clue, Doubt, Obstacle, Reason }
 import ./names
+import ./places { folder_of, name_of }
 import ./precedents { Precedents }
 import ./tree { Id, Tree, root }
 
@@ -54,11 +55,47 @@ pub fn link_all(
   claim are_justified(draft.links, draft.tree.names(), precedents)
 
   // One link can settle which original another entry has, so go on until nothing changes.
+  var refusals = Map<Id, Doubt>()
   loop {
     count = draft.links.size
+    link_asked(edit draft, contents, edit refusals)
+    if draft.links.size > count { continue }
+
     doubts = sweep(edit draft, contents, precedents, suspects)
-    if draft.links.size == count { return doubts }
+    if draft.links.size > count { continue }
+
+    for id, doubt in doubts { refusals[id] = doubt }
+    return refusals
   }
+}
+
+// Tries the links that the decisions ask for, in their order. A line keeps its first refusal, since
+// a later one may only be due to a link that was inferred in the meantime.
+fn link_asked(edit draft: Draft, contents: Contents, edit refusals: Map<Id, Doubt>) {
+  for Decision { line, id, wish } in draft.decisions.by_path.values() {
+    :link(text) = wish else continue
+    if not draft.tree.is_real(id) { continue }
+
+    verdict = judge_by_line(draft.tree, contents, id, line, text)
+    if settle(edit draft, contents, id, verdict) is some(doubt) {
+      _ = refusals.get_or_insert(id, doubt)
+    }
+  }
+}
+
+// A line is judged as an older link is, but its text is never rewritten.
+fn judge_by_line(within: Tree, contents: Contents, id: Id, line: Int, text: Str) -> Verdict {
+  if names.doubles_back(names.path_parts(text)) { return :doubt(:doubles_back, []) }
+
+  var candidates = List<Candidate>()
+  if not text.starts_with("/")
+      and within.resolve(within.parent(id), folder_of(text)).end is :found(folder)
+      and within.child(folder, name_of(text)) is some(target)
+      and leads_elsewhere(within, target, id) {
+    candidates.push(Candidate { id: target, text, reason: :asked(line, text) })
+  }
+
+  judge_by_link_text(within, contents, id, text, candidates)
 }
 
 // Works from the top down, so that a duplicate branch becomes one link and not many.
@@ -203,7 +240,7 @@ fn weigh(
           reason: :older_link(path, text),
         })
 
-      match (judge_by_older_link(within, contents, id, text, candidates), by_name) {
+      match (judge_by_link_text(within, contents, id, text, candidates), by_name) {
         (:link(candidate), _) | (_, :link(candidate)) => :link(candidate)
         (:doubt(obstacle, clues), :doubt(_, more)) => :doubt(obstacle, clues + more)
         (by_older, _) => by_older
@@ -212,7 +249,8 @@ fn weigh(
   }
 }
 
-fn judge_by_older_link(
+// The candidates are what the text may name.
+fn judge_by_link_text(
   within: Tree,
   contents: Contents,
   id: Id,

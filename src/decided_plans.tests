@@ -75,3 +75,83 @@ test "a line isn't blamed for a branch that would have stayed anyway" {
 test "a name that only starts as a branch's does isn't inside it" {
   expect links(plan_for(["v/x = 1", "v-1.0/x = 1"], "keep v-1.0/x")) == ["v -> v-1.0"]
 }
+
+test "a line gets its own link or none, whatever the names and the older release say" {
+  lines: List<Text> = ["a.so = A", "a.so.1 = A", "b = A", "c = C"]
+  older: List<Text> = [each("z/", "a.so -> a.so.1", "a.so = 0")]
+  expect links(plan_for(lines, "link a.so -> b", older)) == ["a.so -> b"]
+
+  refused = plan_for(lines, "link a.so -> c", older)
+  expect refused.links.is_empty() and refused.doubts[0].obstacle == :other_bytes
+  expect refused.doubts[0].clues
+    == [:suggests(:asked(1, "c")), :differs("c"), :same_bytes("a.so.1")]
+}
+
+test "its text is taken as written, and not as a version to look for" {
+  lines: List<Text> = ["a = A", "d/b.so.2 = A", "e -> d", "f -> d/b.so.2"]
+  expect links(plan_for(lines, "link a -> e/b.so.2")) == ["a -> e/b.so.2"]
+  expect links(plan_for(lines, "link a -> f")) == ["a -> f"]
+  expect doubts(plan_for(lines, "link a -> d/b.so.1")) == [("a", :would_dangle)]
+}
+
+test "a line can't get past any check" {
+  lines: List<Text> = [
+    "d/a = A", "d/b = A", "d/back -> a", "d/pipe|", "d/private = A", "d/setuid = A", "out -> /d",
+  ]
+  modes: List<(Text, Int)> = [("d/private", 0o700), ("d/setuid", 0o4755)]
+  cases: List<(Text, Obstacle)> = [
+    ("/b", :would_leave),
+    ("/d/b", :would_leave),
+    ("../../t/d/b", :would_leave),
+    ("../out/b", :would_leave),
+    ("../d/../d/b", :doubles_back),
+    ("a", :would_loop),
+    ("back", :would_loop),
+    (".", :would_loop),
+    ("..", :would_loop),
+    ("b/x", :would_dangle),
+    ("pipe", :opaque_target),
+    ("private", :fewer_permissions),
+    ("setuid", :other_rights),
+  ]
+  for (text, obstacle) in cases {
+    made = plan_for(lines, "link d/a -> {text}", modes: modes)
+    expect made.links.is_empty() and doubts(made)[0] == ("d/a", obstacle)
+    expect made.doubts[0].clues.count(clue => clue == :suggests(:asked(1, text))) == 1
+  }
+
+  expect doubts(plan_for(["a/x = 1", "b/x -> ../a/x"], "link a -> b"))
+    == [("a", :would_disturb("b/x"))]
+}
+
+test "lines go in the file's order, wherever their entries are" {
+  lines: List<Text> = ["a = T", "d/b = T"]
+  expect links(plan_for(lines, "link a -> d/b\nlink d/b -> ../a")) == ["a -> d/b"]
+  expect links(plan_for(lines, "link d/b -> ../a\nlink a -> d/b")) == ["d/b -> ../a"]
+}
+
+test "a refused line is tried again once another has cleared its way, and before any name" {
+  lines: List<Text> = ["a.so.1 = A", "private = A", "a.so = A"]
+  made =
+    plan_for(lines, "link a.so.1 -> private\nlink private -> a.so", modes: [("private", 0o700)])
+  expect links(made) == ["private -> a.so", "a.so.1 -> private"] and made.doubts.is_empty()
+}
+
+test "it's listed with its own obstacle, and not one that an inferred link then added" {
+  made = plan_for(["a.so = A", "a.so.1 = A"], "link a.so.1 -> a.so", modes: [("a.so", 0o644)])
+  expect links(made) == ["a.so -> a.so.1"] and doubts(made) == [("a.so.1", :fewer_permissions)]
+}
+
+test "a branch stays for a line inside it, even if another asks for its link" {
+  lines: List<Text> = ["a/x = 1", "a/y = 1", "a/l -> x", "b/x = 1", "b/y = 1", "b/l -> x"]
+  inside = each("keep a/x", "link a/y -> x", "link a/y -> gone", "link a/l -> x")
+  made = plan_for(lines, "link a -> b\n{inside}")
+  expect doubts(made)[0] == ("a", :named_inside(2))
+  expect made.doubts[0].clues == [:suggests(:asked(1, "b")), :same_bytes("b")]
+  expect links(made) == if inside == "link a/y -> x" { ["a/y -> x"] } else { [] }
+}
+
+test "a text that leads into a branch doesn't keep it" {
+  expect links(plan_for(["a = 1", "v/x = 1", "v-1.0/x = 1"], "link a -> v/x"))
+    == ["a -> v/x", "v -> v-1.0"]
+}

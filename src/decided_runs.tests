@@ -41,7 +41,7 @@ test "each mistake is named, and then there's no report and no link" with scenar
   with_decisions(library, "keep a.os\n# fine\nkeep a.so.1\nkepe a.so\n", () => {
     stderr = """
       relink: decisions:1: a.os isn't in the tree
-      relink: decisions:4: expected `keep PATH`
+      relink: decisions:4: expected `link PATH -> TEXT` or `keep PATH`
 
       """
     expect run_command("t --decisions decisions{each("", " --dry-run")}")
@@ -71,5 +71,136 @@ test "an interrupted repair is settled before paths are looked up" with scenario
     outcome = run_command("t --decisions decisions")
     expect outcome.exit_code == 1 and outcome.stderr == "relink: undid an interrupted repair\n"
     expect list_tree("t").sorted() == ["v-1.0/x = 1", "v/x = 1"]
+  })
+}
+
+test "a file settles every doubtful case, and works again after the repair" with scenarios {
+  libraries = ["lib", "lib64"].flat_map(top => [
+    "{top}/libopenblas_haswellp-r0.3.27.so = elf\ncode\n",
+    "{top}/libblas.so.3 = elf\ncode\n",
+    "{top}/libblas.so = elf\ncode\n",
+  ])
+  file = """
+    # OpenBLAS 0.3.27
+    link lib64 -> lib
+
+    link lib/libblas.so.3 -> libopenblas_haswellp-r0.3.27.so
+    keep LICENSE
+    keep doc/LICENSE
+
+    """
+  with_decisions(libraries + ["LICENSE = BSD\nterms\n", "doc/LICENSE = BSD\nterms\n"], file, () => {
+    stdout = """
+      linked lib/libblas.so -> libblas.so.3
+        a copy with the same bytes, and its name is libblas.so.3 with less of the version
+      linked lib/libblas.so.3 -> libopenblas_haswellp-r0.3.27.so
+        a copy with the same bytes, and line 4 of the decisions asks for a link to libopenblas_haswellp-r0.3.27.so
+      linked lib64 -> lib
+        a duplicate branch with the same names and bytes, and line 2 of the decisions asks for a link to lib
+      3 links rebuilt, 0 doubtful cases
+
+      """
+    expect run_command("t --decisions decisions") == CommandResult { stdout }
+    expect run_command("t --decisions decisions")
+      == CommandResult { stdout: "0 links rebuilt, 0 doubtful cases\n" }
+  })
+}
+
+test "a line outranks the names and the older release, even for an empty file" with scenarios {
+  branches = ["latest", "v-1.0", "v-1.1"].flat_map(top => [
+    "{top}/index = index\npage\n",
+    "{top}/intro = intro\npage\n",
+  ])
+  files: List<Text> = [
+    "COPYING = BSD\nterms\n",
+    "NOTICE = BSD\nterms\n",
+    "libblas.so = elf\ncode\n",
+    "libblas.so.3 = elf\ncode\n",
+    "built = ",
+    "stamp = ",
+  ]
+  file = """
+    link NOTICE -> COPYING
+    link libblas.so.3 -> libblas.so
+    link stamp -> built
+    link latest -> v-1.1
+    keep v-1.0
+
+    """
+  with_decisions(files + branches, file, () => {
+    make_tree("old", ["COPYING = old\nterms\n", "NOTICE = old\nnotice\n"])
+    stdout = """
+      linked NOTICE -> COPYING
+        a copy with the same bytes, and line 1 of the decisions asks for a link to COPYING
+      linked latest -> v-1.1
+        a duplicate branch with the same names and bytes, and line 4 of the decisions asks for a link to v-1.1
+      linked libblas.so.3 -> libblas.so
+        a copy with the same bytes, and line 2 of the decisions asks for a link to libblas.so
+      linked stamp -> built
+        a copy with the same bytes, and line 3 of the decisions asks for a link to built
+      doubtful v-1.1: only the contents match
+        it has the same contents as v-1.0
+      4 links rebuilt, 1 doubtful case
+
+      """
+    expect run_command("t --decisions decisions --older old")
+      == CommandResult { exit_code: 1, stdout }
+  })
+}
+
+test "a refused line is listed with its obstacle, and other links are still made" with scenarios {
+  lines: List<Text> = [
+    "libblas.so = elf\ncode\n",
+    "libblas.so.3 = elf\ncode\n",
+    "libref.so.2 = other\ncode\n",
+    "a = one\ntwin\n",
+    "b = one\ntwin\n",
+    "c = see\nthis\n",
+    "d = and\nthis\n",
+  ]
+  file =
+    "link libblas.so -> libref.so.2\nlink b -> a\nlink a -> b\nlink c -> ../c\nlink d -> gone\n"
+  with_decisions(lines, file, () => {
+    write_file("c", "see\nthis\n")
+    stdout = """
+      linked b -> a
+        a copy with the same bytes, and line 2 of the decisions asks for a link to a
+      doubtful a: a link would form a loop
+        line 3 of the decisions asks for a link to b
+      doubtful c: a link would leave the tree
+        line 4 of the decisions asks for a link to ../c
+      doubtful d: a link would lead to nothing
+        line 5 of the decisions asks for a link to gone
+      doubtful libblas.so: no original with the same bytes was found
+        line 1 of the decisions asks for a link to libref.so.2
+        its contents differ from those of libref.so.2
+        it has the same contents as libblas.so.3
+      1 link rebuilt, 4 doubtful cases
+
+      """
+    expect run_command("t --decisions decisions") == CommandResult { exit_code: 1, stdout }
+  })
+}
+
+test "a mistyped keep doesn't cost the entry, or let the other lines through" with scenarios {
+  lines: List<Text> = [
+    "blas.pc = Name:\nblas\n",
+    "libblas.so = elf\ncode\n",
+    "libblas.so.3 = elf\ncode\n",
+    "openblas.pc = Name:\nblas\n",
+  ]
+  with_decisions(lines, "link blas.pc -> openblas.pc\nkeep libblas.so\nkeep libblas.so.3\n", () => {
+    write_file("typo", "link blas.pc -> openblas.pc\nkeep libbals.so\n")
+    expect run_command("t --decisions typo")
+      == CommandResult { exit_code: 2, stderr: "relink: typo:2: libbals.so isn't in the tree\n" }
+    expect list_tree("t") == lines
+
+    stdout = """
+      linked blas.pc -> openblas.pc
+        a copy with the same bytes, and line 1 of the decisions asks for a link to openblas.pc
+      1 link rebuilt, 0 doubtful cases
+
+      """
+    expect run_command("t --decisions decisions") == CommandResult { stdout }
   })
 }

@@ -1,11 +1,15 @@
 // What the user has decided about a tree's entries, from a file that has a line for each.
 import system
+import ./findings { Reason }
 import ./names
 import ./places { folder_of }
 import ./tree { Id, Tree, root }
 
+// `text` is what the link is to hold.
+pub type Wish = keep | link(text: Text)
+
 // Lines are counted from 1.
-pub data Decision { line: Int, id: Id }
+pub data Decision { line: Int, id: Id, wish: Wish }
 
 // A path here starts at the tree's top, and has no needless parts.
 pub type Decisions {
@@ -22,6 +26,11 @@ pub data Mistakes { all: List<Mistake> } where not all.is_empty()
 
 // What's wrong with a line, in words for the user.
 data Problem { message: Text }
+
+// Returns the evidence that the line is, if it asks for a link.
+pub fn Decision.reason(self) -> Reason? {
+  if @wish is :link(text) { some(:asked(@line, text)) } else { none }
+}
 
 pub fn Decisions.new() -> Decisions { Decisions { by_path: Map(), first_inside: Map() } }
 
@@ -43,14 +52,29 @@ pub fn parse(file: [u8], within: Tree) -> Decisions {
 }
 
 fn Decisions.add_line(edit self, line: Int, words: Str, within: Tree) {
-  written = words.strip_prefix("keep ") else fail Problem { message: "expected `keep PATH`" }
+  (written, wish) = split(words)
+    else fail Problem { message: "expected `link PATH -> TEXT` or `keep PATH`" }
   id = look_up(within, written)
   path = within.path(id)
   if @by_path.get(path) is some(earlier) {
     fail Problem { message: "line {earlier.line} has already named {path}" }
   }
 
-  @add(path, Decision { line, id })
+  @add(path, Decision { line, id, wish })
+  if wish is :link(text)
+      and within.entries[id].kind is :link(held)
+      and names.plain_path(held) != text {
+    fail Problem { message: "{path} is already a link to {held}" }
+  }
+}
+
+// Returns a line's path as it's written, and what the line asks for.
+fn split(words: Str) -> (Str, Wish)? {
+  if words.strip_prefix("keep ") is some(path) { return (path, :keep) }
+
+  (start, some(text)) = words.cut_text(" -> ") else return none
+  if text.is_empty() { return none }
+  (try start.strip_prefix("link "), :link(names.plain_path(text)))
 }
 
 fn Decisions.add(edit self, path: Str, decision: Decision) {

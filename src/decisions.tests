@@ -28,6 +28,12 @@ test "a path loses its needless parts, and may name a link" {
   expect parse("keep ./d//g", sample()).by_path.get("d/g")?.id == id_of(sample(), "d/g")
 }
 
+test "a link line splits at its first arrow, and its text loses needless parts" {
+  expect parse("link ./my docs/ -> ./x -> y//z/", sample()).by_path.get("my docs")?.wish
+    == :link("x -> y/z")
+  expect mistakes_in("keep a -> b") == ["1: a -> b isn't in the tree"]
+}
+
 test "a name needn't be UTF-8" {
   name: List<u8> = ['c', 0xe9]
   within = tree_of(["{system.decode_file_name(name)} = 1"])
@@ -41,8 +47,21 @@ test "each folder knows the first line that names something in it" {
 }
 
 test "a line of another form is a mistake" {
-  line = each("keep", "Keep a", " keep a", "keep\ta", "keepa", "a", " # why")
-  expect mistakes_in(line) == ["1: expected `keep PATH`"]
+  line = each(
+    "keep",
+    "Keep a",
+    " keep a",
+    "keep\ta",
+    "keepa",
+    "a",
+    " # why",
+    "link a",
+    "link a -> ",
+    "link a->b",
+    "link -> a -> b",
+    "lnk a -> b",
+  )
+  expect mistakes_in(line) == ["1: expected `link PATH -> TEXT` or `keep PATH`"]
 }
 
 test "so is a path that doesn't plainly name an entry" {
@@ -60,4 +79,10 @@ test "so is a path that doesn't plainly name an entry" {
 test "every mistake is found, and a path can only be named once, however it's spelled" {
   expect mistakes_in("keep d/g\nkeep b\n\nkeep ./d//g/\nkeep a")
     == ["2: b isn't in the tree", "4: line 1 has already named d/g"]
+}
+
+test "a link that's there can only be asked for with its own text" {
+  expect mistakes_in("link l -> {each("d", "./d/", "d/.")}") == []
+  expect mistakes_in("link l -> {each("a", "/d", "d/e/..")}\nkeep l")
+    == ["1: l is already a link to ./d/", "2: line 1 has already named l"]
 }

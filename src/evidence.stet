@@ -14,6 +14,7 @@ pub spec fn is_evidence(reason: Reason, name: Str, text: Str, precedent: Precede
     :older_link(path, held) =>
       precedent is some(:link(older_path, older_text)) and path == older_path and held == older_text
     :same_name | :climbs => false  // These are only about path files.
+    :asked(_, _) => false          // Only the decisions can show this.
   }
 }
 

@@ -8,6 +8,7 @@ pub type Reason =
   | same_name  // It holds a path that ends in its own name.
   | climbs  // It holds a path that starts with .., and no line ending.
   | older_link(path: Text, text: Text)  // The older release has a link in its place.
+  | asked(line: Int, text: Text)  // This line of the decisions asks for the link.
 
 // What stands where the link belongs.
 pub type Damage = copied_file | copied_folder | path_file(text: Text)

@@ -20,7 +20,7 @@ import ./tree { Tree }
 data Options {
   tree: cli.File,
   older: cli.File?,      // an older release whose links are intact
-  decisions: cli.File?,  // lines that say `keep PATH`
+  decisions: cli.File?,  // lines that say `link PATH -> TEXT` or `keep PATH`
   dry_run: Bool,         // only list what would be done
 }
 

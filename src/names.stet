@@ -142,6 +142,12 @@ pub fn path_parts(path: Str) -> List<Text> {
   parts
 }
 
+// Returns the path without the parts that go nowhere. An absolute one stays absolute.
+pub fn plain_path(path: Str) -> Text {
+  joined = path_parts(path).join("/")
+  if path.starts_with("/") { "/{joined}" } else if joined.is_empty() { "." } else { joined }
+}
+
 // Whether a path goes into a folder and out again, as a/../b does.
 pub fn doubles_back(parts: [Text]) -> Bool {
   first_name = parts.find_where(name => name != "..") else return false

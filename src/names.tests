@@ -40,3 +40,8 @@ test "every shortening is shorter, whatever the name" (pieces: List<Piece>) {
   expect shortenings(name).all(short => 0 < short.size < name.size)
   expect (shape(name) != name) == has_version(name)
 }
+
+test "a plain path has no needless parts" {
+  expect plain_path("./a//../b/./") == "a/../b"
+  expect plain_path("//a/.") == "/a" and plain_path("/") == "/" and plain_path(".//") == "."
+}

@@ -4,9 +4,9 @@ import ./copies
 import ./decisions { Decisions }
 import ./draft { Draft }
 import ./evidence
-import ./findings { Clue, Doubt, Plan }
+import ./findings { Clue, Doubt, Plan, Reason }
 import ./path_files
-import ./precedents { Precedents }
+import ./precedents { Precedent, Precedents }
 import ./tree { Id, Tree }
 
 // With no older release, pass an empty tree.
@@ -34,7 +34,11 @@ pub fn plan(take scanned: Tree, older: Tree, decisions: Decisions = Decisions.ne
   }
 
   var listed = List<Doubt>()
-  for id, doubt in doubts { listed.push(with_precedent(doubt, precedents, id)) }
+  for id, doubt in doubts {
+    asked = decisions.about(draft.tree, id)?.reason()
+    listed.push(with_precedent(doubt, asked, precedents.at(id)))
+  }
+
   Plan { links: draft.links, doubts: listed.sorted_by(doubt => doubt.path[..]) }
 }
 
@@ -58,11 +62,13 @@ fn add_twins(edit doubts: Map<Id, Doubt>, draft: Draft, precedents: Precedents, 
   }
 }
 
-fn with_precedent(take doubt: Doubt, precedents: Precedents, id: Id) -> Doubt {
-  match precedents.at(id) {
-    some(:link(path, text)) => doubt.clues.push_unique(:suggests(:older_link(path, text)))
-    some(:real(path)) => doubt.clues.push(:older_real(path))
-    none => {}
+// A line that asks for a link takes the place of whatever the older release had.
+fn with_precedent(take doubt: Doubt, asked: Reason?, precedent: Precedent?) -> Doubt {
+  match (asked, precedent) {
+    (some(reason), _) => doubt.clues.push_unique(:suggests(reason))
+    (none, some(:link(path, text))) => doubt.clues.push_unique(:suggests(:older_link(path, text)))
+    (none, some(:real(path))) => doubt.clues.push(:older_real(path))
+    (none, none) => {}
   }
 
   doubt

@@ -81,6 +81,7 @@ fn is_true(link: Link, older: Model) -> Bool {
     :alias_for(version) => version == target and aliases.has(name) and older_name(target) != target
     :same_name => is_path_file and parts.size > 1 and target == name
     :climbs => is_path_file and parts[0] == ".."
+    :asked(_, _) => false  // These plans have no decisions.
     :older_link(path, text) => place_in(older, link.path) == split(path)
       and older.nodes.get(split(path)) == :link(text)
       and (older_path(link.text) == text or text.trim_chars(ascii_set("./")).contains(".."))

@@ -9,6 +9,7 @@ fn describe_reason(reason: Reason) -> Text {
     :same_name => "the path ends in its own name"
     :climbs => "the path starts with .. and has no line ending"
     :older_link(path, text) => "the older release has the link {path} -> {text}"
+    :asked(line, text) => "line {line} of the decisions asks for a link to {text}"
   }
 }
 
