@@ -155,3 +155,56 @@ test "a text that leads into a branch doesn't keep it" {
   expect links(plan_for(["a = 1", "v/x = 1", "v-1.0/x = 1"], "link a -> v/x"))
     == ["a -> v/x", "v -> v-1.0"]
 }
+
+test "a file that holds a line's text is a path file, whatever the older release had" {
+  lines: List<Text> = ["d/a = {each("b", "b\n", "./b/\r\n")}", "d/b = B", "d/c = C"]
+  made = plan_for(lines, "link d/a -> b", [each("z/", "d/a = 0", "d/a -> c")])
+  expect links(made) == ["d/a -> b"] and made.doubts.is_empty()
+  expect made.links[0].damage is :path_file(_) and made.links[0].reason == :asked(1, "b")
+}
+
+test "that's so even if it climbs out of what was a linked folder" {
+  lines: List<Text> = ["a/l = ../x", "d/e/l = ../x", "d/x = 1", "x = 2"]
+  older: List<Text> = ["a -> d/e", "d/e/l -> ../x", "d/x = 0", "x = 0"]
+  expect doubts(plan_for(lines, "", older)).has(("a/l", :climbs_out_of_branch))
+  expect links(plan_for(lines, "link a/l -> ../x", older)).has("a/l -> ../x")
+}
+
+test "a file that holds another path is only linked if it's a copy" {
+  lines: List<Text> = ["a.so = {each("a.so.1", "/b")}", "a.so.1 = B", "b = B"]
+  made = plan_for(lines, "link a.so -> b")
+  expect made.links.is_empty() and doubts(made)[0] == ("a.so", :other_bytes)
+  expect made.doubts[0].clues == [:suggests(:asked(1, "b")), :differs("b")]
+
+  copied = plan_for(["a.so = a.so.1", "a.so.1 = B", "b = a.so.1"], "link a.so -> b\nkeep b")
+  expect links(copied) == ["a.so -> b"] and copied.links[0].damage == :copied_file
+}
+
+test "a refused path file has the usual obstacle, and no clue but its path and the line" {
+  cases: List<(Text, Obstacle)> = [
+    ("/a.so.1", :would_leave),
+    ("../a.so.1", :would_leave),
+    ("d/../a.so.1", :doubles_back),
+    ("a.so.2", :would_dangle),
+    (".", :would_loop),
+  ]
+  for (text, obstacle) in cases {
+    made = plan_for(["a.so = {text}", "a.so.1 = A", "d/"], "link a.so -> {text}", ["a.so = 0"])
+    expect made.links.is_empty() and doubts(made) == [("a.so", obstacle)]
+    expect made.doubts[0].clues == [:holds(text), :suggests(:asked(1, text))]
+  }
+}
+
+test "path files come before copies, and after those that they lead through" {
+  lines: List<Text> = ["a = b/x", "b = d", "c = 1", "d/x = 1"]
+  expect links(plan_for(lines, "link c -> a\nlink a -> b/x\nlink b -> d"))
+    == ["b -> d", "a -> b/x", "c -> a"]
+}
+
+test "of two path files that close a loop, the later line is refused" {
+  lines: List<Text> = ["a/p = ../b", "b/q = ../a"]
+  made = plan_for(lines, "link b/q -> ../a{each("", "\nlink a/p -> ../b")}")
+  expect links(made) == ["b/q -> ../a"] and doubts(made) == [("a/p", :would_loop)]
+  expect doubts(plan_for(["a = b", "b = a"], "link a -> b\nlink b -> a"))
+    == [("a", :would_loop), ("b", :would_loop)]
+}

@@ -204,3 +204,31 @@ test "a mistyped keep doesn't cost the entry, or let the other lines through" wi
     expect run_command("t --decisions decisions") == CommandResult { stdout }
   })
 }
+
+test "lines settle files that hold a path, on a dry run too" with scenarios {
+  lines: List<Text> = [
+    "data/matrix = 1\n2\n",
+    "lib/libblas.so.3 = libopenblas.so.0\n",
+    "lib/libopenblas.so.0 = elf\ncode\n",
+    "lib64 = lib",
+    "my tests/data folder = ../data",
+  ]
+  file =
+    "link ./lib64 -> lib/\r\nkeep my tests/data folder\r\nlink lib/libblas.so.3 -> libopenblas.so.0"
+  with_decisions(lines, file, () => {
+    stdout = """
+      would link lib/libblas.so.3 -> libopenblas.so.0
+        a file that holds this path, and line 3 of the decisions asks for a link to libopenblas.so.0
+      would link lib64 -> lib
+        a file that holds this path, and line 1 of the decisions asks for a link to lib
+      2 links to rebuild, 0 doubtful cases
+
+      """
+    expect run_command("t --decisions decisions --dry-run") == CommandResult { stdout }
+    expect list_tree("t") == lines
+
+    expect run_command("t --decisions decisions").exit_code == 0
+    expect list_tree("t").filter(line => not lines.has(line))
+      == ["lib/libblas.so.3 -> libopenblas.so.0", "lib64 -> lib"]
+  })
+}

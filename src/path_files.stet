@@ -34,11 +34,11 @@ fn pointer_at(within: Tree, id: Id) -> Pointer? {
   Pointer { id, text, path, parts: names.path_parts(path) }
 }
 
-fn Pointer.link_text(self) -> Text {
-  if @parts.is_empty() { "." } else { @parts.join("/") }
-}
+fn Pointer.link_text(self) -> Text { names.plain_path(@path) }
 
-fn Pointer.suppose_link(self, edit within: Tree) { _ = within.replace_kind(@id, :link(@path)) }
+fn Pointer.suppose_link(self, edit within: Tree, reason: Reason) {
+  _ = within.replace_kind(@id, :link(if reason is :asked(_, text) { text } else { @path }))
+}
 
 fn Pointer.climbed_elsewhere(self, within: Tree, precedents: Precedents) -> Bool {
   precedents.climbed_elsewhere(within, within.parent(@id), @parts.count(name => name == ".."))
@@ -73,8 +73,10 @@ fn Pointer.doubt(self, within: Tree, obstacle: Obstacle, reason: Reason?) -> Dou
 // older release had as real files.
 data OrdinaryTexts { all: Set<Text> = Set(), real: Set<Text> = Set() }
 
-// Whether it has an ordinary file's bytes, and isn't just the link that the older release had.
+// Whether it has an ordinary file's bytes, and isn't just the link that a line asks for or that the
+// older release had.
 fn Pointer.may_be_copy(self, reason: Reason, ordinary: OrdinaryTexts) -> Bool {
+  if reason is :asked(_, _) { return false }
   if reason is :older_link(_, text) and names.path_parts(text) == @parts { return false }
   ordinary.all.has(@text)
 }
@@ -96,6 +98,11 @@ fn Pointer.is_copy(
   })
 }
 
+// The lines of the decisions go first, in their order.
+fn turn_for(reason: Reason) -> Int {
+  if reason is :asked(line, _) { line } else { Int.max_value() }
+}
+
 // Links what it can, and returns the doubtful cases.
 pub fn link_all(edit draft: Draft, precedents: Precedents) -> Map<Id, Doubt> {
   proved require draft.links.is_empty()
@@ -110,7 +117,19 @@ pub fn link_all(edit draft: Draft, precedents: Precedents) -> Map<Id, Doubt> {
     evidence = pointer.reason(draft.tree.name(id), precedents.at(id))
     if precedents.was_real(id) { ordinary.real.add(pointer.text) }
     if precedents.was_real(id) or evidence is none { ordinary.all.add(pointer.text) }
-    if draft.is_decided(id) { continue }
+
+    // A line outranks all other evidence. Unless it asks for this very path, this is no path file.
+    if draft.decisions.about(draft.tree, id) is some(decision) {
+      if decision.reason() is some(reason) and decision.wish == :link(pointer.link_text()) {
+        if names.doubles_back(pointer.parts) {
+          doubts[id] = pointer.doubt(draft.tree, :doubles_back, reason)
+        } else {
+          likely.push((pointer, reason))
+        }
+      }
+
+      continue
+    }
 
     match evidence {
       none => if not precedents.was_real(id) { unlikely.push(pointer) }
@@ -131,7 +150,7 @@ pub fn link_all(edit draft: Draft, precedents: Precedents) -> Map<Id, Doubt> {
   // Path files lead through one another, so see where each would end if all were links.
   var supposed = copy draft.tree
   for (pointer, reason) in likely {
-    if not pointer.may_be_copy(reason, ordinary) { pointer.suppose_link(edit supposed) }
+    if not pointer.may_be_copy(reason, ordinary) { pointer.suppose_link(edit supposed, reason) }
   }
 
   // A copy of a file that looks like a path looks like one too.
@@ -145,7 +164,7 @@ pub fn link_all(edit draft: Draft, precedents: Precedents) -> Map<Id, Doubt> {
     }
   }
 
-  for (pointer, _) in sure { pointer.suppose_link(edit supposed) }
+  for (pointer, reason) in sure { pointer.suppose_link(edit supposed, reason) }
 
   for pointer in unlikely {
     end = supposed.resolve(supposed.parent(pointer.id), pointer.path).end
@@ -155,7 +174,8 @@ pub fn link_all(edit draft: Draft, precedents: Precedents) -> Map<Id, Doubt> {
   }
 
   // A link takes more hops than any that it leads through, so those are made first.
-  for (pointer, reason) in sure.sorted_by(((each, _)) => supposed.follow(each.id).hops) {
+  sure.sort_by(((each, reason)) => (supposed.follow(each.id).hops, turn_for(reason)))
+  for (pointer, reason) in sure {
     obstacle = match supposed.follow(pointer.id).end {
       :found(target) => draft.link_path_file(pointer.id, pointer.link_text(), target, reason)
       end => obstacle_at(end)
