@@ -232,3 +232,18 @@ test "lines settle files that hold a path, on a dry run too" with scenarios {
       == ["lib/libblas.so.3 -> libopenblas.so.0", "lib64 -> lib"]
   })
 }
+
+test "the file may be in the tree, but is never replaced" with scenarios {
+  (file, entry) = each(("d", "d"), ("v/d", "v"))
+  lines: List<Text> = ["d = # one", "d-1.0 = # one", "v/d = # two", "v-1.0/d = # two"]
+  with_decisions(lines, "", () => {
+    before = list_tree("t")
+    stderr =
+      "relink: t/{file} would go when {entry} becomes a link; keep it, or move it out of the tree\n"
+    expect run_command("t --decisions t/{file}{each("", " --dry-run")}")
+      == CommandResult { exit_code: 2, stderr }
+    expect list_tree("t") == before
+
+    expect run_command("t --decisions t/{each("d-1.0", "v-1.0/d")}").exit_code == 0
+  })
+}

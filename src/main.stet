@@ -68,7 +68,27 @@ fn check_mounts(top: io.Folder) {
 fn make_plan(top: io.Folder, path: Path, older: Tree, file: DecisionsFile?) -> Plan {
   scanned = survey.with_contents(top, io.real_path(path))
   decided = decisions_in(file, scanned)
-  planner.plan(scanned, older, decided)
+  plan = planner.plan(scanned, older, decided)
+  if file is some(given) { check_file_stays(given.path, path, plan) }
+  plan
+}
+
+// The file of decisions is only to be read, even if it's in the tree.
+fn check_file_stays(file: Path, top: Path, plan: Plan) {
+  // The limits deny a look at where a pipe such as /dev/fd/3 leads, but at nothing in the tree.
+  is_inside = io.is_within(file, top) catch io.Error { reason: :denied, .. } { false }
+  if not is_inside { return }
+
+  depth = names.path_parts(io.real_path(top)).size
+  place = names.path_parts(io.real_path(file))[depth..]
+  for link in plan.links {
+    replaced = names.path_parts(link.path)
+    if place.first_items(replaced.size) == replaced {
+      fail Stop {
+        message: "{file.display()} would go when {link.path} becomes a link; keep it, or move it out of the tree",
+      }
+    }
+  }
 }
 
 fn preview(path: Path, older: Tree, file: DecisionsFile?) -> Plan {

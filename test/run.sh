@@ -121,6 +121,15 @@ for name in named/v/.. named/v/d/../../ named/v/../../named named/v/../v-1.2/.. 
   esac
 done
 
+# Decisions can name what isn't UTF-8, and can come from a pipe.
+mkdir decided
+echo terms | tee decided/COPYING > "decided/$latin"
+printf 'link %s -> COPYING\r\n' "$latin" > decisions
+cat decisions | expect_exit 0 "$PROGRAM" decided --dry-run --decisions /dev/fd/3 3<&0 < /dev/null
+expect_text out '1 link to rebuild'
+expect_exit 0 "$PROGRAM" decided --decisions decisions
+[ "$(readlink "decided/$latin")" = COPYING ]
+
 expect_exit 2 "$PROGRAM" missing
 expect_text err 'no such file or folder'
 
