@@ -111,6 +111,8 @@ What's said here of names and of the older release is for entries that no line o
 - Among copies, the lines go before inferred links, in the file's order, so of two that close a loop
   the later is refused. A refused line is tried again after other links are made, since one may clear
   its way. If none does, it's listed with the first obstacle that it met.
+- A line only speaks for its own entry. If that was real in the older release, it still holds back a
+  path file with the same bytes. Once it's a link it no longer does, so a later run may rebuild that.
 - A kept entry can still be an original or a clue, and says nothing about its twins. A link can be
   kept too.
 - A branch stays if any line's PATH is inside it, even if another line asks for its link. A TEXT that

@@ -208,3 +208,14 @@ test "of two path files that close a loop, the later line is refused" {
   expect doubts(plan_for(["a = b", "b = a"], "link a -> b\nlink b -> a"))
     == [("a", :would_loop), ("b", :would_loop)]
 }
+
+test "a line that outranks the older release does so for its own entry alone" {
+  made = plan_for(["a = v-1.0", "latest = v-1.0", "v-1.0 = V"], "link a -> v-1.0", ["a = 0"])
+  expect links(made) == ["a -> v-1.0"] and doubts(made) == [("latest", :path_only)]
+}
+
+test "a path file isn't tried again once a line's copy has cleared its way" {
+  lines: List<Text> = ["d/e/", "d/f/p = ../e", "d/f/l -> p/../f", "x/e/"]
+  made = plan_for(lines, "link d/e -> ../x/e")
+  expect links(made) == ["d/e -> ../x/e"] and doubts(made) == [("d/f/p", :would_loop)]
+}

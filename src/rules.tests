@@ -1,5 +1,6 @@
 // Checks the rules in NOTES.md on random trees, by carrying out each plan in a separate model.
 import random
+import ./decisions
 import ./findings { Link, Plan }
 import ./model {
   Model, everybody, flatten, flatten_by_kind, is_sound, model_of, random_nest, random_tree, split,
@@ -239,4 +240,110 @@ test "the random trees reach each kind of damage, and the dangerous cases" {
   }
 
   expect seen.has(each("copied_file", "copied_folder", "path_file", "would_loop", "would_leave"))
+}
+
+// A line of the decisions. One with no text keeps its entry.
+data Line { path: List<Text>, text: Text? }
+
+fn plan_with(lines: [Line], damaged: Model, older: Model) -> Plan {
+  file = lines.map(line => match line.text {
+    some(text) => "link {line.path.join("/")} -> {text}\n"
+    none => "keep {line.path.join("/")}\n"
+  })
+
+  scanned = tree_of(damaged.lines(), damaged.modes, damaged.owners)
+  planner.plan(scanned, tree_of(older.lines()), decisions.parse(file.join(""), scanned))
+}
+
+fn shuffled_paths(edit rng: random.Rng, within: Model) -> List<List<Text>> {
+  var paths = within.nodes.keys()
+  rng.shuffle(edit paths)
+  paths
+}
+
+// A line may ask for the link that was there, for a twin or for any entry at all.
+fn random_lines(edit rng: random.Rng, healthy: Model, damaged: Model) -> List<Line> {
+  var lines = List<Line>()
+  for path in shuffled_paths(edit rng, damaged).first_items(1 + rng.below(6)) {
+    others = shuffled_paths(edit rng, damaged)
+    twin = others.first_where(other => other != path and damaged.view(other) == damaged.view(path))
+    up = "../".repeat(path.size - 1)
+    text: Text? = match (damaged.nodes.get(path), healthy.nodes.get(path), rng.below(6)) {
+      (_, _, 0) => none
+      (some(:link(held)), _, _) => held
+      (_, _, 1) => up + others[0].join("/")
+      (_, some(:link(held)), 2 | 3 | 4) => held
+      else => up + (twin else path).join("/")
+    }
+
+    lines.push(Line { path, text })
+  }
+
+  lines
+}
+
+test "whatever I decide, the rules hold, and I get what I asked for or am told why not" (
+  seed: u64,
+) {
+  var rng = random.new(seed)
+  healthy = random_tree(edit rng, telling_names)
+  damaged = with_random_rights(edit rng, flatten(edit rng, healthy), 12)
+  for older in [Model {}, healthy, random_tree(edit rng, telling_names)] {
+    lines = random_lines(edit rng, healthy, damaged)
+    plan = plan_with(lines, damaged, older)
+    repaired = carry_out(plan, damaged)
+    for line in lines {
+      now = repaired.nodes.get(line.path)
+      is_listed = plan.doubts.any(doubt => split(doubt.path) == line.path)
+      if now == damaged.nodes.get(line.path) {
+        expect is_listed == (line.text is not none and now is not some(:link(_)))
+      } else {
+        expect line.text is some(text) and now == :link(text) and not is_listed
+      }
+    }
+
+    // The file works again. Path files are judged before copies, so one that was listed may find
+    // its way clear by now. Nothing else does.
+    again = plan_with(lines, repaired, older).links.first() else continue
+    expect again.damage is :path_file(_) and plan.doubts.any(doubt => doubt.path == again.path)
+  }
+}
+
+test "with a line for each sound link and a keep for the rest, the tree comes back" (seed: u64) {
+  var rng = random.new(seed)
+  healthy = with_sound_links(random_tree(edit rng, telling_names))
+  damaged = flatten(edit rng, healthy)
+  lines = shuffled_paths(edit rng, healthy).map(path => Line {
+    path,
+    text: if healthy.nodes.get(path) is some(:link(text)) { some(text) } else { none },
+  })
+
+  for older in [Model {}, healthy] {
+    plan = plan_with(lines, damaged, older)
+    expect carry_out(plan, damaged).lines() == healthy.lines() and plan.doubts.is_empty()
+  }
+}
+
+test "the random lines reach each kind of damage, and the dangerous cases" {
+  var seen = Set<Text>()
+  for seed in 0..1000 {
+    var rng = random.new(u64(seed))
+    healthy = random_tree(edit rng, telling_names)
+    damaged = with_random_rights(edit rng, flatten(edit rng, healthy), 12)
+    made = plan_with(random_lines(edit rng, healthy, damaged), damaged, healthy)
+    for link in made.links {
+      if link.reason is :asked(_, _) { seen.add("{link.damage}".cut('(').0) }
+    }
+
+    for doubt in made.doubts {
+      if doubt.clues.any(clue => clue is :suggests(:asked(_, _))) {
+        seen.add("{doubt.obstacle}".cut('(').0)
+      }
+    }
+  }
+
+  expect seen.has_all(Set.of<Text>([
+    "copied_file", "copied_folder", "path_file", "other_bytes", "would_loop", "would_leave",
+    "fewer_permissions", "named_inside",
+  ]))
 }

@@ -213,6 +213,26 @@ def with_links(entries, links):
     return entries
 
 
+def write_decisions(rng, healthy, damaged):
+    """Asks for links that were there, or to twins, and keeps a few. Returns each name's text."""
+    wishes = {}
+    for name in rng.sample(sorted(damaged), min(len(damaged), 5)):
+        was, roll = healthy.get(name, damaged[name]), rng.random()
+        if roll < 0.2:
+            wishes[name] = None
+        elif damaged[name].kind == "link":
+            wishes[name] = damaged[name].value
+        elif was.kind == "link" and roll < 0.7:
+            wishes[name] = was.value
+        else:
+            twin = rng.choice([other for other in damaged if damaged[other] == damaged[name]])
+            wishes[name] = os.path.relpath(twin, os.path.dirname(name) or ".")
+    with open("decisions", "w") as file:
+        for name, text in wishes.items():
+            print(f"link {name} -> {text}" if text else f"keep {name}", file=file)
+    return wishes
+
+
 def check_repair(damaged, options):
     write(TREE, damaged)
     links = run("--dry-run", *options)
@@ -265,10 +285,16 @@ for seed in range(FIRST_SEED, FIRST_SEED + COUNT):
             write(TREE, random_maze(rng))
             for name, _, _ in run():
                 assert is_real(seen_at(name)[name])
+
+        wishes = write_decisions(rng, healthy, damaged)
+        decided = check_repair(damaged, ["--decisions", "decisions"])
+        repaired = read(TREE)
+        for name, text in wishes.items():
+            assert repaired.get(name) in [damaged[name], link(text)]
     except (AssertionError, Endless):
         print(f"the tree with seed {seed} went wrong")
         raise
-    counts.update(evidence.split(",")[0] for _, _, evidence in by_name + links)
+    counts.update(evidence.split(",")[0] for _, _, evidence in by_name + links + decided)
 
 print(dict(counts))
 assert len(counts) == 3, "some kind of damage was never repaired"
