@@ -72,6 +72,9 @@ pub fn link_all(
 // Tries the links that the decisions ask for, in their order. A line keeps its first refusal, since
 // a later one may only be due to a link that was inferred in the meantime.
 fn link_asked(edit draft: Draft, contents: Contents, edit refusals: Map<Id, Doubt>) {
+  claim draft.tree.names() == (old draft).tree.names()
+  claim every link in draft.links { (old draft).links.has(link) or link.reason is :asked(_, _) }
+
   for Decision { line, id, wish } in draft.decisions.by_path.values() {
     :link(text) = wish else continue
     if not draft.tree.is_real(id) { continue }
@@ -85,6 +88,8 @@ fn link_asked(edit draft: Draft, contents: Contents, edit refusals: Map<Id, Doub
 
 // A line is judged as an older link is, but its text is never rewritten.
 fn judge_by_line(within: Tree, contents: Contents, id: Id, line: Int, text: Str) -> Verdict {
+  claim if result is :link(chosen) { chosen.reason is :asked(_, _) }
+
   if names.doubles_back(names.path_parts(text)) { return :doubt(:doubles_back, []) }
 
   var candidates = List<Candidate>()

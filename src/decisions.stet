@@ -1,8 +1,7 @@
 // What the user has decided about a tree's entries, from a file that has a line for each.
 import system
-import ./findings { Reason }
+import ./findings { Link, Reason }
 import ./names
-import ./places { folder_of }
 import ./tree { Id, Tree, root }
 
 // `text` is what the link is to hold.
@@ -17,6 +16,15 @@ pub type Decisions {
   pub readonly by_path: Map<Text, Decision>,
   // For each folder, the first line that names something inside it.
   first_inside: Map<Text, Int>,
+}
+  claim every path, _ in @by_path {
+    every folder: Text {
+      if is_inside(path, folder) { @first_inside.has(folder) }
+    }
+  }
+
+spec fn is_inside(path: Str, folder: Str) -> Bool {
+  folder.size < path.size and path[folder.size] == '/' and path.bytes[..folder.size] == folder.bytes
 }
 
 pub data Mistake { line: Int, problem: Text }
@@ -78,10 +86,14 @@ fn split(words: Str) -> (Str, Wish)? {
 }
 
 fn Decisions.add(edit self, path: Str, decision: Decision) {
-  var folder = folder_of(path)
-  while not folder.is_empty() {
-    _ = @first_inside.get_or_insert(folder, decision.line)
-    folder = folder_of(folder)
+  for at in 0..path.size {
+    invariant every folder: Text {
+      if (old @first_inside).has(folder) or (is_inside(path, folder) and folder.size < at) {
+        @first_inside.has(folder)
+      }
+    }
+
+    if path[at] == '/' { _ = @first_inside.get_or_insert(path[..at], decision.line) }
   }
 
   @by_path[path] = decision
@@ -114,3 +126,31 @@ pub fn Decisions.about(self, within: Tree, id: Id) -> Decision? {
 
 // Returns the first line that names something inside the folder at this path.
 pub fn Decisions.line_inside(self, folder: Str) -> Int? { @first_inside.get(folder) }
+
+// The link replaces nothing that a line names, alone or with a branch above it, unless it's just
+// the link that the line asks for.
+pub spec fn Decisions.are_obeyed_by(self, link: Link) -> Bool {
+  every path, decision in @by_path {
+    not is_inside(path, link.path)
+      and (path != link.path or decision.wish is :link(text) and text == link.text)
+  }
+}
+
+// If the link cites a line, that line asks for this text at this path.
+pub spec fn Decisions.are_cited_truly_by(self, link: Link) -> Bool {
+  if link.reason is :asked(line, text) {
+    @by_path.get(link.path) is some(decision)
+      and decision.line == line
+      and decision.wish is :link(wanted)
+      and wanted == text
+      and text == link.text
+  }
+}
+
+pub fn Decisions.allow(self, link: Link) -> Bool {
+  claim if result { @are_obeyed_by(link) and @are_cited_truly_by(link) }
+
+  if @first_inside.has(link.path) { return false }
+  decision = @by_path.get(link.path) else return link.reason is not :asked(_, _)
+  decision.wish == :link(link.text) and decision.reason() == link.reason
+}

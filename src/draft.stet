@@ -15,6 +15,9 @@ pub type Draft {
   // For each entry, the links that pass it as they're followed, or that once did.
   users: Map<Id, Set<Id>>,
 }
+  claim every link in @links {
+    @decisions.are_obeyed_by(link) and @decisions.are_cited_truly_by(link)
+  }
 
 // A link that passes an entry, and where it ends before that entry is replaced.
 data User { id: Id, end: End }
@@ -54,6 +57,8 @@ fn Draft.users_of(self, id: Id) -> List<User> {
 }
 
 fn Draft.record(edit self, id: Id, take link: Link, users: [User]) {
+  require @decisions.allow(link)
+
   @links.push(link)
   @note_route(id)
   for user in users { @note_route(user.id) }

@@ -19,10 +19,13 @@ pub spec fn is_evidence(reason: Reason, name: Str, text: Str, precedent: Precede
 }
 
 // Each link that replaces a duplicate has a true reason, and nothing real was found in its place
-// in the older release. `entry_names` has each entry's name, by its Id.
+// in the older release, or else it cites a line of the decisions. `entry_names` has each entry's
+// name, by its Id.
 pub spec fn are_justified(links: [Link], entry_names: [Text], precedents: Precedents) -> Bool {
   every link in links {
-    link.damage is :path_file(_) or is_justified(link, entry_names, precedents)
+    link.damage is :path_file(_)
+      or link.reason is :asked(_, _)
+      or is_justified(link, entry_names, precedents)
   }
 }
 

@@ -13,6 +13,10 @@ import ./tree { Id, Tree }
 pub fn plan(take scanned: Tree, older: Tree, decisions: Decisions = Decisions.new()) -> Plan {
   // Matching contents alone never justify a link.
   claim evidence.are_justified(result.links, scanned.names(), Precedents.of(scanned, older))
+  claim every link in result.links { decisions.are_cited_truly_by(link) }
+
+  // What's kept is never replaced, and an entry that a line asks a link for gets that link or none.
+  claim every link in result.links { decisions.are_obeyed_by(link) }
 
   // No link joins the plan without the draft's checks.
   claim never uses Draft.record except [Draft.link_copy, Draft.link_path_file]
