@@ -117,8 +117,6 @@ fn sweep(
   var doubts = Map<Id, Doubt>()
   var folders: List<Id> = [root]
   while folders.pop() is some(folder) {
-    invariant draft.tree.names() == (old draft).tree.names()
-
     fuller = fuller_names(draft.tree, folder)
     for id in fullest_first(draft.tree, folder) {
       invariant draft.tree.names() == (old draft).tree.names()
