@@ -29,6 +29,21 @@ for n in range(LIBRARIES):
     links[f"tree/lib/lib{n}x.so.1"] = f"lib{n}x.so.1.2"
     links[f"tree/lib/lib{n}x.so"] = f"lib{n}x.so.1"
 
+# A line for every link, and for every file of the duplicate branch, which therefore stays.
+with open("decisions", "w") as file:
+    for path, text in links.items():
+        print(f"link {path.removeprefix('tree/')} -> {text}", file=file)
+    for n in range(HEADERS):
+        print(f"keep include/{n // 100}/{n}.h", file=file)
+
+start = time.monotonic()
+preview = subprocess.run(
+    [PROGRAM, "tree", "--dry-run", "--decisions", "decisions"], capture_output=True, text=True
+)
+print(f"planned with decisions in {time.monotonic() - start:.1f} s")
+assert f"doubtful include: line {len(links) + 1} of the decisions names" in preview.stdout
+assert preview.stdout.endswith(f"{len(links) - 1:,} links to rebuild, 1 doubtful case\n")
+
 first = subprocess.Popen([PROGRAM, "tree"], stdout=subprocess.DEVNULL)
 while first.poll() is None and not os.path.islink("tree/include"):
     time.sleep(0.001)
