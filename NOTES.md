@@ -117,7 +117,8 @@ What's said here of names and of the older release is for entries that no line o
   kept too.
 - A branch stays if any line's PATH is inside it, even if another line asks for its link. A TEXT that
   leads into it doesn't count. "line 1 of the decisions names something in it" is only given where
-  nothing else is in the way, with the first such line.
+  nothing else is in the way, with the first such line. So a branch with a kept path file, whose twin
+  is rebuilt, is listed as having other bytes.
 - A line is a mistake if it has neither form, if an earlier line named its PATH, or if it asks for a
   link where there's one with another text. So is one whose PATH is absent, absolute, the top or not
   examined, or goes through `..` or a link. Each gets one message, in the file's order.
