@@ -304,8 +304,10 @@ test "whatever I decide, the rules hold, and I get what I asked for or am told w
 
     // The file works again. Path files are judged before copies, so one that was listed may find
     // its way clear by now. Nothing else does.
-    again = plan_with(lines, repaired, older).links.first() else continue
-    expect again.damage is :path_file(_) and plan.doubts.any(doubt => doubt.path == again.path)
+    again = plan_with(lines, repaired, older).links
+    expect again.first_items(1).all(
+      link => link.damage is :path_file(_) and plan.doubts.any(doubt => doubt.path == link.path)
+    )
   }
 }
 
