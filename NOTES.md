@@ -1,10 +1,11 @@
 # Notes
 
 ## Open questions
-- **May a `link` line climb out of a branch that the older release had as a link?** Yes. That's one
-  of the rules for a path file's path, but it rests on the older release, which a line outranks.
-- **What if the file of decisions is in the tree, and would itself be replaced?** It's only to be
-  read, so the run refuses with exit code 2, until a line keeps it or it's moved.
+- **May the starter file be in the tree?** Only where rules 5, 6 and 10 still hold. So it can't on a
+  dry run, and on a repair it has to be a new file, outside the branches that the repair compares.
+  Otherwise the run refuses with exit code 2.
+- **What if the starter file is already there?** Outside the tree it's replaced, even if I've edited
+  it. If it's that run's file of decisions, which is only to be read, the run refuses with 2.
 
 ## Rules that must always hold
 1. A duplicate becomes a link only if the link leads to exactly the same bytes.
@@ -14,12 +15,17 @@
    has been rebuilt. README.md gives the limit for a link that leaves the tree.
 5. I never lose a file, even if the repair is killed, the power fails or someone edits the tree
    meanwhile. If one turns up during a repair, I'm told where it is.
-6. A dry run changes nothing, and the older release is never changed.
+6. A dry run changes nothing but a starter file outside the tree, and the older release is never
+   changed.
 7. Nobody loses the right to read or run a copy, and nothing comes to run with other rights.
 8. What I keep is never replaced, alone or with a branch above it, and an entry that I ask a link
    for gets that link or none.
 9. No line of my decisions can make a link that shows other bytes, loops, leaves the tree or takes
    anyone's rights.
+10. A run that writes a starter file makes the same links, prints the same report and exits as it
+    would without the option.
+11. As written, a starter file decides nothing. Any one `#keep` or `#link` line in it works without
+    its `#`: it may be refused, but it's no mistake.
 
 ## Other rules
 What's said here of names and of the older release is for entries that no line of the decisions names.
@@ -103,6 +109,7 @@ What's said here of names and of the older release is for entries that no line o
 - A line of only spaces and tabs is blank. A byte order mark at the start of the file is skipped.
 - A TEXT that's absolute, climbs above the tree or doubles back is refused, as a path file's is. It's
   taken as written, and no other version number is tried.
+- A `link` line may climb out of a branch that the older release had as a link.
 - A refused entry has the clues that an older link would give, with the line in that link's place. It
   has none from names, or from the older release itself. A file that holds some other path than TEXT
   is judged as a copy.
@@ -124,3 +131,20 @@ What's said here of names and of the older release is for entries that no line o
   examined, or goes through `..` or a link. Each gets one message, in the file's order.
 - The file is read before anything is changed. Its mistakes are only reported once an interrupted
   repair has been settled.
+- If the file is in the tree and would be replaced, alone or with a branch, the run refuses with exit
+  code 2, until a line keeps it or it's moved.
+
+### The starter file
+- It has the lines that README.md gives for each doubtful case. A line is left out if it can't be
+  written, if it would be a mistake once the repair is done, or if the decisions name its own PATH.
+  A dry run writes the same lines as a repair.
+- The report's lines hide control characters, as the report does. A `#keep` or `#link` line has a
+  name's own bytes, with a `/` after it or a `./` before it only where it would be misread without.
+- A path that a file holds is written as it's held. The shortest path to a twin goes by names, and
+  takes no short cut through a link. A clue that the report gives twice gets its lines twice.
+- The file is written whole, once the plan is made and before any link is. So it stays if the repair
+  then fails. A run that stops sooner, as for a mistake, leaves an earlier file of that name alone.
+- It may be a pipe, or a link to a file. It can't be a link that leads to nothing, or be in the older
+  release or in `.relink-work`.
+- The branches that a repair compares are each one that it replaces, its original, and any folder
+  that a link in either leads to.
