@@ -85,6 +85,30 @@ fn split(words: Str) -> (Str, Wish)? {
   (try start.strip_prefix("link "), :link(names.plain_path(text)))
 }
 
+// Returns a line that says this, unless none can or it would be a mistake in this tree.
+pub fn line_for(path: Str, wish: Wish, within: Tree) -> Text? {
+  claim if result is some(line) { not line.has('\n') }
+
+  (words, meant): (Text, Wish) = match wish {
+    :keep => ("keep {path}", :keep)
+    :link(text) => ("link {without_false_arrow(path)} -> {text}", :link(names.plain_path(text)))
+  }
+
+  line = if words.ends_with("\r") { "{words}/" } else { words }
+  if line.has('\n') { return none }
+
+  // The reader is the judge of what a line says.
+  read_back = parse(system.raw_name_bytes("{line}\n"), within) catch _ { return none }
+  if read_back.by_path.get(path)?.wish == meant { line } else { none }
+}
+
+// With the spaces around it in a line, a -> at either end of a path would be taken for the arrow.
+fn without_false_arrow(path: Str) -> Text {
+  before = if path.starts_with("-> ") { "./" } else { "" }
+  after = if path == "->" or path.ends_with(" ->") { "/" } else { "" }
+  "{before}{path}{after}"
+}
+
 fn Decisions.add(edit self, path: Str, decision: Decision) {
   for at in 0..path.size {
     invariant every folder: Text {

@@ -1,4 +1,4 @@
-import ./sketch { id_of, tree_of }
+import ./sketch { id_of, tree_of, usual_owner }
 
 fn sample() -> Tree {
   tree_of(["a = 1", "my docs/read me = 2", "d/e/f = 3", "d/g = 4", "l -> ./d/", ".git|", "#x = 5"])
@@ -85,4 +85,65 @@ test "a link that's there can only be asked for with its own text" {
   expect mistakes_in("link l -> {each("d", "./d/", "d/.")}") == []
   expect mistakes_in("link l -> {each("a", "/d", "d/e/..")}\nkeep l")
     == ["1: l is already a link to ./d/", "2: line 1 has already named l"]
+}
+
+test "a line is only written if it's no mistake" {
+  expect line_for("my docs/read me", :keep, sample()) == "keep my docs/read me"
+  expect line_for("a", :link("./gone/"), sample()) == "link a -> ./gone/"
+  expect line_for("l", :link("d"), sample()) == "link l -> d"
+  expect line_for("l", :link("a"), sample()) is none
+  expect line_for(each("l/g", "b", ".git"), each(Wish.keep, :link("a")), sample()) is none
+}
+
+// Has an entry with this name, beside others that a misread line could name.
+fn beside_others(name: Str) -> Tree {
+  var within = tree_of(["a = 1", "b = 2"])
+  if within.child(root, name) is none { _ = within.add(root, name, :folder, 0o755, usual_owner) }
+  within
+}
+
+test "a name gets a slash or a dot only where it would be misread" {
+  cases: List<(Text, Text?, Text?)> = [
+    ("a\r", "keep a\r/", "link a\r -> b"),
+    ("a ->", "keep a ->", "link a ->/ -> b"),
+    ("->", "keep ->", "link ->/ -> b"),
+    ("-> a", "keep -> a", "link ./-> a -> b"),
+    ("a->", "keep a->", "link a-> -> b"),
+    ("a -> b", "keep a -> b", none),
+    ("a\n#", none, none),
+  ]
+  for (name, keep, link) in cases {
+    expect line_for(name, :keep, beside_others(name)) == keep
+    expect line_for(name, :link("b"), beside_others(name)) == link
+  }
+
+  expect line_for("a", :link("b\r"), sample()) == "link a -> b\r/"
+  expect line_for("a", :link("b -> c"), sample()) == "link a -> b -> c"
+  expect line_for("a", :link("b\n#"), sample()) is none
+}
+
+type Piece = letter | space | arrow | cr | lf | hash | latin
+
+fn spelled(pieces: [Piece]) -> Text {
+  parts: List<Text> = pieces.map(piece => match piece {
+    :letter => "a"
+    :space => " "
+    :arrow => "->"
+    :cr => "\r"
+    :lf => "\n"
+    :hash => "#"
+    :latin => system.decode_file_name([0xe9])
+  })
+
+  parts.join("")
+}
+
+test "only a line feed, or an arrow in a link's path, can't be written" (pieces: List<Piece>) {
+  name = spelled(pieces)
+  if name.is_empty() { return }
+
+  within = beside_others(name)
+  expect (line_for(name, :keep, within) is none) == name.has('\n')
+  expect (line_for("b", :link(name), within) is none) == name.has('\n')
+  expect (line_for(name, :link("b"), within) is none) == (name.has('\n') or name.contains(" -> "))
 }
