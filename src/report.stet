@@ -1,6 +1,6 @@
 // Puts a plan into words.
 import printf
-import ./findings { Clue, Damage, Link, Obstacle, Plan, Reason }
+import ./findings { Clue, Damage, Doubt, Link, Obstacle, Plan, Reason }
 
 fn describe_reason(reason: Reason) -> Text {
   match reason {
@@ -63,21 +63,29 @@ fn link_lines(link: Link, verb: Str) -> List<Text> {
   ]
 }
 
+fn doubt_lines(doubt: Doubt) -> List<Text> {
+  var lines: List<Text> = ["doubtful {doubt.path}: {describe_obstacle(doubt.obstacle)}"]
+  for clue in doubt.clues { lines.push("  {describe_clue(clue)}") }
+  lines
+}
+
+// Someone else chose these names, and one mustn't pass for a line of the report.
+fn as_text(lines: [Text]) -> Text {
+  lines.map(line => printf.replace_control_chars(line) + "\n").join("")
+}
+
+pub fn render_doubt(doubt: Doubt) -> Text { as_text(doubt_lines(doubt)) }
+
 pub fn render(plan: Plan, is_dry_run: Bool) -> Text {
   var lines = List<Text>()
   for link in plan.links.sorted_by(link => link.path[..]) {
     lines.append(link_lines(link, if is_dry_run { "would link" } else { "linked" }))
   }
 
-  for doubt in plan.doubts {
-    lines.push("doubtful {doubt.path}: {describe_obstacle(doubt.obstacle)}")
-    for clue in doubt.clues { lines.push("  {describe_clue(clue)}") }
-  }
+  for doubt in plan.doubts { lines.append(doubt_lines(doubt)) }
 
   links = plan.links.size.with_noun("link", "links")
   doubts = plan.doubts.size.with_noun("doubtful case", "doubtful cases")
   lines.push("{links} {if is_dry_run { "to rebuild" } else { "rebuilt" }}, {doubts}")
-
-  // Someone else chose these names, and one mustn't pass for a line of the report.
-  lines.map(line => printf.replace_control_chars(line) + "\n").join("")
+  as_text(lines)
 }

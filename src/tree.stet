@@ -121,6 +121,16 @@ pub fn Tree.path(self, id: Id) -> Text {
   @lineage(id).map(at => @name(at)).join("/")
 }
 
+// Returns the entry whose `path` this is, even if a folder above it has been replaced.
+pub fn Tree.id_at(self, path: Str) -> Id {
+  var at = root
+  for name in path.split('/') {
+    at = @entries[at].children.get(name) else panic("it's an entry's path")
+  }
+
+  at
+}
+
 // Returns the text for a link at `link` that names `target` by the shortest way.
 pub fn Tree.link_text(self, link: Id, target: Id) -> Text {
   from = @lineage(@parent(link))
