@@ -1,4 +1,4 @@
-// relink TREE [--older DIR] [--decisions FILE] [--dry-run]
+// relink TREE [--older DIR] [--decisions FILE] [--starter FILE] [--dry-run]
 //
 // Exits with 0 if nothing is doubtful, with 1 if something is, and with 2 after an error.
 import cli
@@ -12,6 +12,7 @@ import ./places { Site, name_of, work_folder }
 import ./planner
 import ./repair { Conflict, Stray }
 import ./report
+import ./starter
 import ./survey
 import ./tree { Tree }
 
@@ -21,11 +22,16 @@ data Options {
   tree: cli.File,
   older: cli.File?,      // an older release whose links are intact
   decisions: cli.File?,  // lines that say `link PATH -> TEXT` or `keep PATH`
+  starter: cli.File?,    // write such lines for the doubtful cases, commented out
   dry_run: Bool,         // only list what would be done
 }
 
 Options is cli.Cli {
-  tree as "TREE", older as "--older DIR", decisions as "--decisions FILE", dry_run as "-n --dry-run"
+  tree as "TREE",
+  older as "--older DIR",
+  decisions as "--decisions FILE",
+  starter as "--starter FILE",
+  dry_run as "-n --dry-run"
 }
 
 // Why a run can't go on, in words for the user.
@@ -57,6 +63,36 @@ fn read_older(options: Options) -> Tree {
   survey.layout(io.Folder.open_to_read(older.path()))
 }
 
+// The limits deny a look at where a pipe such as /dev/fd/3 leads, but at nothing in the tree or the
+// older release.
+fn is_in_folder(file: Path, folder: Path) -> Bool {
+  io.is_within(file, folder) catch io.Error { reason: :denied, .. } { false }
+}
+
+// Returns where the starter file is to be written, unless that could change one of the inputs.
+fn starter_path(options: Options) -> Path? {
+  path = (try options.starter).path()
+
+  // There's no telling which folder a write through such a link would end in.
+  if io.exists(path) and io.stat(path) is none { fail unwritable(path, "it's a broken link") }
+  if options.older is some(older) and is_in_folder(path, older.path()) {
+    fail unwritable(path, "it's in the older release")
+  }
+
+  if options.decisions is some(given) and io.is_same_file(path, given.path()) {
+    fail unwritable(path, "it's the file of decisions")
+  }
+
+  if is_in_folder(path, options.tree.path()) { fail unwritable(path, "it's in the tree") }
+  path
+}
+
+fn unwritable(path: Path, reason: Str) -> Stop {
+  Stop { message: "can't write {path.display()}: {reason}" }
+}
+
+fn save_starter(path: Path, bytes: [u8]) { io.save_or_print(path, add => add(bytes)) }
+
 // A folder that's mounted twice looks like its own duplicate, and clearing one away would empty
 // both.
 fn check_mounts(top: io.Folder) {
@@ -65,19 +101,25 @@ fn check_mounts(top: io.Folder) {
   fail Stop { message: "{paths[0]} and {paths[1]} are the same folder" }
 }
 
-fn make_plan(top: io.Folder, path: Path, older: Tree, file: DecisionsFile?) -> Plan {
+// Also writes the starter file, so that no link is made if that fails.
+fn make_plan(top: io.Folder, path: Path, older: Tree, file: DecisionsFile?, out: Path?) -> Plan {
   scanned = survey.with_contents(top, io.real_path(path))
   decided = decisions_in(file, scanned)
+
+  // The planner uses the tree up, and only a starter file is worth a copy.
+  as_found: Tree? = if out is none { none } else { copy scanned }
   plan = planner.plan(scanned, older, decided)
   if file is some(given) { check_file_stays(given.path, path, plan) }
+  if out is some(target) and as_found is some(found) {
+    save_starter(target, starter.render(plan, found, decided))
+  }
+
   plan
 }
 
 // The file of decisions is only to be read, even if it's in the tree.
 fn check_file_stays(file: Path, top: Path, plan: Plan) {
-  // The limits deny a look at where a pipe such as /dev/fd/3 leads, but at nothing in the tree.
-  is_inside = io.is_within(file, top) catch io.Error { reason: :denied, .. } { false }
-  if not is_inside { return }
+  if not is_in_folder(file, top) { return }
 
   depth = names.path_parts(io.real_path(top)).size
   place = names.path_parts(io.real_path(file))[depth..]
@@ -91,8 +133,8 @@ fn check_file_stays(file: Path, top: Path, plan: Plan) {
   }
 }
 
-fn preview(path: Path, older: Tree, file: DecisionsFile?) -> Plan {
-  claim never uses files except [files.read, io.Folder.lock]
+fn preview(path: Path, older: Tree, file: DecisionsFile?, out: Path?) -> Plan {
+  claim never uses files except [files.read, io.Folder.lock, save_starter]
 
   top = io.Folder.open_to_read(path)
   _lock = top.lock(shared: true)
@@ -101,10 +143,10 @@ fn preview(path: Path, older: Tree, file: DecisionsFile?) -> Plan {
     fail Stop { message: "an earlier repair was interrupted; run without --dry-run to settle it" }
   }
 
-  make_plan(top, path, older, file)
+  make_plan(top, path, older, file, out)
 }
 
-fn rebuild(path: Path, older: Tree, file: DecisionsFile?) -> Plan {
+fn rebuild(path: Path, older: Tree, file: DecisionsFile?, out: Path?) -> Plan {
   // The links that are made are the planner's, so its claims are about them.
   claim before repair.make_links(_, links) {
     last planner.plan(_, _, _) returned planned and links == planned.links
@@ -123,10 +165,12 @@ fn rebuild(path: Path, older: Tree, file: DecisionsFile?) -> Plan {
     io.Folder.open_to_edit,
     io.Folder.lock,
     repair.settle,
+    save_starter,
     repair.make_links,
     repair.finish,
   ]
   claim before repair.settle(_) { survey.same_folder returned none }
+  claim before save_starter(_, _) { survey.same_folder returned none }
   claim before repair.make_links(_, _) { survey.same_folder returned none }
 
   site = Site { top: io.Folder.open_to_edit(path), path }
@@ -138,7 +182,7 @@ fn rebuild(path: Path, older: Tree, file: DecisionsFile?) -> Plan {
     :finished => Log.line("relink: finished an interrupted repair")
   }
 
-  plan = make_plan(site.top, path, older, file)
+  plan = make_plan(site.top, path, older, file, out)
   if plan.links.is_empty() { return plan }
   check_name_lasts(path, plan)
 
@@ -188,12 +232,14 @@ fn explaining<T>(step: fn() -> T fails io.Error | json.Error | Conflict | Stray)
 
 fn run(options: Options) -> Plan {
   claim if options.dry_run { rebuild never called }
-  claim never uses files except [files.read, io.Folder.lock, rebuild]
+  claim if options.starter is none { save_starter never called }
+  claim never uses files except [files.read, io.Folder.lock, save_starter, rebuild]
 
   file = read_decisions(options)
   older = read_older(options)
+  out = starter_path(options)
   path = options.tree.path()
-  if options.dry_run { preview(path, older, file) } else { rebuild(path, older, file) }
+  if options.dry_run { preview(path, older, file, out) } else { rebuild(path, older, file, out) }
 }
 
 fn main() -> u8 {

@@ -1,0 +1,133 @@
+// Runs the real main with --starter, on a simulated machine.
+import file_details
+import server/scenarios { CommandResult, main_host, read_file, run_command, write_file }
+import ./machine { list_tree, make_tree }
+import ./main
+
+const release: List<Text> = [
+  "LICENSE = BSD\nterms\n",
+  "doc/LICENSE = BSD\nterms\n",
+  "lib/libblas.so = elf\ncode\n",
+  "lib/libblas.so.3 = elf\ncode\n",
+  "lib64 = lib",
+]
+
+const repair_report = """
+  linked lib/libblas.so -> libblas.so.3
+    a copy with the same bytes, and its name is libblas.so.3 with less of the version
+  doubtful LICENSE: only the contents match
+    it has the same contents as doc/LICENSE
+  doubtful lib64: it holds a path, but may be ordinary text
+    it holds the path lib
+  1 link rebuilt, 2 doubtful cases
+
+  """
+
+const release_starter = """
+  # doubtful LICENSE: only the contents match
+  #   it has the same contents as doc/LICENSE
+  #keep LICENSE
+  #keep doc/LICENSE
+  #link LICENSE -> doc/LICENSE
+  #link doc/LICENSE -> ../LICENSE
+
+  # doubtful lib64: it holds a path, but may be ordinary text
+  #   it holds the path lib
+  #keep lib64
+  #link lib64 -> lib
+
+  """
+
+fn with_tree(lines: [Text], scene: fn()) {
+  scenarios.run(main.main, autostart: false, () => {
+    make_tree("t", lines)
+    scene()
+  })
+}
+
+test "a dry run writes the starter file, which decides nothing" with scenarios {
+  with_tree(release, () => {
+    stdout = repair_report.replace("linked", "would link").replace("rebuilt", "to rebuild")
+    expect run_command("t --dry-run --starter starter") == CommandResult { exit_code: 1, stdout }
+    expect read_file("starter") == release_starter and list_tree("t") == release
+    expect run_command("t --decisions starter")
+      == CommandResult { exit_code: 1, stdout: repair_report }
+  })
+}
+
+test "it works with the other options, and is emptied if nothing is doubtful" with scenarios {
+  with_tree(release, () => {
+    make_tree("old", ["LICENSE = old\nterms\n", "doc/LICENSE = old\nterms\n"])
+    write_file("mine", "link lib64 -> lib\n")
+    if each(true, false) { write_file("next", release_starter) }
+    stdout = """
+      linked lib/libblas.so -> libblas.so.3
+        a copy with the same bytes, and its name is libblas.so.3 with less of the version
+      linked lib64 -> lib
+        a file that holds this path, and line 1 of the decisions asks for a link to lib
+      2 links rebuilt, 0 doubtful cases
+
+      """
+    expect run_command("t --older old --decisions mine --starter next") == CommandResult { stdout }
+    expect read_file("next") == ""
+    expect run_command("t --older old --decisions next")
+      == CommandResult { stdout: "0 links rebuilt, 0 doubtful cases\n" }
+  })
+}
+
+test "no link is made if it can't be written, and a mistake leaves no file" with scenarios {
+  with_tree(release, () => {
+    write_file("typo", "keep LICENCE\n")
+    expect run_command("t --starter missing/starter") == CommandResult {
+      exit_code: 2,
+      stderr: "relink: \"missing/starter\": no such file or folder\n",
+    }
+
+    expect run_command("t --decisions typo --starter starter")
+      == CommandResult { exit_code: 2, stderr: "relink: typo:1: LICENCE isn't in the tree\n" }
+    expect run_command("t --decisions starter")
+      == CommandResult { exit_code: 2, stderr: "relink: \"starter\": no such file or folder\n" }
+    expect list_tree("t") == release
+
+    expect run_command("t --starter starter")
+      == CommandResult { exit_code: 1, stdout: repair_report }
+    expect read_file("starter") == release_starter
+  })
+}
+
+fn refusal(file: Str, reason: Str) -> CommandResult {
+  CommandResult { exit_code: 2, stderr: "relink: can't write {file}: {reason}\n" }
+}
+
+test "it never changes the older release or my decisions, however they're named" with scenarios {
+  with_tree(release, () => {
+    make_tree("old", ["NEWS = old"])
+    write_file("mine", "keep lib64\n")
+    main_host().run_function(() => {
+      file_details.make_symlink("old", "door")
+      file_details.make_symlink("old/new", "broken")
+      file_details.make_symlink("mine", "alias")
+    })
+
+    (file, reason) = each(
+      ("old/NEWS", "it's in the older release"),
+      ("old/new", "it's in the older release"),
+      ("door/new", "it's in the older release"),
+      ("broken", "it's a broken link"),
+      ("mine", "it's the file of decisions"),
+      ("alias", "it's the file of decisions"),
+    )
+    expect run_command("t --older old --decisions mine --starter {file}{each("", " --dry-run")}")
+      == refusal(file, reason)
+    expect list_tree("t") == release and list_tree("old") == ["NEWS = old"]
+    expect read_file("mine") == "keep lib64\n"
+  })
+}
+
+test "a dry run doesn't write it in the tree" with scenarios {
+  with_tree(release, () => {
+    file = each("t/starter", "t/LICENSE", "t/doc/starter")
+    expect run_command("t --dry-run --starter {file}") == refusal(file, "it's in the tree")
+    expect list_tree("t") == release
+  })
+}
