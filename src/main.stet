@@ -83,7 +83,10 @@ fn starter_path(options: Options) -> Path? {
     fail unwritable(path, "it's the file of decisions")
   }
 
-  if is_in_folder(path, options.tree.path()) { fail unwritable(path, "it's in the tree") }
+  if options.dry_run and is_in_folder(path, options.tree.path()) {
+    fail unwritable(path, "it's in the tree, which a dry run doesn't change")
+  }
+
   path
 }
 
@@ -91,7 +94,19 @@ fn unwritable(path: Path, reason: Str) -> Stop {
   Stop { message: "can't write {path.display()}: {reason}" }
 }
 
-fn save_starter(path: Path, bytes: [u8]) { io.save_or_print(path, add => add(bytes)) }
+fn save_starter(file: Path, top: Path, plan: Plan, scanned: Tree, decided: Decisions) {
+  bytes = starter.render(plan, scanned, decided)
+  if not is_in_folder(file, top) { return io.save_or_print(file, add => add(bytes)) }
+
+  // In the tree it mustn't get in the repair's way, or take the place of one of the tree's files.
+  for folder in [work_folder] + starter.compared_folders(plan, scanned) {
+    if is_in_folder(file, top.inside(folder) else panic("it's an entry's path")) {
+      fail unwritable(file, "the repair needs {folder} as it is")
+    }
+  }
+
+  io.save_new(file, bytes)
+}
 
 // A folder that's mounted twice looks like its own duplicate, and clearing one away would empty
 // both.
@@ -111,7 +126,7 @@ fn make_plan(top: io.Folder, path: Path, older: Tree, file: DecisionsFile?, out:
   plan = planner.plan(scanned, older, decided)
   if file is some(given) { check_file_stays(given.path, path, plan) }
   if out is some(target) and as_found is some(found) {
-    save_starter(target, starter.render(plan, found, decided))
+    save_starter(target, path, plan, found, decided)
   }
 
   plan
@@ -170,7 +185,7 @@ fn rebuild(path: Path, older: Tree, file: DecisionsFile?, out: Path?) -> Plan {
     repair.finish,
   ]
   claim before repair.settle(_) { survey.same_folder returned none }
-  claim before save_starter(_, _) { survey.same_folder returned none }
+  claim before save_starter(_, _, _, _, _) { survey.same_folder returned none }
   claim before repair.make_links(_, _) { survey.same_folder returned none }
 
   site = Site { top: io.Folder.open_to_edit(path), path }

@@ -3,7 +3,7 @@ import system
 import ./decisions { Decisions, Wish }
 import ./findings { Doubt, Plan }
 import ./report
-import ./tree { Tree }
+import ./tree { Id, Tree }
 
 // The plan was made for `scanned`, with these decisions.
 pub fn render(plan: Plan, take scanned: Tree, decided: Decisions) -> List<u8> {
@@ -44,4 +44,21 @@ fn choices(doubt: Doubt, within: Tree) -> List<(Text, Wish)> {
   }
 
   found
+}
+
+// Returns the folders in which one more file could keep a branch from matching its original.
+pub fn compared_folders(plan: Plan, take scanned: Tree) -> List<Text> {
+  var now = scanned, compared = Set<Id>()
+  for link in plan.links {
+    id = now.id_at(link.path)
+    compared.extend(folders_from(now, id))
+    _ = now.replace_kind(id, :link(link.text))
+    if link.damage is :copied_folder { compared.extend(folders_from(now, id)) }
+  }
+
+  compared.keys().sorted().map(id => now.path(id))
+}
+
+fn folders_from(within: Tree, id: Id) -> List<Id> {
+  within.walk(id, with_guesses: false).order.filter(each => within.is_folder(each))
 }

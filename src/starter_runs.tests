@@ -1,6 +1,8 @@
 // Runs the real main with --starter, on a simulated machine.
 import file_details
-import server/scenarios { CommandResult, main_host, read_file, run_command, write_file }
+import server/scenarios {
+  CommandResult, check_concurrent, main_host, read_file, run_command, write_file,
+}
 import ./machine { list_tree, make_tree }
 import ./main
 
@@ -127,7 +129,66 @@ test "it never changes the older release or my decisions, however they're named"
 test "a dry run doesn't write it in the tree" with scenarios {
   with_tree(release, () => {
     file = each("t/starter", "t/LICENSE", "t/doc/starter")
-    expect run_command("t --dry-run --starter {file}") == refusal(file, "it's in the tree")
+    expect run_command("t --dry-run --starter {file}")
+      == refusal(file, "it's in the tree, which a dry run doesn't change")
     expect list_tree("t") == release
+  })
+}
+
+test "a repair may add it to the tree, but not in place of a file there" with scenarios {
+  with_tree(release, () => {
+    taken = each("t/LICENSE", "t/lib/libblas.so", "t/lib/libblas.so.3")
+    outcome = run_command("t --starter {taken}")
+    expect outcome.exit_code == 2 and outcome.stdout == "" and outcome.stderr.contains(taken)
+    expect list_tree("t") == release
+
+    file = each("t/starter", "t/lib/starter")
+    expect run_command("t --starter {file}")
+      == CommandResult { exit_code: 1, stdout: repair_report }
+    expect read_file(file) == release_starter
+  })
+}
+
+test "nor where it would spoil the repair" with scenarios {
+  lines: List<Text> = [
+    "d/f = F",
+    "e/f = F",
+    "v-1.0/p/f = F",
+    "v-1.0/q -> ../e",
+    "v/p = ../d",
+    "v/q/f = F",
+    "way -> v",
+  ]
+  with_tree(lines, () => {
+    (file, folder) = each(
+      ("t/v/s", "v"),
+      ("t/way/q/s", "v"),
+      ("t/v-1.0/s", "v-1.0"),
+      ("t/d/s", "d"),
+      ("t/e/s", "e"),
+      ("t/.relink-work", ".relink-work"),
+    )
+    expect run_command("t --starter {file}") == refusal(file, "the repair needs {folder} as it is")
+    expect list_tree("t") == lines
+    expect run_command("t --starter t/s").stdout.starts_with("linked v -> v-1.0\n")
+  })
+}
+
+test "two runs that write one file act as if one came after the other" with scenarios {
+  set_time_limit(120s)
+  with_tree(["a.so = A", "a.so.1 = A", "b = A"], () => {
+    check_concurrent("t --starter s{each("", " --dry-run")}", "t --starter s")
+  })
+}
+
+test "whatever fails, the file is whole or absent, and no link comes before it" with scenarios {
+  set_time_limit(120s)
+  with_tree(release, () => {
+    outcome = simulate(() => run_command("t --starter starter"))
+    if read_file("starter") is some(written) {
+      expect written == release_starter
+    } else {
+      expect outcome.exit_code != 1 and outcome.stdout == "" and list_tree("t") == release
+    }
   })
 }
