@@ -1,13 +1,15 @@
 // Checks the rules in NOTES.md on random trees, by carrying out each plan in a separate model.
 import random
+import system
 import ./decisions
-import ./findings { Link, Plan }
+import ./findings { Doubt, Link, Plan }
 import ./model {
   Model, everybody, flatten, flatten_by_kind, is_sound, model_of, random_nest, random_tree, split,
   with_misleading_files, with_random_modes, with_random_rights, with_sound_links,
 }
 import ./planner
 import ./sketch { tree_of }
+import ./starter
 
 const telling_names: List<Text> = [
   "a.so", "a.so.1", "a.so.1.2", "a.so.2", "latest", "v", "v-1.0", "x",
@@ -245,12 +247,15 @@ test "the random trees reach each kind of damage, and the dangerous cases" {
 // A line of the decisions. One with no text keeps its entry.
 data Line { path: List<Text>, text: Text? }
 
-fn plan_with(lines: [Line], damaged: Model, older: Model) -> Plan {
-  file = lines.map(line => match line.text {
-    some(text) => "link {line.path.join("/")} -> {text}\n"
-    none => "keep {line.path.join("/")}\n"
-  })
+fn Line.written(self) -> Text {
+  match @text {
+    some(text) => "link {@path.join("/")} -> {text}\n"
+    none => "keep {@path.join("/")}\n"
+  }
+}
 
+fn plan_with(lines: [Line], damaged: Model, older: Model) -> Plan {
+  file = lines.map(line => line.written())
   scanned = tree_of(damaged.lines(), damaged.modes, damaged.owners)
   planner.plan(scanned, tree_of(older.lines()), decisions.parse(file.join(""), scanned))
 }
@@ -348,4 +353,64 @@ test "the random lines reach each kind of damage, and the dangerous cases" {
     "copied_file", "copied_folder", "path_file", "other_bytes", "would_loop", "would_leave",
     "fewer_permissions", "named_inside",
   ]))
+}
+
+fn way_between(link: [Text], target: [Text]) -> Text {
+  var folder = link[..link.size - 1], rest = target
+  while folder.size > 0 and rest.size > 1 and folder[0] == rest[0] {
+    folder = folder[1..]
+    rest = rest[1..]
+  }
+
+  "../".repeat(folder.size) + rest.join("/")
+}
+
+// The lines that a starter file has for a case, before any is left out.
+fn ways_to_settle(doubt: Doubt) -> List<Line> {
+  path = split(doubt.path)
+  var held = List<Line>(), twins = List<Line>()
+  for clue in doubt.clues {
+    if clue is :holds(text) { held.push(Line { path, text }) }
+    if clue is :same_bytes(name) {
+      other = split(name)
+      twins.push(Line { path: other, text: none })
+      twins.push(Line { path, text: way_between(path, other) })
+      twins.push(Line { path: other, text: way_between(other, path) })
+    }
+  }
+
+  var lines: List<Line> = [Line { path, text: none }]
+  lines + if held.is_empty() { twins } else { held }
+}
+
+fn is_mistake(line: Line, within: Model) -> Bool {
+  node = within.nodes.get(line.path) else return true
+  node is :link(held) and line.text is some(text) and text != held
+}
+
+test "a starter file decides nothing, and has just the lines that would be no mistake" (seed: u64) {
+  var rng = random.new(seed)
+  healthy = random_tree(edit rng, telling_names)
+  damaged = with_random_rights(edit rng, flatten(edit rng, healthy), 6)
+  scanned = tree_of(damaged.lines(), damaged.modes, damaged.owners)
+  for older in [Model {}, healthy, random_tree(edit rng, telling_names)] {
+    mine = random_lines(edit rng, healthy, damaged).first_items(rng.below(7)).map(line => line)
+    plan = plan_with(mine, damaged, older)
+    repaired = carry_out(plan, damaged)
+    decided = decisions.parse(mine.map(line => line.written()).join(""), scanned)
+    file = starter.render(plan, scanned, decided)
+    expect decisions.parse(file, scanned).by_path.is_empty()
+
+    expected = plan.doubts
+      .flat_map(doubt => ways_to_settle(doubt))
+      .filter(line => not is_mistake(line, repaired) and mine.all(own => own.path != line.path))
+    text = system.decode_file_name(file)
+    offered = text.lines().filter(line => line != "" and not line.starts_with("# "))
+    expect offered.map(line => "{line}\n") == expected.map(line => "#{line.written()}")
+
+    // After a dry run, a line meets the tree as it was.
+    for within in [scanned, tree_of(repaired.lines())] {
+      for line in offered { expect decisions.parse(line[1..], within).by_path.size == 1 }
+    }
+  }
 }

@@ -263,6 +263,40 @@ def check_repair(damaged, options):
     return links
 
 
+def outcome(*options):
+    done = subprocess.run([PROGRAM, "tree", *options], capture_output=True, text=True, timeout=60)
+    return done.returncode, done.stdout, done.stderr
+
+
+def check_starter(rng, damaged, options):
+    """Writes a starter file beside the tree and somewhere in it, and tries some of its lines."""
+    write(TREE, damaged)
+    usual, repaired = outcome(*options), read(TREE)
+
+    write(TREE, damaged)
+    folders = [name for name, entry in damaged.items() if entry.kind == "folder"]
+    inside = os.path.join(rng.choice(folders + [""]), "starter")
+    code, report, error = outcome(*options, "--starter", f"tree/{inside}")
+    after = read(TREE)
+    written = after.pop(inside, None)
+    if written:
+        assert (code, report, error) == usual and after == repaired
+    else:
+        assert (code, report) == (2, "") and "the repair needs" in error and after == damaged
+
+    write(TREE, damaged)
+    assert outcome(*options, "--starter", "starter") == usual and read(TREE) == repaired
+    starter = entry_at("starter").value
+    assert not written or written.value == starter
+    assert run("--dry-run", "--decisions", "starter") == run("--dry-run")
+
+    offers = re.findall(rb"^#(?:keep|link) .*\n", starter, re.MULTILINE)
+    for line in rng.sample(offers, min(len(offers), 3)):
+        with open("chosen", "wb") as file:
+            file.write(starter.replace(b"\n" + line, b"\n" + line[1:], 1))
+        run("--dry-run", "--decisions", "chosen")
+
+
 counts = collections.Counter()
 for seed in range(FIRST_SEED, FIRST_SEED + COUNT):
     rng = random.Random(seed)
@@ -291,6 +325,9 @@ for seed in range(FIRST_SEED, FIRST_SEED + COUNT):
         repaired = read(TREE)
         for name, text in wishes.items():
             assert repaired.get(name) in [damaged[name], link(text)]
+
+        options = rng.choice([[], ["--older", "older"], ["--decisions", "decisions"]])
+        check_starter(rng, damaged, options)
     except (AssertionError, Endless):
         print(f"the tree with seed {seed} went wrong")
         raise

@@ -44,6 +44,19 @@ print(f"planned with decisions in {time.monotonic() - start:.1f} s")
 assert f"doubtful include: line {len(links) + 1} of the decisions names" in preview.stdout
 assert preview.stdout.endswith(f"{len(links) - 1:,} links to rebuild, 1 doubtful case\n")
 
+# With a file in each folder that its twin lacks, each header is a doubtful case of its own.
+for n in range(HEADERS // 100):
+    write(f"tree/include/{n}/extra", b"")
+start = time.monotonic()
+preview = subprocess.run([PROGRAM, "tree", "-n", "--starter", "starter"], capture_output=True)
+print(f"wrote a starter file in {time.monotonic() - start:.1f} s")
+with open("starter") as file:
+    starter = file.read()
+assert preview.returncode == 1 and starter.count("\n#link ") == 2 * HEADERS
+assert "\n#link include/0/7.h -> ../../include-3.12/0/7.h\n" in starter
+for n in range(HEADERS // 100):
+    os.remove(f"tree/include/{n}/extra")
+
 first = subprocess.Popen([PROGRAM, "tree"], stdout=subprocess.DEVNULL)
 while first.poll() is None and not os.path.islink("tree/include"):
     time.sleep(0.001)

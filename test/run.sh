@@ -130,6 +130,26 @@ expect_text out '1 link to rebuild'
 expect_exit 0 "$PROGRAM" decided --decisions decisions
 [ "$(readlink "decided/$latin")" = COPYING ]
 
+# A starter file has a name's own bytes, and can go to a pipe.
+mkdir doubted
+echo terms | tee doubted/COPYING > "doubted/$latin"
+"$PROGRAM" doubted --dry-run --starter /dev/fd/3 3>&1 > out | cat > piped
+expect_exit 1 "$PROGRAM" doubted --starter starter
+cmp starter piped
+LC_ALL=C sed '$s/^#//' starter > chosen
+expect_exit 0 "$PROGRAM" doubted --decisions chosen
+[ "$(readlink "doubted/$latin")" = COPYING ]
+
+# No link is made if it can't be written, as on a full disk or through a link to the older release.
+ln -s old/starter broken
+for file in /dev/full broken; do
+  expect_exit 2 "$PROGRAM" untouched --older old --starter "$file"
+  expect_text err "$file"
+  [ ! -s out ]
+  [ -z "$(find untouched -type l)" ]
+done
+[ ! -e old/starter ]
+
 expect_exit 2 "$PROGRAM" missing
 expect_text err 'no such file or folder'
 
