@@ -95,6 +95,9 @@ fn unwritable(path: Path, reason: Str) -> Stop {
 }
 
 fn save_starter(file: Path, top: Path, plan: Plan, scanned: Tree, decided: Decisions) {
+  claim never uses files except [files.read, io.save_or_print, io.save_new]
+  claim if succeeds { io.save_or_print returned _ or io.save_new returned _ }
+
   bytes = starter.render(plan, scanned, decided)
   if not is_in_folder(file, top) { return io.save_or_print(file, add => add(bytes)) }
 
@@ -249,6 +252,9 @@ fn run(options: Options) -> Plan {
   claim if options.dry_run { rebuild never called }
   claim if options.starter is none { save_starter never called }
   claim never uses files except [files.read, io.Folder.lock, save_starter, rebuild]
+
+  // If a starter file is asked for and can't be written, no link is made.
+  claim before repair.make_links(_, _) { options.starter is none or save_starter returned _ }
 
   file = read_decisions(options)
   older = read_older(options)

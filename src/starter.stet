@@ -17,6 +17,9 @@ pub fn render(plan: Plan, take scanned: Tree, decided: Decisions) -> List<u8> {
 }
 
 fn case_lines(doubt: Doubt, repaired: Tree, decided: Decisions) -> List<Text> {
+  // Each is one comment, whatever is in a name.
+  claim every line in result { line.starts_with("#") and not line.has('\n') }
+
   var lines = List<Text>()
   for line in report.render_doubt(doubt).lines() { lines.push("# {line}") }
   for (path, wish) in choices(doubt, repaired) {
