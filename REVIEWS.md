@@ -81,3 +81,108 @@ README.md or NOTES.md allows each of these. I saw each happen, and each could hu
 - **A starter file may be named through the older release.** If `o/notes` is a link to a file outside,
   `--older o --starter o/notes` replaces that file, so `o/notes` shows other bytes. NOTES.md allows a
   link to a file, but also says that FILE can't be in the older release.
+
+## 2027-01-08, a second review, at f42a260
+The code hasn't changed since the review above, and its findings aren't repeated here.
+
+Tried, with the built program:
+- Older releases that differ from the tree: a version added beside an old one, an entry that has
+  become a link since, a branch that stays, and thousands of versioned names. All the bugs are there.
+- 1,832 repairs of one tree, each with EIO, ENOSPC, SIGINT, SIGTERM or SIGKILL set for one of its
+  system calls, with and without a disk that can swap names. A second run always ended with the right
+  tree, and "nothing was changed" was always true.
+- Root with no capabilities, so that modes count: read-only, unreadable and other people's folders.
+- Paths near 4,095 bytes, branches 1,100 folders deep, odd ways to give the options, 30,000 links in
+  one repair, and 50,000 twins with a line for each.
+
+Not tried: bind mounts, real NFS, a real power cut, and running as another user.
+
+### Bugs, worst first
+The examples are for bash.
+
+**1. A new version's short name is linked to the previous version, with exit code 0.**
+
+    mkdir -p o/lapack-3.11.0 t/lapack-3.{11,12}{,.0}
+    echo 'int dgemm();' | tee o/lapack-3.11.0/lapack.h t/lapack-3.{11,12}{,.0}/lapack.h
+    ln -s lapack-3.11.0 o/lapack-3.11
+    relink t --older o
+
+`lapack-3.12` should be linked to `lapack-3.12.0`, as it is without `--older`, or else be doubtful. The
+older link is about 3.11, which is still there. Only the matching contents tie 3.12 to 3.11.0.
+
+The program prints `linked lapack-3.12 -> lapack-3.11.0` and "0 doubtful cases", and never mentions
+`lapack-3.12.0`. The bytes are right today, but the link will miss a fix to 3.12.0, and break when
+3.11.0 is dropped. It happens inside folders too: from the older link `sdk-1.0/a.h -> ../v-1.0/a.h` it
+makes `sdk-2.0/a.h -> ../v-1.0/a.h`, although `v-2.0/a.h` is there with the same bytes.
+
+**2. A path file is neither rebuilt nor listed if the older release had a real entry there.**
+
+    mkdir -p o/lib o/lib64 t/lib
+    seq 9000 > o/lib/libblas.so.3
+    ln -s libblas.so.3 o/lib/libblas.so
+    seq 9001 > t/lib/libopenblas.so.0
+    printf libopenblas.so.0 > t/lib/libblas.so.3
+    printf libblas.so.3 > t/lib/libblas.so
+    printf lib > t/lib64
+    relink t --older o --starter s
+
+`lib/libblas.so.3` and `lib64` should be listed, with exit code 1, as they are without `--older`.
+NOTES.md says that a file whose path leads somewhere, with no evidence, is listed. These were a large
+file and a folder, so the older release doesn't show that they're ordinary text.
+
+The program links `lib/libblas.so`, prints "1 link rebuilt, 0 doubtful cases", writes an empty starter
+file and exits with 0. The library is now 16 bytes of text, and `lib64` is still a file.
+
+**3. A copy in a branch that was a link is linked to a file that the older link never led to.**
+
+    mkdir -p o/pkg/inc t/pkg/inc t/inc
+    echo same | tee {o,t}/conf.h {o,t}/pkg/conf.h t/pkg/inc/conf.h t/inc/conf.h
+    ln -s ../conf.h o/pkg/inc/conf.h
+    ln -s pkg/inc o/inc
+    echo 'keep inc' > d
+    relink t --older o --decisions d
+
+`inc/conf.h` should lead to `pkg/conf.h`, as it does in the older release, or else stay. README.md says
+that the new link leads where the older one did. Only its contents speak for the `conf.h` at the top.
+
+The program links it to that one, citing "the older release has the link pkg/inc/conf.h -> ../conf.h",
+and exits with 0. It makes the same link with no decisions, if `inc` stays because it has one more file.
+Unlike bug 1 of the first review, this is a copy, there's an older release, and the bytes are right today.
+
+**4. With an older release, a folder of versioned names takes time in proportion to its size squared.**
+
+Put 20,000 small files with different bytes in `o/data`, named `case-0.0.mtx` to `case-199.99.mtx`. Give
+each a link `o/tests/NAME -> ../data/NAME`. Make `t` a copy of `o` with the links turned into copies, and
+run `relink t --older o --dry-run`.
+
+It should take about a second, as it does if the names are like `case-199x99.mtx` (0.6 s). It took 54 s.
+With 10,000 files it took 12 s and with 40,000 it took 290 s, both beside other work. The numbers of
+links were right.
+
+**5. A case can list twenty possible originals.**
+
+The older release has `y -> z-1.0`, and that file. The tree has `y`, `y-1.1` to `y-1.12` and `z-1.1` to
+`z-1.12`, all with the same bytes. NOTES.md says "A case lists at most ten possible originals". The case
+for `y` lists ten of the `z` files, says "and 2 more candidates", and goes on to the `y` files.
+
+### Gaps for the owner to decide
+The documents allow each of these, or don't say. I saw each happen, and each could hurt a user.
+- **One real entry in the older release can hide a new duplicate.** It has only `libblas.so.3`. The tree
+  has that and a copy, `libblas.so.4`. Nothing is listed and the exit code is 0. Without `--older` it's 1.
+- **`latest` can be linked to a version that's no longer the latest.** The older release has
+  `latest -> v-1.0`. The tree adds `v-1.1`, with the same bytes. `latest` is linked to `v-1.0`, with exit
+  code 0 and no word of `v-1.1`.
+- **A flattened link to something missing or outside can go unlisted.** `libblas.so.3` holds
+  `/usr/lib/libopenblas.so.0`, and `libblas.so` is linked to that text, with exit code 0.
+- **A bare git repository in the tree is repaired like any folder.** With the branches `stable` and
+  `release-1.2` at one commit, `r.git/refs/heads/stable` becomes a link. A push to `release-1.2` then
+  moves `stable` too.
+- **A repair that stops after its commit is never reported.** The next run says "finished an interrupted
+  repair" and "0 links rebuilt", so nothing says which entries were replaced, or why.
+- **A branch with a folder that I can't write leaves the repair unfinished.** If someone else owns that
+  folder, the link is made, but the branch stays in `.relink-work`. Later runs exit with 2, dry runs too,
+  until someone with the right removes it.
+- **Unpacking the release again over an interrupted repair takes one run for each swapped file.** Each
+  run stops and names one that "was replaced during a repair", though both versions have the same bytes.
+- **A dry run can pass where the repair can't.** A large file that I can't read, and whose size no other
+  file has, only stops the repair. Nothing is changed.
