@@ -192,3 +192,45 @@ test "whatever fails, the file is whole or absent, and no link comes before it" 
     }
   })
 }
+
+const picked_starter = """
+  # doubtful LICENSE: only the contents match
+  #   it has the same contents as doc/LICENSE
+  #keep LICENSE
+  #keep doc/LICENSE
+  #link LICENSE -> doc/LICENSE
+  link doc/LICENSE -> ../LICENSE
+
+  """
+
+const not_unused = "it's already there, and isn't an unused starter file"
+
+test "it replaces an unused starter, but not one with a picked line, or my notes" with scenarios {
+  lines: List<Text> = [
+    "LICENSE = BSD\nterms\n",
+    "doc/LICENSE = BSD\nterms\n",
+    "libblas.so = elf\ncode\n",
+    "libblas.so.3 = elf\ncode\n",
+  ]
+  with_tree(lines, () => {
+    notes = "# Release notes\n\n# To do\n"
+    write_file("picked", picked_starter)
+    write_file("notes", notes)
+    write_file("unused", release_starter.split_text("\n\n").list()[1])
+    expect run_command("t --starter picked") == refusal("picked", not_unused)
+    expect run_command("t --dry-run --starter notes") == refusal("notes", not_unused)
+    expect read_file("picked") == picked_starter and read_file("notes") == notes
+    expect list_tree("t") == lines
+
+    stdout = """
+      linked doc/LICENSE -> ../LICENSE
+        a copy with the same bytes, and line 6 of the decisions asks for a link to ../LICENSE
+      linked libblas.so -> libblas.so.3
+        a copy with the same bytes, and its name is libblas.so.3 with less of the version
+      2 links rebuilt, 0 doubtful cases
+
+      """
+    expect run_command("t --decisions picked --starter unused") == CommandResult { stdout }
+    expect read_file("unused") == ""
+  })
+}
