@@ -1,5 +1,7 @@
 // Runs the real main with --starter, on a simulated machine.
 import file_details
+import random
+import sim
 import server/scenarios {
   CommandResult, check_concurrent, main_host, read_file, run_command, write_file,
 }
@@ -233,4 +235,79 @@ test "it replaces an unused starter, but not one with a picked line, or my notes
     expect run_command("t --decisions picked --starter unused") == CommandResult { stdout }
     expect read_file("unused") == ""
   })
+}
+
+// Each line that a file may have, and whether it may be in an unused starter.
+const kinds_of_line: List<(Text, Bool)> = [
+  ("# doubtful a: only the contents match", true),
+  ("#keep a", true),
+  ("# my own remark", true),
+  ("#", true),
+  ("", true),
+  (" \t", true),
+  ("keep a", false),
+  ("link a -> b", false),
+  (" #keep a", false),
+  ("doubtful a", false),
+  ("\0", false),
+]
+
+// Returns what's in a file, and whether a starter may take its place.
+fn random_file(edit rng: random.Rng) -> (Text, Bool) {
+  if rng.below(10) == 0 { return ("", true) }
+
+  openings: List<Text> = ["# doubtful", "#doubtful a", "# Notes", "", "\u{feff}# doubtful a"]
+  var is_unused = rng.below(3) > 0
+  var text: Text = if is_unused { "# doubtful a" } else { copy openings[rng.below(openings.size)] }
+  for _ in 0..rng.below(4) {
+    (line, is_harmless) = kinds_of_line[rng.below(kinds_of_line.size)]
+    text.add((if rng.below(3) == 0 { "\r\n" } else { "\n" }) + line)
+    is_unused = is_unused and is_harmless
+  }
+
+  (text + "\n".repeat(rng.below(2)), is_unused)
+}
+
+test "only an empty file or an unused starter is ever replaced" (seed: u64) with scenarios {
+  var rng = random.new(seed)
+  (held, is_unused) = random_file(edit rng)
+  file = if rng.below(2) == 0 { "mine" } else { "alias" }
+  option = if rng.below(2) == 0 { "" } else { " --dry-run" }
+  with_tree(release, () => {
+    write_file("mine", held)
+    main_host().run_function(() => file_details.make_symlink("mine", "alias"))
+    outcome = run_command("t --starter {file}{option}")
+    if is_unused {
+      expect outcome.exit_code == 1 and read_file("mine") == release_starter
+    } else {
+      expect read_file("mine") == held and list_tree("t") == release
+      expect outcome == refusal(file, not_unused)
+    }
+  })
+}
+
+test "a line that I pick during a run is kept, but for the instant of the rename" with scenarios {
+  set_time_limit(120s)
+  before: Text? = each(none, "", "# doubtful gone\n")
+  var losses = 0
+  for operation in 1..1000 {
+    var is_over = false
+    with_tree(["a = T\n\n", "b = T\n\n"], () => {
+      if before is some(text) { write_file("s", text) }
+      (outcome, picking) = sim.pause_at_file_operation(
+        operation,
+        1m,
+        () => run_command("t --dry-run --starter s"),
+        _ => write_file("s", picked_starter),
+      )
+
+      is_over = picking is none
+      if not is_over and read_file("s") != picked_starter { losses += 1 }
+      expect outcome.exit_code == 1 or outcome == refusal("s", not_unused)
+    })
+
+    if is_over { break }
+  }
+
+  expect losses <= 1
 }
