@@ -1,12 +1,5 @@
 # Notes
 
-## Open questions
-- **May the starter file be in the tree?** Only where rules 5, 6 and 10 still hold. So it can't on a
-  dry run, and on a repair it has to be a new file, outside the branches that the repair compares.
-  Otherwise the run refuses with exit code 2.
-- **What if the starter file is already there?** Outside the tree it's replaced, even if I've edited
-  it. If it's that run's file of decisions, which is only to be read, the run refuses with 2.
-
 ## Rules that must always hold
 1. A duplicate becomes a link only if the link leads to exactly the same bytes.
 2. Matching contents alone never justify a link.
@@ -26,6 +19,7 @@
     would without the option.
 11. As written, a starter file decides nothing. Any one `#keep` or `#link` line in it works without
     its `#`: it may be refused, but it's no mistake.
+12. Writing a starter never costs me a line that I picked, or a file that wasn't a starter.
 
 ## Other rules
 What's said here of names and of the older release is for entries that no line of the decisions names.
@@ -146,5 +140,9 @@ What's said here of names and of the older release is for entries that no line o
   then fails. A run that stops sooner, as for a mistake, leaves an earlier file of that name alone.
 - It may be a pipe, or a link to a file. It can't be a link that leads to nothing, or be in the older
   release or in `.relink-work`.
+- In the tree it has to be a new file, outside the branches that the repair compares, and the run
+  can't be a dry one. Otherwise the run refuses with exit code 2.
+- An existing file is judged before the tree is read, and again as it's replaced. One that can't be
+  read stays. A name such as `/dev/stdout` counts as a device, even if the shell has sent it to a file.
 - The branches that a repair compares are each one that it replaces, its original, and any folder
   that a link in either leads to.

@@ -42,12 +42,14 @@ pub fn Decision.reason(self) -> Reason? {
 
 pub fn Decisions.new() -> Decisions { Decisions { by_path: Map(), first_inside: Map() } }
 
+pub fn is_skipped(line: Str) -> Bool { line.is_blank() or line.starts_with("#") }
+
 // Fails unless every line is right, since a mistyped `keep` would leave its entry unprotected.
 pub fn parse(file: [u8], within: Tree) -> Decisions {
   var decisions = Decisions.new(), mistakes = List<Mistake>()
   text = system.decode_file_name(file)
   for index, words in text.lines() {
-    if words.is_blank() or words.starts_with("#") { continue }
+    if is_skipped(words) { continue }
 
     line = index + 1
     decisions.add_line(line, words, within) catch problem {

@@ -2,13 +2,14 @@
 //
 // Exits with 0 if nothing is doubtful, with 1 if something is, and with 2 after an error.
 import cli
+import file_details
 import io
 import json
 import system
 import ./decisions { Decisions }
 import ./findings { Plan }
 import ./names
-import ./places { Site, name_of, work_folder }
+import ./places { Site, folder_of, name_of, work_folder }
 import ./planner
 import ./repair { Conflict, Stray }
 import ./report
@@ -87,7 +88,38 @@ fn starter_path(options: Options) -> Path? {
     fail unwritable(path, "it's in the tree, which a dry run doesn't change")
   }
 
+  if not is_stream(path) { check_unused(path) }
   path
+}
+
+// Whether it's no file to replace, as a pipe or a device isn't. Nor is a name such as /dev/stdout,
+// wherever the shell has sent that.
+fn is_stream(file: Path) -> Bool {
+  stat = io.stat(file) else return false
+  if stat.kind is not :file or is_descriptor(file.display()) { return true }
+
+  io.stat_no_follow(file)?.kind == :link
+    and is_descriptor(system.decode_file_name(file_details.link_target(file)))
+}
+
+fn is_descriptor(path: Str) -> Bool {
+  path is "/dev/stdout" | "/dev/stderr" or folder_of(path) is "/dev/fd" | "/proc/self/fd"
+}
+
+// Refuses before any work is done, and without reading all of a large file that's no starter.
+fn check_unused(path: Path) {
+  if (io.stat(path)?.size else 0) == 0 { return }
+
+  file = io.open(path) catch io.Error { reason: :denied, .. } {
+    fail unwritable(path, "it's already there, and can't be read")
+  }
+
+  start = file.read_exact(0, starter.opening.size) else fail in_use(path)
+  if start != starter.opening.bytes or not starter.is_unused(file.read_all()) { fail in_use(path) }
+}
+
+fn in_use(path: Path) -> Stop {
+  unwritable(path, "it's already there, and isn't an unused starter file")
 }
 
 fn unwritable(path: Path, reason: Str) -> Stop {
@@ -95,11 +127,21 @@ fn unwritable(path: Path, reason: Str) -> Stop {
 }
 
 fn save_starter(file: Path, top: Path, plan: Plan, scanned: Tree, decided: Decisions) {
-  claim never uses files except [files.read, io.save_or_print, io.save_new]
-  claim if succeeds { io.save_or_print returned _ or io.save_new returned _ }
+  claim never uses files except [files.read, io.save_or_print, io.update, io.save_new]
+  claim if succeeds {
+    io.save_or_print returned _ or io.update returned _ or io.save_new returned _
+  }
 
   bytes = starter.render(plan, scanned, decided)
-  if not is_in_folder(file, top) { return io.save_or_print(file, add => add(bytes)) }
+  if not is_in_folder(file, top) {
+    if is_stream(file) { return io.save_or_print(file, add => add(bytes)) }
+
+    // A line may have been picked while the plan was being made.
+    return io.update(file, f: held => {
+      if not starter.is_unused(held else []) { fail in_use(file) }
+      copy bytes
+    })
+  }
 
   // In the tree it mustn't get in the repair's way, or take the place of one of the tree's files.
   for folder in [work_folder] + starter.compared_folders(plan, scanned) {

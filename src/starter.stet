@@ -5,6 +5,16 @@ import ./findings { Doubt, Plan }
 import ./report
 import ./tree { Id, Tree }
 
+// How every starter file begins, unless it's empty.
+pub const opening = "# doubtful "
+
+// Whether a file with these bytes is empty, or a starter in which no line has been picked.
+pub fn is_unused(bytes: [u8]) -> Bool {
+  text = system.decode_file_name(bytes)
+  bytes.is_empty()
+    or (bytes.starts_with(opening) and text.lines().all(line => decisions.is_skipped(line)))
+}
+
 // The plan was made for `scanned`, with these decisions.
 pub fn render(plan: Plan, take scanned: Tree, decided: Decisions) -> List<u8> {
   var repaired = scanned

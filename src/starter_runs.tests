@@ -309,5 +309,6 @@ test "a line that I pick during a run is kept, but for the instant of the rename
     if is_over { break }
   }
 
-  expect losses <= 1
+  // From its last look at the old file, io.update takes this many operations to rename the new one.
+  expect losses <= 5
 }

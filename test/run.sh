@@ -140,6 +140,24 @@ LC_ALL=C sed '$s/^#//' starter > chosen
 expect_exit 0 "$PROGRAM" doubted --decisions chosen
 [ "$(readlink "doubted/$latin")" = COPYING ]
 
+# A stream that the shell has sent to a file is written as a pipe is, whatever that file holds.
+ln -s /dev/stdout to_stdout
+for stream in /dev/stdout /dev/stderr /dev/fd/1 /proc/self/fd/2 to_stdout; do
+  echo mine > log
+  "$PROGRAM" untouched --dry-run --starter "$stream" >> log 2>&1 || [ $? = 1 ]
+  [ "$(head -n 1 log)" = mine ]
+  expect_text log '#keep lib64'
+done
+expect_exit 1 "$PROGRAM" untouched --dry-run --starter /dev/fd/3 3> log
+expect_text log '#keep lib64'
+expect_exit 1 "$PROGRAM" untouched --dry-run --starter /dev/null
+
+# A file that's no starter stays, even if it's too large to read.
+truncate -s 100G huge
+expect_exit 2 "$PROGRAM" untouched --starter huge
+expect_text err "relink: can't write huge: "
+rm huge
+
 # No link is made if it can't be written, as on a full disk or through a link to the older release.
 ln -s old/starter broken
 for file in /dev/full broken; do
