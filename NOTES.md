@@ -95,6 +95,9 @@ What's said here of names and of the older release is for entries that no line o
   crash until the next run.
 - Runs on the same folder wait for each other. A dry run refuses a tree whose repair was
   interrupted. The tree and the older release can't be inside each other.
+- An option's FILE or DIR is refused if it goes into the tree and a link there leads it outside. That
+  it goes in is judged by names: it starts with TREE as given or with its real path, or, if TREE is
+  absolute, with the last names of that path.
 - A repair refuses a TREE such as `release/latest/..` if it would replace a branch with that name.
 
 ### Decisions

@@ -41,6 +41,20 @@ data Stop { message: Text, further_lines: List<Text> = [] }
 // A file of decisions, whose paths have yet to be looked up.
 data DecisionsFile { path: Path, bytes: List<u8> }
 
+fn check_ways_out(options: Options) {
+  for (option, verb) in [
+    (options.decisions, "read"),
+    (options.older, "read"),
+    (options.starter, "write"),
+  ] {
+    given = option else continue
+    site = Site { top: io.Folder.open_to_read(options.tree.path()), path: options.tree.path() }
+    if site.is_way_out(given.text()) {
+      fail Stop { message: "can't {verb} {given.text()}: a link in the tree leads it outside" }
+    }
+  }
+}
+
 fn read_decisions(options: Options) -> DecisionsFile? {
   path = (try options.decisions).path()
   DecisionsFile { path, bytes: io.read(path) }
@@ -298,6 +312,7 @@ fn run(options: Options) -> Plan {
   // If a starter file is asked for and can't be written, no link is made.
   claim before repair.make_links(_, _) { options.starter is none or save_starter returned _ }
 
+  check_ways_out(options)
   file = read_decisions(options)
   older = read_older(options)
   out = starter_path(options)

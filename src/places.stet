@@ -2,6 +2,7 @@
 import file_details
 import io
 import system
+import ./names
 import ./tree { max_hops }
 
 // A repair keeps what it has replaced here, until it's sure of every link.
@@ -26,6 +27,51 @@ pub fn Site.reach(self, route: Str) -> Text {
 pub fn Site.reach_child(self, folder: Str, name: Str) -> Text {
   child = child_path(folder, name)
   if @kind_at(child) == :link { @reach(child) } else { child }
+}
+
+// Whether a path from the command line goes into the tree, and a link there leads it outside. The
+// limits deny a look through such a link, and say so at length, so this only reads the links'
+// texts.
+pub fn Site.is_way_out(self, path: Str) -> Bool {
+  top = names.path_parts(io.real_path(@path))
+  var at = copy top, hops = 0
+  var pending = (@part_below(path, top) else return false).reversed()
+  while pending.pop() is some(name) {
+    if name == ".." {
+      _ = at.pop()
+      continue
+    }
+
+    at.push(name)
+    if at.size <= top.size or at[..top.size] != top { continue }
+    entry = at[top.size..].join("/")
+    if @kind_at(entry) != :link { continue }
+
+    hops += 1
+    if hops > max_hops { return false }
+    text = system.decode_file_name(file_details.link_target_in(@top, entry))
+    at.truncate(if text.starts_with("/") { 0 } else { at.size - 1 })
+    pending.append(names.path_parts(text).reversed())
+  }
+
+  hops > 0 and at.first_items(top.size) != top
+}
+
+// Returns what's left of a path that begins with the tree's name, or with `top`, its real path.
+fn Site.part_below(self, path: Str, top: [Text]) -> List<Text>? {
+  given = @path.display()
+  var starts = List<List<Text>>()
+  if path.starts_with("/") == given.starts_with("/") { starts.push(names.path_parts(given)) }
+  if path.starts_with("/") {
+    starts.push(copy top)
+  } else if given.starts_with("/") {
+    // The working folder can't be looked at either, so it may be any that's above the tree.
+    for depth in 0..top.size { starts.push(copy top[depth..]) }
+  }
+
+  parts = names.path_parts(path)
+  start = try starts.first_where(each => parts.first_items(each.size) == each)
+  copy parts[start.size..]
 }
 
 // The slots of the entries that have been set aside, by their paths. It shows the tree as it was
