@@ -247,3 +247,40 @@ test "the file may be in the tree, but is never replaced" with scenarios {
     expect run_command("t --decisions t/{each("d-1.0", "v-1.0/d")}").exit_code == 0
   })
 }
+
+test "a path file that climbs out of a line's branch stays, unless it ends in the same folder"
+    with scenarios {
+  lines: List<Text> = [
+    "LICENSE = BSD\nterms\n",
+    "conf.h = wrong\nheader\n",
+    "inc/conf.h = ../conf.h",
+    "lib/LICENSE = ../LICENSE",
+    "lib/libblas.a = ar\ncode\n",
+    "lib64/LICENSE = ../LICENSE",
+    "lib64/libblas.a = ar\ncode\n",
+    "pkg/conf.h = right\nheader\n",
+    "pkg/inc/conf.h = ../conf.h",
+  ]
+  with_decisions(lines, "link inc -> pkg/inc\nlink lib64 -> lib\n", () => {
+    stdout = """
+      linked lib/LICENSE -> ../LICENSE
+        a file that holds this path, and the path ends in its own name
+      linked lib64 -> lib
+        a duplicate branch with the same names and bytes, and line 2 of the decisions asks for a link to lib
+      linked lib64/LICENSE -> ../LICENSE
+        a file that holds this path, and the path ends in its own name
+      linked pkg/inc/conf.h -> ../conf.h
+        a file that holds this path, and the path ends in its own name
+      doubtful inc: no original with the same bytes was found
+        line 1 of the decisions asks for a link to pkg/inc
+        its contents differ from those of pkg/inc
+      doubtful inc/conf.h: the path climbs out of what was a linked folder, so it led elsewhere
+        it holds the path ../conf.h
+        the path ends in its own name
+      4 links rebuilt, 2 doubtful cases
+
+      """
+    expect run_command("t --decisions decisions") == CommandResult { exit_code: 1, stdout }
+    expect list_tree("t").has("inc/conf.h = ../conf.h")
+  })
+}
