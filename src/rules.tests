@@ -135,17 +135,41 @@ test "a copy of a real file keeps its bytes, whatever they look like" (seed: u64
   }
 }
 
-test "a path file leads where its link did, even in a duplicate branch" (seed: u64) {
-  var rng = random.new(seed)
-  healthy = with_sound_links(random_nest(edit rng))
-  damaged = flatten_by_kind(healthy)
-  repaired = carry_out(plan_for(damaged, healthy), damaged)
+fn check_path_files(plan: Plan, healthy: Model, damaged: Model) {
+  repaired = carry_out(plan, damaged)
   for path, node in damaged.nodes {
     if node is not :file(_) { continue }
 
     // It may end at a doubtful path file, which stands for what its own link showed.
     end = repaired.reach([], path.join("/")) else panic("carry_out has followed it")
     expect healthy.view(end) == healthy.view(path)
+  }
+}
+
+test "a path file leads where its link did, even in a duplicate branch" (seed: u64) {
+  var rng = random.new(seed)
+  healthy = with_sound_links(random_nest(edit rng))
+  damaged = flatten_by_kind(healthy)
+  check_path_files(plan_for(damaged, healthy), healthy, damaged)
+}
+
+fn climbers(plan: Plan) -> List<Text> {
+  plan.doubts.filter(doubt => doubt.obstacle is :climbs_out_of_branch).map(doubt => doubt.path)
+}
+
+test "so it does if only my lines tell of the branches, and just the same files stay" (seed: u64) {
+  var rng = random.new(seed)
+  for _ in 0..10 {
+    healthy = with_sound_links(random_nest(edit rng))
+    damaged = flatten_by_kind(healthy)
+    lines = shuffled_paths(edit rng, healthy).filter_map(path => match healthy.nodes.get(path) {
+      some(:link(text)) if not healthy.is_file(path) => some(Line { path, text })
+      else => none
+    })
+
+    plan = plan_with(lines, damaged, Model {})
+    check_path_files(plan, healthy, damaged)
+    expect climbers(plan) == climbers(plan_for(damaged, healthy))
   }
 }
 
