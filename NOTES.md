@@ -54,7 +54,8 @@ What's said here of names and of the older release is for entries that no line o
   file isn't a copy, so none of its rights are compared.
 - Rebuilt links are relative. A path file is doubtful if its path is absolute, climbs above the
   tree even to come back, or doubles back as `a/../b` does. It's also doubtful if it climbs out
-  of a branch that the older release had as a link, and so led elsewhere. That branch then stays.
+  of a branch that the older release had as a link, or that a line asks a link for, and so led
+  elsewhere. That branch then stays, unless it still matches its original.
 - The program never looks outside the tree. A link that leaves it is assumed to come back wherever
   the end of its path fits. So `/build/tree/a/../y` keeps the branch `a` from being replaced, and
   `b/y -> /build/tree/a` keeps `a/x -> ../b` from being made. One that ends in `..`, or in the name
@@ -106,7 +107,10 @@ What's said here of names and of the older release is for entries that no line o
 - A line of only spaces and tabs is blank. A byte order mark at the start of the file is skipped.
 - A TEXT that's absolute, climbs above the tree or doubles back is refused, as a path file's is. It's
   taken as written, and no other version number is tried.
-- A `link` line may climb out of a branch that the older release had as a link.
+- A path file with its own `link` line may climb out of a branch that was a link.
+- A `link` line for a branch says where the path files in it led, even if it's refused. If its TEXT
+  leads to nothing, it's read by its names. If it leaves the tree, every climb out of the branch led
+  elsewhere. If the older release had another link there, a path file has to pass by both.
 - A refused entry has the clues that an older link would give, with the line in that link's place. It
   has none from names, or from the older release itself. A file that holds some other path than TEXT
   is judged as a copy.
@@ -115,8 +119,9 @@ What's said here of names and of the older release is for entries that no line o
 - Among copies, the lines go before inferred links, in the file's order, so of two that close a loop
   the later is refused. A refused line is tried again after other links are made, since one may clear
   its way. If none does, it's listed with the first obstacle that it met.
-- A line only speaks for its own entry. If that was real in the older release, it still holds back a
-  path file with the same bytes. Once it's a link it no longer does, so a later run may rebuild that.
+- Apart from the climbs in a branch, a line only speaks for its own entry. If that was real in the
+  older release, it still holds back a path file with the same bytes. Once it's a link it no longer
+  does, so a later run may rebuild that.
 - A kept entry can still be an original or a clue, and says nothing about its twins. A link can be
   kept too.
 - A branch stays if any line's PATH is inside it, even if another line asks for its link. A TEXT that

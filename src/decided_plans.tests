@@ -219,3 +219,49 @@ test "a path file isn't tried again once a line's copy has cleared its way" {
   made = plan_for(lines, "link d/e -> ../x/e")
   expect links(made) == ["d/e -> ../x/e"] and doubts(made) == [("d/f/p", :would_loop)]
 }
+
+// With its extra file `a` always stays, so what happens inside it shows.
+const climbing: List<Text> = [
+  "a/extra = 0", "a/l = ../x", "b/l = ../x", "d/e/l = ../x", "d/x = 1", "f = d/f", "d/f/",
+  "g -> d/e", "x = 2",
+]
+
+test "a path file stays if a line's branch led elsewhere, by whatever way, or may have" {
+  file = each(
+    "link a -> d/e",
+    "link a -> b\nlink b -> d/e",
+    "link a -> f",
+    "link a -> g",
+    "link a -> d/gone",
+    "link a -> b\nlink b -> d/gone",
+    "link a -> /a",
+    "link a -> ../a",
+  )
+  expect doubts(plan_for(climbing, file)).has(("a/l", :climbs_out_of_branch))
+  expect links(plan_for(climbing, "{file}\nlink a/l -> ../x")).has("a/l -> ../x")
+}
+
+test "that way may be an older link, or a line inside another's branch" {
+  made = plan_for(climbing, "link a -> b", ["b -> d/e", "d/e/"])
+  expect doubts(made).has(("a/l", :climbs_out_of_branch))
+
+  lines: List<Text> = ["a/i/l = ../x", "a/x = 1", "b/i/l = ../x", "b/x = 1", "a/d/i/", "b/d/i/"]
+  expect doubts(plan_for(lines, "link a -> b\nlink a/i -> d/i"))
+    .has(("a/i/l", :climbs_out_of_branch))
+}
+
+test "it's rebuilt if the branch was a link to a neighbor, even one that's refused" {
+  file = each("link a -> b", "link a -> gone", "link a -> b\nlink b -> a", "keep a")
+  expect links(plan_for(climbing, file)).has("a/l -> ../x")
+}
+
+test "a path that left the tree from a branch's original doesn't come to lead into it" {
+  lines: List<Text> = ["a/l = ../../x", "d/b/l = ../../x", "x = 1"]
+  made = if each(true, false) {
+    plan_for(lines, "link d/b -> ../a")
+  } else {
+    plan_for(lines, "", ["a/l -> ../../x", "d/b -> ../a"])
+  }
+
+  expect links(made) == ["d/b -> ../a"] and doubts(made) == [("a/l", :would_leave)]
+}

@@ -1,5 +1,6 @@
 // Finds the links that became small files holding a path.
 import system
+import ./branches { Branches }
 import ./draft { Draft, obstacle_at }
 import ./findings { Clue, Doubt, Obstacle, Reason }
 import ./names
@@ -40,8 +41,29 @@ fn Pointer.suppose_link(self, edit within: Tree, reason: Reason) {
   _ = within.replace_kind(@id, :link(if reason is :asked(_, text) { text } else { @path }))
 }
 
-fn Pointer.climbed_elsewhere(self, within: Tree, precedents: Precedents) -> Bool {
-  precedents.climbed_elsewhere(within, within.parent(@id), @parts.count(name => name == ".."))
+// A line may lead to a folder that's itself a duplicate branch, by the older release.
+fn Pointer.climbed_elsewhere(self, within: Tree, by_older: Branches, by_lines: Branches) -> Bool {
+  folder = within.parent(@id)
+  levels = @parts.count(name => name == "..")
+  by_older.climbed_elsewhere(within, folder, levels)
+    or by_lines.climbed_elsewhere(within, folder, levels)
+    or by_older.climbed_elsewhere(within, by_lines.original(folder) else folder, levels)
+}
+
+// Returns the branches that the decisions ask links for. Their texts may lead through path files.
+fn asked_branches(draft: Draft, path_files: [(Pointer, Reason)]) -> Branches {
+  var texts = Map<Id, Text>()
+  for _, decision in draft.decisions.by_path {
+    if decision.wish is :link(text) and draft.tree.is_folder(decision.id) {
+      texts[decision.id] = text
+    }
+  }
+
+  if texts.is_empty() { return Branches.supposing(texts, Tree.new()) }
+
+  var supposed = copy draft.tree
+  for (pointer, reason) in path_files { pointer.suppose_link(edit supposed, reason) }
+  Branches.supposing(texts, supposed)
 }
 
 // That its path leads somewhere isn't enough, or a file VERSION would become a link to 3.12.
@@ -140,12 +162,19 @@ pub fn link_all(edit draft: Draft, precedents: Precedents) -> Map<Id, Doubt> {
       some(reason) if names.doubles_back(pointer.parts) => {
         doubts[id] = pointer.doubt(draft.tree, :doubles_back, reason)
       }
-      some(reason) if pointer.climbed_elsewhere(draft.tree, precedents) => {
-        doubts[id] = pointer.doubt(draft.tree, :climbs_out_of_branch, reason)
-      }
       some(reason) => likely.push((pointer, reason))
     }
   }
+
+  by_lines = asked_branches(draft, likely)
+  for (pointer, reason) in likely {
+    if reason is not :asked(_, _)
+        and pointer.climbed_elsewhere(draft.tree, precedents.branches, by_lines) {
+      doubts[pointer.id] = pointer.doubt(draft.tree, :climbs_out_of_branch, reason)
+    }
+  }
+
+  likely.retain(((pointer, _)) => not doubts.has(pointer.id))
 
   // Path files lead through one another, so see where each would end if all were links.
   var supposed = copy draft.tree

@@ -1,5 +1,6 @@
 // What an older, healthy release had in each entry's place. Versions change between releases, so a
 // name that isn't there is looked for under other version numbers.
+import ./branches { Branches }
 import ./names
 import ./tree { Id, Tree, root }
 
@@ -50,9 +51,7 @@ fn Versioned.closest(self, within: Tree, folder: Id, name: Str) -> Id? {
 pub type Precedents {
   by_entry: Map<Id, Precedent>,
   versioned: Versioned,
-  // The older folder that each folder stands for, and each older entry's parent.
-  older_folders: Map<Id, Id>,
-  older_parents: List<Id>,
+  pub readonly branches: Branches,
 }
 
 // Whether two names differ at most in their version numbers.
@@ -119,8 +118,8 @@ pub fn Precedents.of(damaged: Tree, older: Tree) -> Precedents {
     if older.follow(before).end is :found(reached) { older_folders[id] = reached }
   }
 
-  older_parents = older.entries.map(entry => entry.parent)
-  Precedents { by_entry, versioned: Versioned.of(damaged), older_folders, older_parents }
+  branches = Branches.of(older_folders, older)
+  Precedents { by_entry, versioned: Versioned.of(damaged), branches }
 }
 
 pub spec fn Precedents.of_entry(self, id: Int) -> Precedent? { @by_entry.get(id) }
@@ -128,18 +127,6 @@ pub spec fn Precedents.of_entry(self, id: Int) -> Precedent? { @by_entry.get(id)
 pub fn Precedents.at(self, id: Id) -> Precedent? { @by_entry.get(id) }
 
 pub fn Precedents.was_real(self, id: Id) -> Bool { @at(id) is some(:real(_)) }
-
-// Whether going up this many levels from a folder would have ended somewhere else in the older
-// release, as it does from a duplicate branch whose original is in another folder.
-pub fn Precedents.climbed_elsewhere(self, within: Tree, folder: Id, levels: Int) -> Bool {
-  var now = folder, before = @older_folders.get(folder)
-  for _ in 0..levels {
-    now = within.parent(now)
-    before = before.map(below => @older_parents[below]) else @older_folders.get(now)
-  }
-
-  before != @older_folders.get(now)
-}
 
 // An entry in the damaged tree, and the text for a link to it.
 pub data Target { id: Id, text: Text }

@@ -153,8 +153,12 @@ test "a path file leads where its link did, even in a duplicate branch" (seed: u
   check_path_files(plan_for(damaged, healthy), healthy, damaged)
 }
 
-fn climbers(plan: Plan) -> List<Text> {
-  plan.doubts.filter(doubt => doubt.obstacle is :climbs_out_of_branch).map(doubt => doubt.path)
+// Leaves out what goes with a branch that only the other plan has evidence to replace.
+fn climbers(plan: Plan, other: Plan) -> List<Text> {
+  plan.doubts
+    .filter(doubt => doubt.obstacle is :climbs_out_of_branch)
+    .map(doubt => doubt.path)
+    .filter(path => not other.links.any(link => path.starts_with("{link.path}/")))
 }
 
 test "so it does if only my lines tell of the branches, and just the same files stay" (seed: u64) {
@@ -169,7 +173,8 @@ test "so it does if only my lines tell of the branches, and just the same files 
 
     plan = plan_with(lines, damaged, Model {})
     check_path_files(plan, healthy, damaged)
-    expect climbers(plan) == climbers(plan_for(damaged, healthy))
+    by_older = plan_for(damaged, healthy)
+    expect climbers(plan, by_older) == climbers(by_older, plan)
   }
 }
 
