@@ -275,3 +275,32 @@ test "a loop that rests on a guess isn't given as a fact" with scenarios {
     expect_only_listed("t --older old", stdout)
   })
 }
+
+test "a path in place of a library or a folder is listed, and a new VERSION isn't" with scenarios {
+  lines: List<Text> = [
+    "3.12/NEWS = more\nnews\n",
+    "VERSION = 3.12\n",
+    "lib/libblas.so.3 = libopenblas.so.0",
+    "lib/libopenblas.so.0 = elf\ncode\n",
+    "lib64 = lib",
+  ]
+  with_tree(lines, () => {
+    make_tree("old", [
+      "lib/libblas.so.3 = old elf\ncode\n",
+      "lib64/libblas.a = old ar\ncode\n",
+      "VERSION = 3.11\n",
+      "3.11/NEWS = old\nnews\n",
+    ])
+    stdout = """
+      doubtful lib/libblas.so.3: it holds a path, but may be ordinary text
+        it holds the path libopenblas.so.0
+        in the older release, lib/libblas.so.3 isn't a link
+      doubtful lib64: it holds a path, but may be ordinary text
+        it holds the path lib
+        in the older release, lib64 isn't a link
+      0 links rebuilt, 2 doubtful cases
+
+      """
+    expect_only_listed("t --older old", stdout)
+  })
+}
