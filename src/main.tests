@@ -304,3 +304,36 @@ test "a path in place of a library or a folder is listed, and a new VERSION isn'
     expect_only_listed("t --older old", stdout)
   })
 }
+
+test "only a readable older file that could be a path takes a case off the report" with scenarios {
+  set_time_limit(120s)
+  (entry, is_quiet) = each(
+    (" = gone", true),
+    (" = /some where\r\n", true),
+    (" = {"x".repeat(4095)}\r\n", true),
+    (" = {"x".repeat(5000)}", false),
+    (" = two\nlines", false),
+    (" = \0ELF", false),
+    (" = ", false),
+    (" = locked", false),
+    ("/inner = gone", false),
+  )
+  (place, path) =
+    each(("d/a-1.1", "b"), ("d/a-1.0", "../e/c\n"), ("d/a-1.1", "./l/c"), ("d/a-1.1", "."))
+  with_tree(["{place} = {path}", "d/b = 1\n\n", "d/l -> ../e", "e/c = 2\n\n"].sorted(), () => {
+    make_tree("old", ["d/a-1.1{entry}"])
+    if entry == " = locked" {
+      main_host().edit_disk(disk => { disk.denied = ["old/d/a-1.1"] })
+    }
+
+    alone = run_command("t")
+    expect alone.stdout.starts_with("doubtful {place}: it holds a path, but may be ordinary text")
+    expect run_command("t --older old")
+      == if is_quiet {
+        CommandResult { stdout: "0 links rebuilt, 0 doubtful cases\n" }
+      } else {
+        clue = "  in the older release, d/a-1.1 isn't a link\n"
+        CommandResult { ..alone, stdout: alone.stdout.replace("0 links", "{clue}0 links") }
+      }
+  })
+}
