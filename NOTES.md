@@ -33,7 +33,9 @@ What's said here of names and of the older release is for entries that no line o
 - If the older link's target has other bytes or is outside the tree, the names may still find one.
 - If the names say "link" and the older release had a real entry there, the case is doubtful.
 - A path file needs evidence, and a path that leads somewhere isn't enough. So a file `VERSION` that
-  holds `3.12`, beside a folder `3.12`, is only listed.
+  holds `3.12`, beside a folder `3.12`, is only listed. It isn't listed if the older release had a
+  readable file there whose text could also be a path, such as `3.11`, whether or not that leads
+  anywhere. Any other real entry there is only a clue. An older file that can't be read is no error.
 - CR LF is a line ending, as LF is, so the form of a path that ends in either is no evidence.
 - A file with the same bytes as one that was real in the older release is only rebuilt as a path
   file on the word of an older link. If the older link in its place leads to an ordinary file with

@@ -31,7 +31,7 @@ spec fn is_backed(
 ) -> Bool {
   entry_names.get(id) is some(name)
     and is_evidence(candidate.reason, name, candidate.text, precedents.of_entry(id))
-    and precedents.of_entry(id) is not some(:real(_))
+    and precedents.of_entry(id) is not some(:real(_, _))
 }
 
 spec fn are_fuller(fuller: Map<Text, List<Id>>, entry_names: [Text]) -> Bool {
@@ -230,7 +230,7 @@ fn weigh(
 
   match precedents.at(id) {
     none => by_name
-    some(:real(_)) => match by_name {
+    some(:real(_, _)) => match by_name {
       :link(candidate) => :doubt(:was_real, clues_for(within, contents, id, [candidate]))
       :doubt(_, _) | :leave => :leave
     }

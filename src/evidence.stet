@@ -33,6 +33,6 @@ spec fn is_justified(link: Link, entry_names: [Text], precedents: Precedents) ->
   any id, name in entry_names {
     tree.is_path_to(link.path, name)
       and is_evidence(link.reason, name, link.text, precedents.of_entry(id))
-      and precedents.of_entry(id) is not some(:real(_))
+      and precedents.of_entry(id) is not some(:real(_, _))
   }
 }

@@ -9,6 +9,7 @@ import system
 import ./decisions { Decisions }
 import ./findings { Plan }
 import ./names
+import ./path_files
 import ./places { Site, folder_of, name_of, work_folder }
 import ./planner
 import ./repair { Conflict, Stray }
@@ -68,14 +69,27 @@ fn decisions_in(file: DecisionsFile?, scanned: Tree) -> Decisions {
   }
 }
 
-fn read_older(options: Options) -> Tree {
-  older = options.older else return Tree.new()
+// An older release, none of whose files has been read yet.
+data Older { top: io.Folder, layout: Tree }
+
+fn read_older(options: Options) -> Older? {
+  older = try options.older
   if io.is_within(older.path(), options.tree.path())
       or io.is_within(options.tree.path(), older.path()) {
     fail Stop { message: "the tree and the older release can't overlap" }
   }
 
-  survey.layout(io.Folder.open_to_read(older.path()))
+  top = io.Folder.open_to_read(older.path())
+  layout = survey.layout(top)
+  Older { top, layout }
+}
+
+// Reads just the files that a plan for this tree depends on.
+fn older_tree(take older: Older?, scanned: Tree) -> Tree {
+  Older { top, layout } = take older else return Tree.new()
+  var found = layout
+  survey.add_texts(top, edit found, path_files.older_entries_to_read(scanned, found))
+  found
 }
 
 // The limits deny a look at where a pipe such as /dev/fd/3 leads, but at nothing in the tree or the
@@ -176,13 +190,20 @@ fn check_mounts(top: io.Folder) {
 }
 
 // Also writes the starter file, so that no link is made if that fails.
-fn make_plan(top: io.Folder, path: Path, older: Tree, file: DecisionsFile?, out: Path?) -> Plan {
+fn make_plan(
+  top: io.Folder,
+  path: Path,
+  take older: Older?,
+  file: DecisionsFile?,
+  out: Path?,
+) -> Plan {
   scanned = survey.with_contents(top, io.real_path(path))
   decided = decisions_in(file, scanned)
 
   // The planner uses the tree up, and only a starter file is worth a copy.
   as_found: Tree? = if out is none { none } else { copy scanned }
-  plan = planner.plan(scanned, older, decided)
+  before = older_tree(older, scanned)
+  plan = planner.plan(scanned, before, decided)
   if file is some(given) { check_file_stays(given.path, path, plan) }
   if out is some(target) and as_found is some(found) {
     save_starter(target, path, plan, found, decided)
@@ -207,7 +228,7 @@ fn check_file_stays(file: Path, top: Path, plan: Plan) {
   }
 }
 
-fn preview(path: Path, older: Tree, file: DecisionsFile?, out: Path?) -> Plan {
+fn preview(path: Path, take older: Older?, file: DecisionsFile?, out: Path?) -> Plan {
   claim never uses files except [files.read, io.Folder.lock, save_starter]
 
   top = io.Folder.open_to_read(path)
@@ -220,7 +241,7 @@ fn preview(path: Path, older: Tree, file: DecisionsFile?, out: Path?) -> Plan {
   make_plan(top, path, older, file, out)
 }
 
-fn rebuild(path: Path, older: Tree, file: DecisionsFile?, out: Path?) -> Plan {
+fn rebuild(path: Path, take older: Older?, file: DecisionsFile?, out: Path?) -> Plan {
   // The links that are made are the planner's, so its claims are about them.
   claim before repair.make_links(_, links) {
     last planner.plan(_, _, _) returned planned and links == planned.links

@@ -323,7 +323,7 @@ test "only a readable older file that could be a path takes a case off the repor
   with_tree(["{place} = {path}", "d/b = 1\n\n", "d/l -> ../e", "e/c = 2\n\n"].sorted(), () => {
     make_tree("old", ["d/a-1.1{entry}"])
     if entry == " = locked" {
-      main_host().edit_disk(disk => { disk.denied = ["old/d/a-1.1"] })
+      main_host().run_function(() => file_details.chmod("old/d/a-1.1", 0))
     }
 
     alone = run_command("t")

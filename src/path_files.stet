@@ -120,6 +120,23 @@ fn Pointer.is_copy(
   })
 }
 
+// Returns the older release's entries whose text `link_all` has a use for. Each is in the place of
+// a file whose path may lead somewhere.
+pub fn older_entries_to_read(within: Tree, older: Tree) -> List<Id> {
+  var wanted = List<Id>()
+  for id in 0..within.entries.size {
+    first = (pointer_at(within, id) else continue).parts.first() else ".."
+    if first == ".." or within.child(within.parent(id), first) is not none { wanted.push(id) }
+  }
+
+  if wanted.is_empty() { return [] }
+  precedents = Precedents.of(within, older)
+  wanted.filter_map(id => match precedents.at(id) {
+    some(:real(path, _)) => some(older.id_at(path))
+    else => none
+  })
+}
+
 // The lines of the decisions go first, in their order.
 fn turn_for(reason: Reason) -> Int {
   if reason is :asked(line, _) { line } else { Int.max_value() }
@@ -154,7 +171,8 @@ pub fn link_all(edit draft: Draft, precedents: Precedents) -> Map<Id, Doubt> {
     }
 
     match evidence {
-      none => if not precedents.was_real(id) { unlikely.push(pointer) }
+      // A file such as VERSION looked like a path in the older release too.
+      none => if precedents.at(id) is not some(:real(_, true)) { unlikely.push(pointer) }
       some(reason) if precedents.was_real(id) => {
         doubts[id] = pointer.doubt(draft.tree, :was_real, reason)
       }

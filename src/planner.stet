@@ -71,7 +71,7 @@ fn with_precedent(take doubt: Doubt, asked: Reason?, precedent: Precedent?) -> D
   match (asked, precedent) {
     (some(reason), _) => doubt.clues.push_unique(:suggests(reason))
     (none, some(:link(path, text))) => doubt.clues.push_unique(:suggests(:older_link(path, text)))
-    (none, some(:real(path))) => doubt.clues.push(:older_real(path))
+    (none, some(:real(path, _))) => doubt.clues.push(:older_real(path))
     (none, none) => {}
   }
 

@@ -5,7 +5,9 @@ import ./names
 import ./tree { Id, Tree, root }
 
 // `path` is in the older release.
-pub type Precedent = link(path: Text, text: Text) | real(path: Text)
+pub type Precedent =
+  | link(path: Text, text: Text)
+  | real(path: Text, could_be_path: Bool)  // It could if it's a file whose text was read, and fits.
 
 // The entries that have a version, by their folder and the shape of their name.
 type Versioned { ids: Map<(Id, Text), List<Id>> }
@@ -111,7 +113,8 @@ pub fn Precedents.of(damaged: Tree, older: Tree) -> Precedents {
     prove is_in_place_of(damaged, id, older, before)
     match older.entries[before].kind {
       :link(text) => by_entry[id] = :link(older.path(before), text)
-      :file(_) | :folder => by_entry[id] = :real(older.path(before))
+      :file(file) => by_entry[id] = :real(older.path(before), file.text is not none)
+      :folder => by_entry[id] = :real(older.path(before), false)
       :opaque => {}
     }
 
@@ -126,7 +129,7 @@ pub spec fn Precedents.of_entry(self, id: Int) -> Precedent? { @by_entry.get(id)
 
 pub fn Precedents.at(self, id: Id) -> Precedent? { @by_entry.get(id) }
 
-pub fn Precedents.was_real(self, id: Id) -> Bool { @at(id) is some(:real(_)) }
+pub fn Precedents.was_real(self, id: Id) -> Bool { @at(id) is some(:real(_, _)) }
 
 // An entry in the damaged tree, and the text for a link to it.
 pub data Target { id: Id, text: Text }

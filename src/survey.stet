@@ -125,6 +125,18 @@ pub fn with_contents(top: io.Folder, real_path: Str) -> Tree {
   found
 }
 
+// Adds to a layout the texts of those of these files that could be paths. One that can't be read,
+// for whatever reason, has none, and so can't take a case off the report.
+pub fn add_texts(top: io.Folder, edit found: Tree, ids: [Id]) {
+  claim never uses files except [files.read]
+
+  for id in ids {
+    :file(File { size, .. }) = found.entries[id].kind else continue
+    bytes = top.read(found.path(id), path_files.max_size) catch _ { continue }
+    _ = found.replace_kind(id, :file(File { size, text: path_files.as_path_text(bytes) }))
+  }
+}
+
 // Returns the sizes that more than one file has.
 fn shared_sizes(within: Tree) -> Set<Int> {
   claim every b in 0..within.entries.size {
