@@ -337,3 +337,59 @@ test "only a readable older file that could be a path takes a case off the repor
       }
   })
 }
+
+// Makes the tree, and an older release with a short name, a header in a version and a branch.
+fn with_older_layout(lines: [Text], scene: fn()) {
+  with_tree(lines, () => {
+    make_tree("old", [
+      "lapack-3.11 = lapack-3.11.0",
+      "lapack-3.11.0/lapack.h = int\ndgemm();\n",
+      "sdk-1.0/a.h = ../v-1.0/a.h",
+      "sdk-1.0/NEWS = news of\nsdk-1.0\n",
+      "v-1.0/a.h = int\na;\n",
+      "conf.h = top\nheader\n",
+      "pkg/conf.h = pkg\nheader\n",
+      "pkg/inc/conf.h = ../conf.h",
+      "inc = pkg/inc",
+    ])
+    stdout = """
+      linked inc -> pkg/inc
+        a file that holds this path, and the path ends in its own name
+      linked lapack-3.11 -> lapack-3.11.0
+        a file that holds this path, and its name is lapack-3.11.0 with less of the version
+      linked pkg/inc/conf.h -> ../conf.h
+        a file that holds this path, and the path ends in its own name
+      linked sdk-1.0/a.h -> ../v-1.0/a.h
+        a file that holds this path, and the path ends in its own name
+      4 links rebuilt, 0 doubtful cases
+
+      """
+    expect run_command("old") == CommandResult { stdout }
+    scene()
+  })
+}
+
+test "a new version isn't linked to the previous one" with scenarios {
+  lapacks = ["3.11", "3.11.0", "3.12", "3.12.0"].map(n => "lapack-{n}/lapack.h = int\ndgemm();\n")
+  others = ["sdk-1.0", "sdk-2.0", "v-1.0", "v-2.0"].flat_map(top => [
+    "{top}/a.h = int\na;\n",
+    "{top}/NEWS = news of\n{top}\n",
+  ])
+  with_older_layout(lapacks + others, () => {
+    stdout = """
+      linked lapack-3.11 -> lapack-3.11.0
+        a duplicate branch with the same names and bytes, and the older release has the link lapack-3.11 -> lapack-3.11.0
+      linked lapack-3.12 -> lapack-3.12.0
+        a duplicate branch with the same names and bytes, and its name is lapack-3.12.0 with less of the version
+      linked sdk-1.0/a.h -> ../v-1.0/a.h
+        a copy with the same bytes, and the older release has the link sdk-1.0/a.h -> ../v-1.0/a.h
+      doubtful sdk-2.0/a.h: there's more than one possible original
+        the older release has the link sdk-1.0/a.h -> ../v-1.0/a.h
+        it has the same contents as v-1.0/a.h
+        it has the same contents as v-2.0/a.h
+      3 links rebuilt, 1 doubtful case
+
+      """
+    expect run_command("t --older old") == CommandResult { exit_code: 1, stdout }
+  })
+}
