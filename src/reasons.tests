@@ -147,3 +147,40 @@ test "the random trees reach each kind of reason" {
 
   expect seen.has("path_file same_name") and seen.has("path_file climbs")
 }
+
+// Returns the path that a link's text names, if each folder above the link is a real one.
+fn named_by(link: Link) -> Text {
+  var path = split(link.path)
+  _ = path.pop()
+  for name in split(link.text) {
+    if name == ".." { _ = path.pop() } else { path.push(name) }
+  }
+
+  path.join("/")
+}
+
+// The release before had the same files, and this one has its entries beside their new versions.
+fn side_by_side(newer: Model) -> (Model, Model) {
+  var older = older_release(newer)
+  for path, node in newer.nodes {
+    if node is :file(_) { older.nodes[path.map(name => older_name(name))] = node }
+  }
+
+  var both = copy newer
+  for path, node in older.nodes { both.nodes[path] = node }
+  (older, with_sound_links(both))
+}
+
+const versioned_names: List<Text> = ["a.so", "a.so.1", "a.so.1.2", "v-1.0", "v-1.0", "x"]
+
+test "with both versions in the tree, no older link leads a copy to the wrong one" (seed: u64) {
+  var rng = random.new(seed)
+  for _ in 0..5 {
+    (older, healthy) = side_by_side(with_sound_links(random_tree(edit rng, versioned_names)))
+    for link in plan_for(flatten(edit rng, healthy), older).links {
+      if link.reason is :older_link(_, _) and healthy.nodes.has(split(link.path)) {
+        expect healthy.reach([], named_by(link)) == healthy.reach([], link.path)
+      }
+    }
+  }
+}
