@@ -29,7 +29,12 @@ What's said here of names and of the older release is for entries that no line o
 - A short name links to the next longer one: `libblas.so -> libblas.so.3 -> libblas.so.3.12.0`. An
   alias links to the fullest name. If two separate files fit, the case is doubtful.
 - If several older entries differ from a name only in version, none speaks for it.
-- If an older link's target has changed version, and two separate files fit, the case is doubtful.
+- If an older link's target has changed version, and two separate files fit, the names may still
+  settle it. Otherwise the case is doubtful.
+- Where a copy's path differs in a version from the older link's, the older text gets no preference.
+  Every entry fits that has the copy's contents, and that the text names with versions apart in any
+  of its parts. Two separate ones are a tie, as above. Among names for one file, the link gets the one
+  that its own name is short for, or else the one that follows the fewest links.
 - If the older link's target has other bytes or is outside the tree, the names may still find one.
 - If the names say "link" and the older release had a real entry there, the case is doubtful.
 - A path file needs evidence, and a path that leads somewhere isn't enough. So a file `VERSION` that

@@ -13,8 +13,9 @@ import ./tree { Id, Tree, root }
 // likeliest.
 const max_listed = 10
 
-// An entry that another may be a copy of, and the text for a link to it.
-data Candidate { id: Id, text: Text, reason: Reason }
+// An entry that another may be a copy of, and the text for a link to it. One that's preferred wins
+// a tie.
+data Candidate { id: Id, text: Text, reason: Reason, is_preferred: Bool = false }
 
 type Verdict = leave | link(Candidate) | doubt(Obstacle, List<Clue>)
 
@@ -241,9 +242,13 @@ fn weigh(
           id: target.id,
           text: target.text,
           reason: :older_link(path, text),
+          is_preferred: target.is_preferred,
         })
 
       match (judge_by_link_text(within, contents, id, text, candidates), by_name) {
+        // All that fit are one file then, and the names know best what to call it.
+        (:link(first), :link(named)) if precedents.is_renumbered(id) =>
+          :link(candidates.first_where(each => each.id == named.id) else first)
         (:link(candidate), _) | (_, :link(candidate)) => :link(candidate)
         (:doubt(obstacle, clues), :doubt(_, more)) => :doubt(obstacle, clues + more)
         (by_older, _) => by_older
@@ -277,8 +282,7 @@ fn judge_by_link_text(
     return :doubt(:other_bytes, clues_for(within, contents, id, candidates))
   }
 
-  is_unchanged = names.path_parts(twins[0].text) == names.path_parts(text)
-  if is_unchanged { :link(twins[0]) } else { choose(within, contents, id, twins) }
+  if twins[0].is_preferred { :link(twins[0]) } else { choose(within, contents, id, twins) }
 }
 
 // Picks the first of the twins, unless they're separate files and so any could be the original.

@@ -132,6 +132,12 @@ pub fn shape(name: Str) -> Text {
   masked + name[at..]
 }
 
+// Whether two paths differ, but only in their version numbers.
+pub fn differ_in_versions(path: Str, other: Str) -> Bool {
+  path != other
+    and path_parts(path).map(name => shape(name)) == path_parts(other).map(name => shape(name))
+}
+
 // Splits a path into names, and leaves out the parts that go nowhere, as in ./a//b.
 pub fn path_parts(path: Str) -> List<Text> {
   var parts = List<Text>()

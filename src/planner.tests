@@ -419,3 +419,33 @@ test "no form of a path is evidence if it has a line ending" {
     expect made.links.is_empty() and doubts(made) == [(name, :path_only)]
   }
 }
+
+test "from a new version, the older text may fit another version in any of its parts" {
+  older: List<Text> = ["sdk-1.0/a -> ../v-1.0/w-1.0/b-1.0", "v-1.0/w-1.0/b-1.0 = 0"]
+  other = each("v-2.0/w-1.0/b-1.0", "v-1.0/w-2.0/b-1.0", "v-1.0/w-1.0/b-2.0", "v-2.0/w-2.0/b-2.0")
+  lines: List<Text> = ["sdk-2.0/a = A", "{other} = A"]
+  expect links(plan_with_older(lines + ["v-1.0/w-1.0/b-1.0 = 0"], older))
+    == ["sdk-2.0/a -> ../{other}"]
+
+  tie = plan_with_older(lines + ["v-1.0/w-1.0/b-1.0 = A"], older)
+  expect tie.links.is_empty() and doubts(tie).has(("sdk-2.0/a", :several_originals))
+}
+
+test "in a branch that was a link, the older text is preferred unless the version differs" {
+  branch = each("sdk", "sdk-2.0")
+  made = plan_with_older(
+    ["{branch}/a = A", "{branch}/own = 1", "v-1.0/a = A", "v-2.0/a = A"],
+    ["{branch} -> sdk-1.0", "sdk-1.0/a -> ../v-1.0/a", "v-1.0/a = 0"],
+  )
+  expect links(made) == if branch == "sdk" { ["sdk/a -> ../v-1.0/a"] } else { [] }
+}
+
+test "two versions that are one file are no tie, and a new version gets the new name" {
+  older: List<Text> = ["a-1.0 -> a-1.0.0", "a-1.0.0 = 0", "s-1.0 -> v-1.0/b-1.0"]
+  (real, link) = each(("a-1.0.0", "a-2.0.0"), ("a-2.0.0", "a-1.0.0"))
+  made = plan_with_older(["a-2.0 = A", "{real} = A", "{link} -> {real}"], older)
+  expect links(made) == ["a-2.0 -> a-2.0.0"] and made.doubts.is_empty()
+
+  lines: List<Text> = ["s-2.0 = B", "v-1.0 -> v-2.0", "v-2.0/b-1.0 -> b-2.0", "v-2.0/b-2.0 = B"]
+  expect links(plan_with_older(lines, older)) == ["s-2.0 -> v-2.0/b-2.0"]
+}

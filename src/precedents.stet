@@ -50,8 +50,17 @@ fn Versioned.closest(self, within: Tree, folder: Id, name: Str) -> Id? {
   only
 }
 
+// Returns the entry with this name, and then those that differ just in their versions.
+fn Versioned.all_like(self, within: Tree, folder: Id, name: Str) -> List<Id> {
+  var ids = List<Id>()
+  if within.child(folder, name) is some(exact) { ids.push(exact) }
+  ids + @like(folder, name).filter(id => within.name(id) != name)
+}
+
 pub type Precedents {
   by_entry: Map<Id, Precedent>,
+  // The entries whose path differs in a version from that of what the older release had.
+  renumbered: Set<Id>,
   versioned: Versioned,
   pub readonly branches: Branches,
 }
@@ -89,7 +98,7 @@ pub fn Precedents.of(damaged: Tree, older: Tree) -> Precedents {
   }
 
   older_versioned = Versioned.of(older)
-  var by_entry = Map<Id, Precedent>()
+  var by_entry = Map<Id, Precedent>(), renumbered = Set<Id>()
 
   // A duplicate branch stands for the folder that its link led to.
   var older_folders = Map.of_pairs([(root, root)])
@@ -118,11 +127,18 @@ pub fn Precedents.of(damaged: Tree, older: Tree) -> Precedents {
       :opaque => {}
     }
 
+    if renumbered.has(damaged.parent(id))
+        or older.name(before) != damaged.name(id)
+        or (older.entries[before].kind is :link(_)
+          and names.differ_in_versions(damaged.path(id), older.path(before))) {
+      renumbered.add(id)
+    }
+
     if older.follow(before).end is :found(reached) { older_folders[id] = reached }
   }
 
   branches = Branches.of(older_folders, older)
-  Precedents { by_entry, versioned: Versioned.of(damaged), branches }
+  Precedents { by_entry, renumbered, versioned: Versioned.of(damaged), branches }
 }
 
 pub spec fn Precedents.of_entry(self, id: Int) -> Precedent? { @by_entry.get(id) }
@@ -131,40 +147,69 @@ pub fn Precedents.at(self, id: Id) -> Precedent? { @by_entry.get(id) }
 
 pub fn Precedents.was_real(self, id: Id) -> Bool { @at(id) is some(:real(_, _)) }
 
-// An entry in the damaged tree, and the text for a link to it.
-pub data Target { id: Id, text: Text }
+pub fn Precedents.is_renumbered(self, id: Id) -> Bool { @renumbered.has(id) }
 
-// Returns what an older link's text may name now, from `link`. An exact match comes first.
+// An entry in the damaged tree, and the text for a link to it. It's preferred if that's the older
+// link's own text, and the link hasn't changed version either.
+pub data Target { id: Id, text: Text, is_preferred: Bool }
+
+// Returns what an older link's text may name now, from `link`. One that's preferred comes first.
 pub fn Precedents.targets(self, within: Tree, link: Id, text: Str) -> List<Target> {
   parts = names.path_parts(text)
   if text.starts_with("/") or parts.is_empty() { return [] }
 
-  var folder = within.parent(link), prefix = ""
-  for name in parts[..parts.size - 1] {
-    if name == ".." {
-      if folder == root { return [] }
-      folder = within.parent(folder)
-      prefix.add("../")
-    } else {
-      next = @versioned.closest(within, folder, name) else return []
-      :found(reached) = within.follow(next).end else return []
-      if not within.is_folder(reached) { return [] }
-      folder = reached
-      prefix.add("{within.name(next)}/")
+  // The folders that the text may have reached so far, each with the likeliest way there.
+  var ways = Map<Id, Text>.of_pairs([(within.parent(link), "")])
+  for name in parts[..parts.size - 1] { ways = @ways_on(within, link, ways, name) }
+
+  var found = List<Target>()
+  for folder, way in ways {
+    for id in @versioned.all_like(within, folder, parts[parts.size - 1]) {
+      written = if names.doubles_back(parts) {
+        within.link_text(link, id)
+      } else {
+        way + within.name(id)
+      }
+
+      is_preferred = not @is_renumbered(link) and names.path_parts(written) == parts
+      found.push(Target { id, text: written, is_preferred })
     }
   }
 
-  last = parts[parts.size - 1]
-  var ids = List<Id>()
-  if within.child(folder, last) is some(exact) { ids.push(exact) }
-  ids.append(@versioned.like(folder, last).filter(id => within.name(id) != last))
+  // Where an old version is only a link to the new one, the new one comes first.
+  if @is_renumbered(link) { found.sort_by_int(target => within.follow(target.id).hops) }
+  found
+}
 
-  ids.map(id => Target {
-    id,
-    text: if names.doubles_back(parts) {
-      within.link_text(link, id)
+// Takes one more name of an older link's text. From a link that has changed version, any version of
+// a folder will do.
+fn Precedents.ways_on(
+  self,
+  within: Tree,
+  link: Id,
+  ways: Map<Id, Text>,
+  name: Str,
+) -> Map<Id, Text> {
+  var further = Map<Id, Text>()
+  for folder, way in ways {
+    if name == ".." {
+      if folder != root { further[within.parent(folder)] = "{way}../" }
+      continue
+    }
+
+    var choices: List<Id> = if @is_renumbered(link) {
+      @versioned.all_like(within, folder, name)
     } else {
-      prefix + within.name(id)
-    },
-  })
+      [@versioned.closest(within, folder, name) else continue]
+    }
+
+    choices.sort_by_int(id => within.follow(id).hops)
+    for next in choices {
+      if within.follow(next).end is :found(reached) and within.is_folder(reached) {
+        _ = further.get_or_insert(reached, "{way}{within.name(next)}/")
+      }
+    }
+  }
+
+  further
 }
