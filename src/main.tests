@@ -1,6 +1,6 @@
 // These tests run the real main on a simulated machine.
 import file_details
-import server/scenarios { CommandResult, main_host, run_command }
+import server/scenarios { CommandResult, main_host, run_command, write_file }
 import ./machine { list_tree, make_tree }
 
 fn with_tree(lines: [Text], scene: fn()) {
@@ -391,5 +391,22 @@ test "a new version isn't linked to the previous one" with scenarios {
 
       """
     expect run_command("t --older old") == CommandResult { exit_code: 1, stdout }
+  })
+}
+
+test "a copy in a branch that stays leads where its older link led" with scenarios {
+  lines =
+    ["conf.h", "inc/conf.h", "pkg/conf.h", "pkg/inc/conf.h"].map(path => "{path} = same\nheader\n")
+  with_older_layout(lines, () => {
+    write_file("decisions", "keep inc\n")
+    stdout = """
+      linked inc/conf.h -> ../pkg/conf.h
+        a copy with the same bytes, and the older release has the link pkg/inc/conf.h -> ../conf.h
+      linked pkg/inc/conf.h -> ../conf.h
+        a copy with the same bytes, and the older release has the link pkg/inc/conf.h -> ../conf.h
+      2 links rebuilt, 0 doubtful cases
+
+      """
+    expect run_command("t --older old --decisions decisions") == CommandResult { stdout }
   })
 }
