@@ -2,7 +2,7 @@
 // written out by hand here, so that a slip in the program's reading of them can't hide.
 import random
 import ./findings { Link, Plan, Reason }
-import ./model { Model, flatten, random_tree, split, with_sound_links }
+import ./model { Model, flatten, random_nest, random_tree, split, with_sound_links }
 import ./planner
 import ./sketch { tree_of }
 
@@ -159,6 +159,15 @@ fn named_by(link: Link) -> Text {
   path.join("/")
 }
 
+// A link that cites an older link leads to the very entry that the lost link led to.
+fn check_targets(plan: Plan, healthy: Model) {
+  for link in plan.links {
+    if link.reason is :older_link(_, _) {
+      expect healthy.reach([], named_by(link)) == healthy.reach([], link.path)
+    }
+  }
+}
+
 // The release before had the same files, and this one has its entries beside their new versions.
 fn side_by_side(newer: Model) -> (Model, Model) {
   var older = older_release(newer)
@@ -177,10 +186,43 @@ test "with both versions in the tree, no older link leads a copy to the wrong on
   var rng = random.new(seed)
   for _ in 0..5 {
     (older, healthy) = side_by_side(with_sound_links(random_tree(edit rng, versioned_names)))
-    for link in plan_for(flatten(edit rng, healthy), older).links {
-      if link.reason is :older_link(_, _) and healthy.nodes.has(split(link.path)) {
-        expect healthy.reach([], named_by(link)) == healthy.reach([], link.path)
-      }
+    check_targets(plan_for(flatten(edit rng, healthy), older), healthy)
+  }
+}
+
+// Every file has the same bytes, so they give no hint, and some links go through others and climb.
+fn misleading_nest(edit rng: random.Rng) -> Model {
+  var healthy = with_sound_links(random_nest(edit rng))
+  for path, node in copy healthy.nodes {
+    if node is :file(_) { healthy.put(path, :file("same!")) }
+    if node is :link(_) and not healthy.is_file(path) and rng.below(2) == 0 {
+      healthy.put(
+        path[..path.size - 1] + ["via-{path[path.size - 1]}"],
+        :link("{path[path.size - 1]}/../x"),
+      )
+    }
+  }
+
+  healthy
+}
+
+test "in a branch that stays, each copy of a file gets a link to where its own led" (seed: u64) {
+  var rng = random.new(seed)
+  healthy = misleading_nest(edit rng)
+  var damaged = copy healthy
+  for path, node in healthy.nodes {
+    if node is not :link(_) { continue }
+
+    damaged.put_copy(path, healthy, path)
+    if not healthy.is_file(path) { damaged.put(path + ["extra"], :file("in {path}!")) }
+  }
+
+  plan = plan_for(damaged, healthy)
+  check_targets(plan, healthy)
+  for link in plan.links { damaged.put(split(link.path), :link(link.text)) }
+  for path, node in damaged.nodes {
+    if node is :file(_) and place_in(healthy, path.join("/")) is some(place) {
+      expect healthy.nodes.get(place) is not some(:link(_))
     }
   }
 }
