@@ -1,5 +1,10 @@
 # Notes
 
+## Open questions
+- **In a branch that was a link and stays, where does an older link that doesn't climb out lead?** To
+  the branch's own entry, which is what that text named in the older release too. So `lib64/libblas.so`
+  gets `libblas.so.3`, and not `../lib/libblas.so.3`. I read rule 13 that way.
+
 ## Rules that must always hold
 1. A duplicate becomes a link only if the link leads to exactly the same bytes.
 2. Matching contents alone never justify a link.
@@ -20,6 +25,7 @@
 11. As written, a starter file decides nothing. Any one `#keep` or `#link` line in it works without
     its `#`: it may be refused, but it's no mistake.
 12. Writing a starter never costs me a line that I picked, or a file that wasn't a starter.
+13. A link that cites an older link names what that one named, versions apart.
 
 ## Other rules
 What's said here of names and of the older release is for entries that no line of the decisions names.
@@ -35,7 +41,10 @@ What's said here of names and of the older release is for entries that no line o
   Every entry fits that has the copy's contents, and that the text names with versions apart in any
   of its parts. Two separate ones are a tie, as above. Among names for one file, the link gets the one
   that its own name is short for, or else the one that follows the fewest links.
-- If the older link's target has other bytes or is outside the tree, the names may still find one.
+- If an older link's `..` would now end in another folder, as from a duplicate branch that stays, a
+  copy gets the shortest path to what that link named.
+- If the older link's target is gone, has other bytes or is outside the tree, the names may still find
+  one.
 - If the names say "link" and the older release had a real entry there, the case is doubtful.
 - A path file needs evidence, and a path that leads somewhere isn't enough. So a file `VERSION` that
   holds `3.12`, beside a folder `3.12`, is only listed. It isn't listed if the older release had a

@@ -245,7 +245,8 @@ fn weigh(
           is_preferred: target.is_preferred,
         })
 
-      match (judge_by_link_text(within, contents, id, text, candidates), by_name) {
+      way = precedents.way_from(id, text)
+      match (judge_by_link_text(within, contents, id, way, candidates), by_name) {
         // All that fit are one file then, and the names know best what to call it.
         (:link(first), :link(named)) if precedents.is_renumbered(id) =>
           :link(candidates.first_where(each => each.id == named.id) else first)

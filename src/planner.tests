@@ -449,3 +449,39 @@ test "two versions that are one file are no tie, and a new version gets the new 
   lines: List<Text> = ["s-2.0 = B", "v-1.0 -> v-2.0", "v-2.0/b-1.0 -> b-2.0", "v-2.0/b-2.0 = B"]
   expect links(plan_with_older(lines, older)) == ["s-2.0 -> v-2.0/b-2.0"]
 }
+
+// With its own file `inc` stays, and the c at the top is only there to mislead.
+fn plan_for_branch(lines: [Text], text: Str) -> Plan {
+  tree: List<Text> = ["c = C", "inc/l = C", "inc/own = 1"]
+  plan_with_older(tree + lines, ["inc -> p-1.0/inc", "p-1.0/inc/l -> {text}", "p-1.0/c = 0"])
+}
+
+test "a copy in a branch that stays gets the shortest path to what its older link named" {
+  cases: List<(Text, List<Text>, Text)> = [
+    ("../c", ["p-1.0/c = C", "p-2.0/c = C"], "../p-1.0/c"),
+    ("../c", ["p-2.0/c = C"], "../p-2.0/c"),
+    ("../c-1.0", ["p-1.0/c-1.0 = C", "p-1.0/c-2.0 = C"], "../p-1.0/c-1.0"),
+    ("../../c", [], "../c"),
+    ("../../inc/d", ["inc/d = C"], "d"),
+    ("../inc/../c", ["p-1.0/c = C"], "../p-1.0/c"),
+    ("d", ["inc/d = C", "p-1.0/inc/d = C"], "d"),
+  ]
+  for (older_text, lines, text) in cases {
+    expect links(plan_for_branch(lines, older_text)) == ["inc/l -> {text}"]
+  }
+}
+
+test "it stays if that's gone, has other bytes or was outside the tree" {
+  cases: List<(Text, Text, Obstacle)> = [
+    ("../c", "p-1.0/", :would_dangle),
+    ("../c", "p-1.0/c = other", :other_bytes),
+    ("../../../c", "p-1.0/c = C", :would_leave),
+  ]
+  for (older_text, line, obstacle) in cases {
+    made = plan_for_branch([line], older_text)
+    expect made.links.is_empty() and doubts(made).has(("inc/l", obstacle))
+  }
+
+  deeper = plan_with_older(["c = C", "d/b/l = C"], ["a/l -> ../../c", "d/b -> ../a"])
+  expect deeper.links.is_empty() and doubts(deeper).has(("d/b/l", :would_leave))
+}

@@ -61,6 +61,8 @@ pub type Precedents {
   by_entry: Map<Id, Precedent>,
   // The entries whose path differs in a version from that of what the older release had.
   renumbered: Set<Id>,
+  // Where an older link's text would be misread from the entry's folder, a path to what it named.
+  detours: Map<Id, Text>,
   versioned: Versioned,
   pub readonly branches: Branches,
 }
@@ -98,7 +100,7 @@ pub fn Precedents.of(damaged: Tree, older: Tree) -> Precedents {
   }
 
   older_versioned = Versioned.of(older)
-  var by_entry = Map<Id, Precedent>(), renumbered = Set<Id>()
+  var by_entry = Map<Id, Precedent>(), renumbered = Set<Id>(), detours = Map<Id, Text>()
 
   // A duplicate branch stands for the folder that its link led to.
   var older_folders = Map.of_pairs([(root, root)])
@@ -127,6 +129,7 @@ pub fn Precedents.of(damaged: Tree, older: Tree) -> Precedents {
       :opaque => {}
     }
 
+    if detour(damaged, id, older, before, older_folders) is some(path) { detours[id] = path }
     if renumbered.has(damaged.parent(id))
         or older.name(before) != damaged.name(id)
         or (older.entries[before].kind is :link(_)
@@ -138,7 +141,41 @@ pub fn Precedents.of(damaged: Tree, older: Tree) -> Precedents {
   }
 
   branches = Branches.of(older_folders, older)
-  Precedents { by_entry, renumbered, versioned: Versioned.of(damaged), branches }
+  Precedents { by_entry, renumbered, detours, versioned: Versioned.of(damaged), branches }
+}
+
+// A `..` in an older link's text may end elsewhere now, if it follows a folder that was a link. If
+// so, this returns a path from the entry to what that text named, in the older release's names.
+fn detour(damaged: Tree, id: Id, older: Tree, before: Id, older_folders: Map<Id, Id>) -> Text? {
+  :link(text) = older.entries[before].kind else return none
+  parts = names.path_parts(text)
+  rest = parts[(try parts.find_last_where(name => name == "..")) + 1..]
+  if text.starts_with("/") or rest.is_empty() { return none }
+
+  climb = parts[..parts.size - rest.size].join("/")
+  turn = match older.resolve(older.parent(before), climb).end {
+    :found(folder) => folder
+    :outside => return "../".repeat(names.path_parts(damaged.path(id)).size)
+    else => return none
+  }
+
+  if not names.doubles_back(parts)
+      and damaged.resolve(damaged.parent(id), climb).end is :found(own_turn)
+      and older_folders.get(own_turn) == turn {
+    return none
+  }
+
+  // Goes up to the first folder from which the way was only down.
+  goal = names.path_parts(older.path(turn))
+  var folder = damaged.parent(id), up = ""
+  loop {
+    stand_in = older_folders.get(folder) else panic("the entry was found through it")
+    start = names.path_parts(older.path(stand_in))
+    if goal.first_items(start.size) == start { return up + (goal[start.size..] + rest).join("/") }
+
+    folder = damaged.parent(folder)
+    up.add("../")
+  }
 }
 
 pub spec fn Precedents.of_entry(self, id: Int) -> Precedent? { @by_entry.get(id) }
@@ -149,30 +186,34 @@ pub fn Precedents.was_real(self, id: Id) -> Bool { @at(id) is some(:real(_, _)) 
 
 pub fn Precedents.is_renumbered(self, id: Id) -> Bool { @renumbered.has(id) }
 
-// An entry in the damaged tree, and the text for a link to it. It's preferred if that's the older
-// link's own text, and the link hasn't changed version either.
+// Returns a path from the entry's folder to what its older link, with this text, named.
+pub fn Precedents.way_from(self, link: Id, text: Str) -> Str { @detours.get(link) else text }
+
+// An entry in the damaged tree, and the text for a link to it. It's preferred if neither it nor the
+// link has changed version.
 pub data Target { id: Id, text: Text, is_preferred: Bool }
 
 // Returns what an older link's text may name now, from `link`. One that's preferred comes first.
 pub fn Precedents.targets(self, within: Tree, link: Id, text: Str) -> List<Target> {
-  parts = names.path_parts(text)
+  parts = names.path_parts(@way_from(link, text))
   if text.starts_with("/") or parts.is_empty() { return [] }
 
   // The folders that the text may have reached so far, each with the likeliest way there.
   var ways = Map<Id, Text>.of_pairs([(within.parent(link), "")])
   for name in parts[..parts.size - 1] { ways = @ways_on(within, link, ways, name) }
 
+  is_direct = not names.doubles_back(names.path_parts(text))
+  is_kept = is_direct and not @detours.has(link)
   var found = List<Target>()
   for folder, way in ways {
     for id in @versioned.all_like(within, folder, parts[parts.size - 1]) {
-      written = if names.doubles_back(parts) {
-        within.link_text(link, id)
-      } else {
-        way + within.name(id)
-      }
-
-      is_preferred = not @is_renumbered(link) and names.path_parts(written) == parts
-      found.push(Target { id, text: written, is_preferred })
+      path = way + within.name(id)
+      is_preferred = is_direct and not @is_renumbered(link) and names.path_parts(path) == parts
+      found.push(Target {
+        id,
+        text: if is_kept { path } else { within.link_text(link, id) },
+        is_preferred,
+      })
     }
   }
 

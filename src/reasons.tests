@@ -84,8 +84,16 @@ fn is_true(link: Link, older: Model) -> Bool {
     :asked(_, _) => false  // These plans have no decisions.
     :older_link(path, text) => place_in(older, link.path) == split(path)
       and older.nodes.get(split(path)) == :link(text)
-      and (older_path(link.text) == text or text.trim_chars(ascii_set("./")).contains(".."))
+      and (older_path(link.text) == text
+        or text.trim_chars(ascii_set("./")).contains("..")
+        or is_detour(link, older, path, text))
   }
+}
+
+// From a branch that was a link, it takes another text to name what the older link named.
+fn is_detour(link: Link, older: Model, path: Str, text: Str) -> Bool {
+  older_path(link.path) != path
+    and older_path(named_by(link)) == named_by(Link { ..link, path, text })
 }
 
 test "every link has a reason that's true" (seed: u64) {
