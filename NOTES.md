@@ -39,8 +39,9 @@ What's said here of names and of the older release is for entries that no line o
   settle it. Otherwise the case is doubtful.
 - Where a copy's path differs in a version from the older link's, the older text gets no preference.
   Every entry fits that has the copy's contents, and that the text names with versions apart in any
-  of its parts. Two separate ones are a tie, as above. Among names for one file, the link gets the one
-  that its own name is short for, or else the one that follows the fewest links.
+  of its parts. Two separate ones are a tie, as above, even if one is a link to the copy. Among names
+  for one file, the link gets the one that its own name is short for, or else the one that follows the
+  fewest links.
 - If an older link's `..` would now end in another folder, as from a duplicate branch that stays, a
   copy gets the shortest path to what that link named.
 - If the older link's target is gone, has other bytes or is outside the tree, the names may still find

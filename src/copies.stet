@@ -237,7 +237,7 @@ fn weigh(
     }
     some(:link(path, text)) => {
       candidates = precedents.targets(within, id, text)
-        .filter(target => leads_elsewhere(within, target.id, id))
+        .filter(target => target.id != id)
         .map(target => Candidate {
           id: target.id,
           text: target.text,
@@ -245,8 +245,7 @@ fn weigh(
           is_preferred: target.is_preferred,
         })
 
-      way = precedents.way_from(id, text)
-      match (judge_by_link_text(within, contents, id, way, candidates), by_name) {
+      match (judge_by_older(within, contents, precedents, id, text, candidates), by_name) {
         // All that fit are one file then, and the names know best what to call it.
         (:link(first), :link(named)) if precedents.is_renumbered(id) =>
           :link(candidates.first_where(each => each.id == named.id) else first)
@@ -256,6 +255,30 @@ fn weigh(
       }
     }
   }
+}
+
+fn judge_by_older(
+  within: Tree,
+  contents: Contents,
+  precedents: Precedents,
+  id: Id,
+  text: Str,
+  candidates: [Candidate],
+) -> Verdict {
+  claim if result is :link(chosen) { candidates.has(chosen) }
+
+  others = candidates.filter(each => leads_elsewhere(within, each.id, id))
+  verdict = judge_by_link_text(within, contents, id, precedents.way_from(id, text), others)
+
+  // If a new version is already a link to this entry, that's no reason to pick the previous one.
+  if verdict is :link(_)
+      and precedents.is_renumbered(id)
+      and candidates.any(each => within.follow(each.id).end == :found(id)) {
+    twins = candidates.filter(each => contents.are_same(id, each.id))
+    return :doubt(:several_originals, clues_for(within, contents, id, twins))
+  }
+
+  verdict
 }
 
 // The candidates are what the text may name.

@@ -485,3 +485,19 @@ test "it stays if that's gone, has other bytes or was outside the tree" {
   deeper = plan_with_older(["c = C", "d/b/l = C"], ["a/l -> ../../c", "d/b -> ../a"])
   expect deeper.links.is_empty() and doubts(deeper).has(("d/b/l", :would_leave))
 }
+
+test "a new version that fits still makes a tie if it's already a link to the copy" {
+  made = plan_with_older(
+    ["a.so.0 = A", "a.so.1 -> a.so.1.2", "a.so.1.2 = A"],
+    ["a.so.0 = 0", "a.so.0.19 -> a.so.0"],
+  )
+  expect made.links.is_empty() and doubts(made) == [("a.so.1.2", :several_originals)]
+}
+
+test "or if the names have just made it one" {
+  made = plan_with_older(
+    ["a.so.0 = v-0.9", "a.so.1 = A", "a.so.1.2 = A", "v-0.9 = A", "v-1.0 = A"],
+    ["a.so.0 -> v-0.9", "a.so.0.19 -> a.so.0", "v-0.9 = 0"],
+  )
+  expect links(made) == ["a.so.0 -> v-0.9", "a.so.1 -> a.so.1.2"]
+}
