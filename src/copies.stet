@@ -6,7 +6,7 @@ import ./evidence { are_justified, is_evidence }
 import ./findings { Clue, Doubt, Obstacle, Reason }
 import ./names
 import ./places { folder_of, name_of }
-import ./precedents { Precedents }
+import ./precedents { Precedents, Target }
 import ./tree { Id, Tree, root }
 
 // In a folder of many versions each can be a candidate for every other, so a case only lists the
@@ -236,14 +236,12 @@ fn weigh(
       :doubt(_, _) | :leave => :leave
     }
     some(:link(path, text)) => {
-      candidates = precedents.targets(within, id, text)
-        .filter(target => target.id != id)
-        .map(target => Candidate {
-          id: target.id,
-          text: target.text,
-          reason: :older_link(path, text),
-          is_preferred: target.is_preferred,
-        })
+      candidates = older_targets(within, contents, precedents, id, text).map(target => Candidate {
+        id: target.id,
+        text: target.text,
+        reason: :older_link(path, text),
+        is_preferred: target.is_preferred,
+      })
 
       match (judge_by_older(within, contents, precedents, id, text, candidates), by_name) {
         // All that fit are one file then, and the names know best what to call it.
@@ -255,6 +253,20 @@ fn weigh(
       }
     }
   }
+}
+
+// Thousands of versions may fit a text, and those with other contents are only needed as clues.
+fn older_targets(
+  within: Tree,
+  contents: Contents,
+  precedents: Precedents,
+  id: Id,
+  text: Str,
+) -> List<Target> {
+  twins =
+    precedents.targets(within, id, text, other => other != id and contents.are_same(id, other))
+  if twins.any(twin => leads_elsewhere(within, twin.id, id)) { return twins }
+  precedents.targets(within, id, text, other => other != id)
 }
 
 fn judge_by_older(

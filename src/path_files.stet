@@ -114,7 +114,7 @@ fn Pointer.is_copy(
   if reason is not :older_link(_, _) and ordinary.real.has(@text) { return true }
 
   some(:link(_, text)) = precedents.at(@id) else return false
-  precedents.targets(within, @id, text).any(target => {
+  precedents.targets(within, @id, text, id => id != @id).any(target => {
     :found(end) = within.follow(target.id).end else return false
     end != @id and pointer_at(within, end)?.text == @text
   })

@@ -193,8 +193,15 @@ pub fn Precedents.way_from(self, link: Id, text: Str) -> Str { @detours.get(link
 // link has changed version.
 pub data Target { id: Id, text: Text, is_preferred: Bool }
 
-// Returns what an older link's text may name now, from `link`. One that's preferred comes first.
-pub fn Precedents.targets(self, within: Tree, link: Id, text: Str) -> List<Target> {
+// Returns the wanted entries that an older link's text may name now, from `link`. One that's
+// preferred comes first.
+pub fn Precedents.targets(
+  self,
+  within: Tree,
+  link: Id,
+  text: Str,
+  is_wanted: fn(Id) -> Bool,
+) -> List<Target> {
   parts = names.path_parts(@way_from(link, text))
   if text.starts_with("/") or parts.is_empty() { return [] }
 
@@ -204,11 +211,14 @@ pub fn Precedents.targets(self, within: Tree, link: Id, text: Str) -> List<Targe
 
   is_direct = not names.doubles_back(names.path_parts(text))
   is_kept = is_direct and not @detours.has(link)
+  exact = parts.join("/")
   var found = List<Target>()
   for folder, way in ways {
     for id in @versioned.all_like(within, folder, parts[parts.size - 1]) {
+      if not is_wanted(id) { continue }
+
       path = way + within.name(id)
-      is_preferred = is_direct and not @is_renumbered(link) and names.path_parts(path) == parts
+      is_preferred = is_direct and not @is_renumbered(link) and path == exact
       found.push(Target {
         id,
         text: if is_kept { path } else { within.link_text(link, id) },
