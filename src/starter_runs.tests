@@ -265,7 +265,8 @@ fn random_file(edit rng: random.Rng) -> (Text, Bool) {
     is_unused = is_unused and is_harmless
   }
 
-  (text + "\n".repeat(rng.below(2)), is_unused)
+  text.add("\n".repeat(rng.below(2)))
+  (text, is_unused or text.is_empty())
 }
 
 test "only an empty file or an unused starter is ever replaced" (seed: u64) with scenarios {
