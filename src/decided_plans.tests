@@ -265,3 +265,12 @@ test "a path that left the tree from a branch's original doesn't come to lead in
 
   expect links(made) == ["d/b -> ../a"] and doubts(made) == [("a/l", :would_leave)]
 }
+
+test "a branch that a kept path file makes differ is listed, unless it has an alias's name" {
+  branch = each("v", "latest")
+  lines = [branch, "v-1.0"].flat_map(top => ["{top}/a.so = a.so.1", "{top}/a.so.1 = A"])
+  made = plan_for(lines, "keep {branch}/a.so")
+  expect links(made) == ["v-1.0/a.so -> a.so.1"]
+  obstacle = made.doubts.first_where(doubt => doubt.path == branch)?.obstacle
+  expect obstacle == if branch == "v" { some(Obstacle.other_bytes) } else { none }
+}

@@ -410,3 +410,131 @@ test "a copy in a branch that stays leads where its older link led" with scenari
     expect run_command("t --older old --decisions decisions") == CommandResult { stdout }
   })
 }
+
+test "a linker script is listed for its name, unless it was real in the older release"
+    with scenarios {
+  lines: List<Text> = [
+    "libblas.so = INPUT\n(-lblas)\n",
+    "libblas.so.3 = third\nelf\n",
+    "libblas.so.4 = fourth\nelf\n",
+  ]
+  with_tree(lines, () => {
+    make_tree("old", ["libblas.so = old\nscript\n", "libblas.so.3 = old\nelf\n"])
+    stdout = """
+      doubtful libblas.so: no original with the same bytes was found
+        its name is libblas.so.3 with less of the version
+        its contents differ from those of libblas.so.3
+        its name is libblas.so.4 with less of the version
+        its contents differ from those of libblas.so.4
+      0 links rebuilt, 1 doubtful case
+
+      """
+    expect_only_listed("t", stdout)
+    expect run_command("t --older old")
+      == CommandResult { stdout: "0 links rebuilt, 0 doubtful cases\n" }
+  })
+}
+
+test "a short name or an alias makes a link, and a counter or an empty file doesn't"
+    with scenarios {
+  lines: List<Text> = [
+    "libblas.dylib = mach\ncode\n",
+    "libblas.3.dylib = mach\ncode\n",
+    "stable/index = index\npage\n",
+    "v-1.2/index = index\npage\n",
+    "log = all\npassed\n",
+    "log.1 = all\npassed\n",
+    "libstub.so = ",
+    "libstub.so.1 = ",
+    ".git/refs/v3.1 = abc\n",
+    ".git/refs/v3.1.0 = abc\n",
+  ]
+  with_tree(lines, () => {
+    stdout = """
+      linked libblas.dylib -> libblas.3.dylib
+        a copy with the same bytes, and its name is libblas.3.dylib with less of the version
+      linked stable -> v-1.2
+        a duplicate branch with the same names and bytes, and its name is a usual alias for a version such as v-1.2
+      doubtful libstub.so: it's empty, so a match means nothing
+        its name is libstub.so.1 with less of the version
+        it has the same contents as libstub.so.1
+      doubtful log: only the contents match
+        it has the same contents as log.1
+      2 links rebuilt, 2 doubtful cases
+
+      """
+    expect run_command("t") == CommandResult { exit_code: 1, stdout }
+  })
+}
+
+test "a path file that can't be rebuilt is listed with its obstacle and its evidence"
+    with scenarios {
+  lines: List<Text> = [
+    "LICENSE = BSD\nterms\n",
+    "doc/COPYING = ../doc/../LICENSE",
+    "doc/NEWS = ../CHANGES",
+    "include/top = ..",
+    "libblas.so = /usr/lib/libblas.so.3",
+    "share/top = ../include/top",
+  ]
+  with_tree(lines, () => {
+    stdout = """
+      doubtful doc/COPYING: the path goes into a folder and out again, so it can be read in two ways
+        it holds the path ../doc/../LICENSE
+        the path starts with .. and has no line ending
+      doubtful doc/NEWS: a link would lead to nothing
+        it holds the path ../CHANGES
+        the path starts with .. and has no line ending
+      doubtful include/top: a link would form a loop
+        it holds the path ..
+        the path starts with .. and has no line ending
+      doubtful libblas.so: a link would leave the tree
+        it holds the path /usr/lib/libblas.so.3
+        its name is libblas.so.3 with less of the version
+      doubtful share/top: the path leads through another doubtful case
+        it holds the path ../include/top
+        the path ends in its own name
+      0 links rebuilt, 5 doubtful cases
+
+      """
+    expect_only_listed("t", stdout)
+  })
+}
+
+test "in a branch that stays, an older link that doesn't climb out leads to the branch's own entry"
+    with scenarios {
+  lines: List<Text> = [
+    "lib/libopenblas.so.0 = elf\ncode\n",
+    "lib/libblas.so = elf\ncode\n",
+    "lib64/libopenblas.so.0 = elf\ncode\n",
+    "lib64/libblas.so = elf\ncode\n",
+  ]
+  with_tree(lines, () => {
+    make_tree("old", [
+      "lib/libopenblas.so.0 = old\nelf\n",
+      "lib/libblas.so = libopenblas.so.0",
+      "lib64 = lib",
+    ])
+    write_file("for-old", "link lib64 -> lib\nlink lib/libblas.so -> libopenblas.so.0\n")
+    older_report = """
+      linked lib/libblas.so -> libopenblas.so.0
+        a file that holds this path, and line 2 of the decisions asks for a link to libopenblas.so.0
+      linked lib64 -> lib
+        a file that holds this path, and line 1 of the decisions asks for a link to lib
+      2 links rebuilt, 0 doubtful cases
+
+      """
+    expect run_command("old --decisions for-old") == CommandResult { stdout: older_report }
+
+    write_file("mine", "keep lib64\n")
+    stdout = """
+      linked lib/libblas.so -> libopenblas.so.0
+        a copy with the same bytes, and the older release has the link lib/libblas.so -> libopenblas.so.0
+      linked lib64/libblas.so -> libopenblas.so.0
+        a copy with the same bytes, and the older release has the link lib/libblas.so -> libopenblas.so.0
+      2 links rebuilt, 0 doubtful cases
+
+      """
+    expect run_command("t --older old --decisions mine") == CommandResult { stdout }
+  })
+}

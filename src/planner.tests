@@ -501,3 +501,16 @@ test "or if the names have just made it one" {
   )
   expect links(made) == ["a.so.0 -> v-0.9", "a.so.1 -> a.so.1.2"]
 }
+
+test "a case lists ten possible originals by its older link, and ten more by its name" {
+  var lines: List<Text> = ["y = same"]
+  for n in 1..=12 { lines.append(["y-1.{n} = same", "z-1.{n} = same"]) }
+  clues = plan_with_older(lines, ["y -> z-1.0", "z-1.0 = 0"]).doubts[0].clues
+  expect clues.count(clue => clue is :same_bytes(_)) == 20
+  expect clues.count(clue => clue == :more_candidates(2)) == 2
+}
+
+test "a path file that leaves the tree from a branch is said to, though it once ended at the top" {
+  made = plan_with_older(["c = C", "inc/l = ../../c"], ["inc -> p/inc", "p/inc/l -> ../../c"])
+  expect made.links.is_empty() and doubts(made).has(("inc/l", :would_leave))
+}

@@ -126,3 +126,26 @@ test "a commit that left the journal under both names is finished" with scenario
     expect list_tree("t") == ["a -> b", "b = A"]
   })
 }
+
+test "a dry run refuses an interrupted repair, and a repair undoes it and starts again"
+    with scenarios {
+  lines: List<Text> = [
+    ".relink-work/0/libblas.so = elf\ncode\n",
+    ".relink-work/journal = {journal_of("libblas.so", "libblas.so.3")}",
+    "libblas.so.3 = elf\ncode\n",
+  ]
+  with_tree(lines, () => {
+    stderr = "relink: an earlier repair was interrupted; run without --dry-run to settle it\n"
+    expect run_command("t --dry-run") == CommandResult { exit_code: 2, stderr }
+    expect list_tree("t") == lines
+
+    stdout = """
+      linked libblas.so -> libblas.so.3
+        a copy with the same bytes, and its name is libblas.so.3 with less of the version
+      1 link rebuilt, 0 doubtful cases
+
+      """
+    expect run_command("t")
+      == CommandResult { stdout, stderr: "relink: undid an interrupted repair\n" }
+  })
+}
