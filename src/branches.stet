@@ -58,15 +58,75 @@ pub fn Branches.original(self, folder: Id) -> Id? {
   if place < @outside { place } else { none }
 }
 
+// Where a run of `..` ended when the links were there, and the place that its end stands for now.
+// Either is none if it isn't known.
+data Climb { before: Place?, now: Place? }
+
+fn Branches.climb(self, within: Tree, folder: Id, levels: Int) -> Climb {
+  var at = folder, before = @originals.get(folder), has_left = false
+  for _ in 0..levels {
+    has_left = has_left or at == root
+    at = within.parent(at)
+    before = before.map(below => @parents[below]) else @originals.get(at)
+  }
+
+  Climb { before, now: if has_left { some(@outside) } else { @originals.get(at) } }
+}
+
 // Whether going up this many levels from a folder would have ended somewhere else when the links
 // were there, as it does from a duplicate branch whose original is in another folder.
 pub fn Branches.climbed_elsewhere(self, within: Tree, folder: Id, levels: Int) -> Bool {
-  var now = folder, before = @originals.get(folder), has_left = false
-  for _ in 0..levels {
-    has_left = has_left or now == root
-    now = within.parent(now)
-    before = before.map(below => @parents[below]) else @originals.get(now)
+  Climb { before, now } = @climb(within, folder, levels)
+
+  // One that ended at the top, and goes past it now, is refused for leaving the tree instead.
+  before != now and not (before == root and now == @outside)
+}
+
+// How to get from a folder to what a link's text named when the links were there.
+pub type Way =
+  | as_written
+  | detour(path: Text)  // A `..` in the text would be misread. The path has the healthy names.
+  | outside             // The text left the tree.
+
+// The link was in the folder of `healthy` that `folder` stands for.
+pub fn Branches.way_from(self, within: Tree, folder: Id, text: Str, healthy: Tree) -> Way {
+  if text.starts_with("/") { return :outside }
+
+  parts = names.path_parts(text)
+  turn_at = (parts.find_last_where(name => name == "..") else return :as_written) + 1
+  if turn_at == parts.size { return :as_written }
+
+  // After its last `..` the text only goes down, from this place.
+  turn = if names.doubles_back(parts) {
+    match healthy.resolve(@known_original(folder), parts[..turn_at].join("/")).end {
+      :found(reached) => reached
+      :outside => @outside
+      :missing | :looped | :opaque => return :as_written
+    }
+  } else {
+    Climb { before, now } = @climb(within, folder, turn_at)
+    if before == now and before != @outside { return :as_written }
+    before else panic("the folder stands for one")
   }
 
-  before != @originals.get(now) and not (has_left and before == @outside)
+  if turn == @outside { return :outside }
+  :detour((@steps_to(turn, healthy, within, folder) + parts[turn_at..]).join("/"))
+}
+
+// Returns the names that lead from a folder to `goal`, which is in `healthy`. They go up to the
+// first folder from which the way was only down.
+fn Branches.steps_to(self, goal: Id, healthy: Tree, within: Tree, from: Id) -> List<Text> {
+  down = names.path_parts(healthy.path(goal))
+  var folder = from, up = List<Text>()
+  loop {
+    start = names.path_parts(healthy.path(@known_original(folder)))
+    if down.first_items(start.size) == start { return up + down[start.size..] }
+
+    folder = within.parent(folder)
+    up.push("..")
+  }
+}
+
+fn Branches.known_original(self, folder: Id) -> Id {
+  @original(folder) else panic("the link was found through it")
 }

@@ -6,7 +6,7 @@ import ./evidence { are_justified, is_evidence }
 import ./findings { Clue, Doubt, Obstacle, Reason }
 import ./names
 import ./places { folder_of, name_of }
-import ./precedents { Precedents, Target }
+import ./precedents { OlderLink, Precedents, Target }
 import ./tree { Id, Tree, root }
 
 // In a folder of many versions each can be a candidate for every other, so a case only lists the
@@ -235,17 +235,17 @@ fn weigh(
       :link(candidate) => :doubt(:was_real, clues_for(within, contents, id, [candidate]))
       :doubt(_, _) | :leave => :leave
     }
-    some(:link(path, text)) => {
-      candidates = older_targets(within, contents, precedents, id, text).map(target => Candidate {
+    some(:link(older)) => {
+      candidates = older_targets(within, contents, precedents, id, older).map(target => Candidate {
         id: target.id,
         text: target.text,
-        reason: :older_link(path, text),
+        reason: older.reason(),
         is_preferred: target.is_preferred,
       })
 
-      match (judge_by_older(within, contents, precedents, id, text, candidates), by_name) {
+      match (judge_by_older(within, contents, id, older, candidates), by_name) {
         // All that fit are one file then, and the names know best what to call it.
-        (:link(first), :link(named)) if precedents.is_renumbered(id) =>
+        (:link(first), :link(named)) if older.is_renumbered =>
           :link(candidates.first_where(each => each.id == named.id) else first)
         (:link(candidate), _) | (_, :link(candidate)) => :link(candidate)
         (:doubt(obstacle, clues), :doubt(_, more)) => :doubt(obstacle, clues + more)
@@ -261,30 +261,30 @@ fn older_targets(
   contents: Contents,
   precedents: Precedents,
   id: Id,
-  text: Str,
+  older: OlderLink,
 ) -> List<Target> {
   twins =
-    precedents.targets(within, id, text, other => other != id and contents.are_same(id, other))
+    precedents.targets(within, id, older, other => other != id and contents.are_same(id, other))
   if twins.any(twin => leads_elsewhere(within, twin.id, id)) { return twins }
-  precedents.targets(within, id, text, other => other != id)
+  precedents.targets(within, id, older, other => other != id)
 }
 
 fn judge_by_older(
   within: Tree,
   contents: Contents,
-  precedents: Precedents,
   id: Id,
-  text: Str,
+  older: OlderLink,
   candidates: [Candidate],
 ) -> Verdict {
   claim if result is :link(chosen) { candidates.has(chosen) }
 
+  path = older.path_to_target() else return :doubt(:would_leave, [])
   others = candidates.filter(each => leads_elsewhere(within, each.id, id))
-  verdict = judge_by_link_text(within, contents, id, precedents.way_from(id, text), others)
+  verdict = judge_by_link_text(within, contents, id, path, others)
 
   // If a new version is already a link to this entry, that's no reason to pick the previous one.
   if verdict is :link(_)
-      and precedents.is_renumbered(id)
+      and older.is_renumbered
       and candidates.any(each => within.follow(each.id).end == :found(id)) {
     twins = candidates.filter(each => contents.are_same(id, each.id))
     return :doubt(:several_originals, clues_for(within, contents, id, twins))

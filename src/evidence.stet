@@ -12,7 +12,7 @@ pub spec fn is_evidence(reason: Reason, name: Str, text: Str, precedent: Precede
     :alias_for(version) =>
       text == version and names.is_alias_word(name) and names.is_versioned(version)
     :older_link(path, held) =>
-      precedent is some(:link(older_path, older_text)) and path == older_path and held == older_text
+      precedent is some(:link(older)) and path == older.path and held == older.text
     :same_name | :climbs => false  // These are only about path files.
     :asked(_, _) => false          // Only the decisions can show this.
   }

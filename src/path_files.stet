@@ -68,11 +68,11 @@ fn asked_branches(draft: Draft, path_files: [(Pointer, Reason)]) -> Branches {
 
 // That its path leads somewhere isn't enough, or a file VERSION would become a link to 3.12.
 fn Pointer.reason(self, name: Str, precedent: Precedent?) -> Reason? {
-  if precedent is some(:link(path, text))
-      and text.starts_with("/") == @path.starts_with("/")
-      and names.path_parts(text).map(part => names.shape(part))
+  if precedent is some(:link(older))
+      and older.text.starts_with("/") == @path.starts_with("/")
+      and names.path_parts(older.text).map(part => names.shape(part))
         == @parts.map(part => names.shape(part)) {
-    return :older_link(path, text)
+    return older.reason()
   }
 
   target = try @parts.last()
@@ -113,8 +113,8 @@ fn Pointer.is_copy(
 ) -> Bool {
   if reason is not :older_link(_, _) and ordinary.real.has(@text) { return true }
 
-  some(:link(_, text)) = precedents.at(@id) else return false
-  precedents.targets(within, @id, text, id => id != @id).any(target => {
+  some(:link(older)) = precedents.at(@id) else return false
+  precedents.targets(within, @id, older, id => id != @id).any(target => {
     :found(end) = within.follow(target.id).end else return false
     end != @id and pointer_at(within, end)?.text == @text
   })

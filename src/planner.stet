@@ -70,7 +70,7 @@ fn add_twins(edit doubts: Map<Id, Doubt>, draft: Draft, precedents: Precedents, 
 fn with_precedent(take doubt: Doubt, asked: Reason?, precedent: Precedent?) -> Doubt {
   match (asked, precedent) {
     (some(reason), _) => doubt.clues.push_unique(:suggests(reason))
-    (none, some(:link(path, text))) => doubt.clues.push_unique(:suggests(:older_link(path, text)))
+    (none, some(:link(older))) => doubt.clues.push_unique(:suggests(older.reason()))
     (none, some(:real(path, _))) => doubt.clues.push(:older_real(path))
     (none, none) => {}
   }

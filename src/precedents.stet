@@ -1,12 +1,34 @@
 // What an older, healthy release had in each entry's place. Versions change between releases, so a
 // name that isn't there is looked for under other version numbers.
-import ./branches { Branches }
+import ./branches { Branches, Way }
+import ./findings { Reason }
 import ./names
 import ./tree { Id, Tree, root }
 
+// The link that the older release has in an entry's place.
+pub data OlderLink {
+  path: Text,
+  text: Text,
+  // From the entry's own folder, which may be in a duplicate branch.
+  way: Way,
+  // Whether the entry's path differs in a version from this link's.
+  is_renumbered: Bool,
+}
+
+pub fn OlderLink.reason(self) -> Reason { :older_link(@path, @text) }
+
+// Returns a path from the entry's folder to what the link named, unless that was outside.
+pub fn OlderLink.path_to_target(self) -> Str? {
+  match @way {
+    :as_written => @text
+    :detour(path) => path
+    :outside => none
+  }
+}
+
 // `path` is in the older release.
 pub type Precedent =
-  | link(path: Text, text: Text)
+  | link(OlderLink)
   | real(path: Text, could_be_path: Bool)  // It could if it's a file whose text was read, and fits.
 
 // The entries that have a version, by their folder and the shape of their name.
@@ -59,10 +81,6 @@ fn Versioned.all_like(self, within: Tree, folder: Id, name: Str) -> List<Id> {
 
 pub type Precedents {
   by_entry: Map<Id, Precedent>,
-  // The entries whose path differs in a version from that of what the older release had.
-  renumbered: Set<Id>,
-  // Where an older link's text would be misread from the entry's folder, a path to what it named.
-  detours: Map<Id, Text>,
   versioned: Versioned,
   pub readonly branches: Branches,
 }
@@ -92,24 +110,22 @@ spec fn had_link(damaged: Tree, id: Id, older: Tree, text: Str) -> Bool {
   }
 }
 
-// With no older release, pass an empty tree.
-pub fn Precedents.of(damaged: Tree, older: Tree) -> Precedents {
-  // An older link is only cited if the older release has it, in the entry's place.
-  claim every id: Id {
-    if result.of_entry(id) is some(:link(_, text)) { had_link(damaged, id, older, text) }
-  }
+// The older release's entry in the place of one of the damaged tree's. It's renumbered if their
+// paths differ in a version.
+data Counterpart { id: Id, is_renumbered: Bool }
+
+// Both go by the damaged tree's entries. `originals` has what each counterpart leads to, since a
+// duplicate branch stands for the folder that its link led to.
+data Pairing { counterparts: Map<Id, Counterpart>, originals: Map<Id, Id> }
+
+fn Pairing.of(damaged: Tree, older: Tree) -> Pairing {
+  claim every id, before in result.counterparts { is_in_place_of(damaged, id, older, before.id) }
 
   older_versioned = Versioned.of(older)
-  var by_entry = Map<Id, Precedent>(), renumbered = Set<Id>(), detours = Map<Id, Text>()
-
-  // A duplicate branch stands for the folder that its link led to.
-  var older_folders = Map.of_pairs([(root, root)])
+  var counterparts = Map<Id, Counterpart>(), originals = Map.of_pairs([(root, root)])
   for id in 1..damaged.entries.size {
-    invariant every cited, precedent in by_entry {
-      if precedent is :link(_, text) { had_link(damaged, cited, older, text) }
-    }
-
-    invariant every done, stand_in in older_folders {
+    invariant every done, found in counterparts { is_in_place_of(damaged, done, older, found.id) }
+    invariant every done, stand_in in originals {
       if done == root {
         stand_in == root
       } else {
@@ -119,75 +135,55 @@ pub fn Precedents.of(damaged: Tree, older: Tree) -> Precedents {
       }
     }
 
-    folder = older_folders.get(damaged.parent(id)) else continue
+    folder = originals.get(damaged.parent(id)) else continue
     before = older_versioned.closest(older, folder, damaged.name(id)) else continue
     prove is_in_place_of(damaged, id, older, before)
-    match older.entries[before].kind {
-      :link(text) => by_entry[id] = :link(older.path(before), text)
-      :file(file) => by_entry[id] = :real(older.path(before), file.text is not none)
-      :folder => by_entry[id] = :real(older.path(before), false)
-      :opaque => {}
-    }
-
-    if detour(damaged, id, older, before, older_folders) is some(path) { detours[id] = path }
-    if renumbered.has(damaged.parent(id))
-        or older.name(before) != damaged.name(id)
-        or (older.entries[before].kind is :link(_)
-          and names.differ_in_versions(damaged.path(id), older.path(before))) {
-      renumbered.add(id)
-    }
-
-    if older.follow(before).end is :found(reached) { older_folders[id] = reached }
+    is_renumbered = counterparts.get(damaged.parent(id))?.is_renumbered == true
+      or older.name(before) != damaged.name(id)
+      or (older.entries[before].kind is :link(_)
+        and names.differ_in_versions(damaged.path(id), older.path(before)))
+    counterparts[id] = Counterpart { id: before, is_renumbered }
+    if older.follow(before).end is :found(reached) { originals[id] = reached }
   }
 
-  branches = Branches.of(older_folders, older)
-  Precedents { by_entry, renumbered, detours, versioned: Versioned.of(damaged), branches }
+  Pairing { counterparts, originals }
 }
 
-// A `..` in an older link's text may end elsewhere now, if it follows a folder that was a link. If
-// so, this returns a path from the entry to what that text named, in the older release's names.
-fn detour(damaged: Tree, id: Id, older: Tree, before: Id, older_folders: Map<Id, Id>) -> Text? {
-  :link(text) = older.entries[before].kind else return none
-  parts = names.path_parts(text)
-  rest = parts[(try parts.find_last_where(name => name == "..")) + 1..]
-  if text.starts_with("/") or rest.is_empty() { return none }
-
-  climb = parts[..parts.size - rest.size].join("/")
-  turn = match older.resolve(older.parent(before), climb).end {
-    :found(folder) => folder
-    :outside => return "../".repeat(names.path_parts(damaged.path(id)).size)
-    else => return none
+// With no older release, pass an empty tree.
+pub fn Precedents.of(damaged: Tree, older: Tree) -> Precedents {
+  // An older link is only cited if the older release has it, in the entry's place.
+  claim every id: Id {
+    if result.of_entry(id) is some(:link(link)) { had_link(damaged, id, older, link.text) }
   }
 
-  if not names.doubles_back(parts)
-      and damaged.resolve(damaged.parent(id), climb).end is :found(own_turn)
-      and older_folders.get(own_turn) == turn {
-    return none
+  Pairing { counterparts, originals } = Pairing.of(damaged, older)
+  branches = Branches.of(originals, older)
+  var by_entry = Map<Id, Precedent>()
+  for id, before in counterparts {
+    invariant every cited, precedent in by_entry {
+      if precedent is :link(link) { had_link(damaged, cited, older, link.text) }
+    }
+
+    path = older.path(before.id)
+    match older.entries[before.id].kind {
+      :link(text) => {
+        way = branches.way_from(damaged, damaged.parent(id), text, older)
+        by_entry[id] = :link(OlderLink { path, text, way, is_renumbered: before.is_renumbered })
+      }
+      :file(file) => by_entry[id] = :real(path, file.text is not none)
+      :folder => by_entry[id] = :real(path, false)
+      :opaque => {}
+    }
   }
 
-  // Goes up to the first folder from which the way was only down.
-  goal = names.path_parts(older.path(turn))
-  var folder = damaged.parent(id), up = ""
-  loop {
-    stand_in = older_folders.get(folder) else panic("the entry was found through it")
-    start = names.path_parts(older.path(stand_in))
-    if goal.first_items(start.size) == start { return up + (goal[start.size..] + rest).join("/") }
-
-    folder = damaged.parent(folder)
-    up.add("../")
-  }
+  Precedents { by_entry, versioned: Versioned.of(damaged), branches }
 }
 
 pub spec fn Precedents.of_entry(self, id: Int) -> Precedent? { @by_entry.get(id) }
 
-pub fn Precedents.at(self, id: Id) -> Precedent? { @by_entry.get(id) }
+pub fn Precedents.at(self, id: Id) -> read Precedent? { @by_entry.get(id) }
 
 pub fn Precedents.was_real(self, id: Id) -> Bool { @at(id) is some(:real(_, _)) }
-
-pub fn Precedents.is_renumbered(self, id: Id) -> Bool { @renumbered.has(id) }
-
-// Returns a path from the entry's folder to what its older link, with this text, named.
-pub fn Precedents.way_from(self, link: Id, text: Str) -> Str { @detours.get(link) else text }
 
 // An entry in the damaged tree, and the text for a link to it. It's preferred if neither it nor the
 // link has changed version.
@@ -199,18 +195,18 @@ pub fn Precedents.targets(
   self,
   within: Tree,
   link: Id,
-  text: Str,
+  older: OlderLink,
   is_wanted: fn(Id) -> Bool,
 ) -> List<Target> {
-  parts = names.path_parts(@way_from(link, text))
-  if text.starts_with("/") or parts.is_empty() { return [] }
+  parts = names.path_parts(older.path_to_target() else return [])
+  if parts.is_empty() { return [] }
 
   // The folders that the text may have reached so far, each with the likeliest way there.
   var ways = Map<Id, Text>.of_pairs([(within.parent(link), "")])
-  for name in parts[..parts.size - 1] { ways = @ways_on(within, link, ways, name) }
+  for name in parts[..parts.size - 1] { ways = @ways_on(within, older, ways, name) }
 
-  is_direct = not names.doubles_back(names.path_parts(text))
-  is_kept = is_direct and not @detours.has(link)
+  is_direct = not names.doubles_back(names.path_parts(older.text))
+  can_follow_text = is_direct and older.way is :as_written
   exact = parts.join("/")
   var found = List<Target>()
   for folder, way in ways {
@@ -218,17 +214,17 @@ pub fn Precedents.targets(
       if not is_wanted(id) { continue }
 
       path = way + within.name(id)
-      is_preferred = is_direct and not @is_renumbered(link) and path == exact
+      is_preferred = is_direct and not older.is_renumbered and path == exact
       found.push(Target {
         id,
-        text: if is_kept { path } else { within.link_text(link, id) },
+        text: if can_follow_text { path } else { within.link_text(link, id) },
         is_preferred,
       })
     }
   }
 
   // Where an old version is only a link to the new one, the new one comes first.
-  if @is_renumbered(link) { found.sort_by_int(target => within.follow(target.id).hops) }
+  if older.is_renumbered { found.sort_by_int(target => within.follow(target.id).hops) }
   found
 }
 
@@ -237,7 +233,7 @@ pub fn Precedents.targets(
 fn Precedents.ways_on(
   self,
   within: Tree,
-  link: Id,
+  older: OlderLink,
   ways: Map<Id, Text>,
   name: Str,
 ) -> Map<Id, Text> {
@@ -248,7 +244,7 @@ fn Precedents.ways_on(
       continue
     }
 
-    var choices: List<Id> = if @is_renumbered(link) {
+    var choices: List<Id> = if older.is_renumbered {
       @versioned.all_like(within, folder, name)
     } else {
       [@versioned.closest(within, folder, name) else continue]
