@@ -1,23 +1,14 @@
 // Finds the links that became full copies of files or folders.
+import ./choices { Candidate, Verdict, choose, clues_for, judge_by_link_text, leads_elsewhere }
 import ./contents { Contents }
 import ./decisions { Decision, Decisions }
-import ./draft { Draft, obstacle_at }
+import ./draft { Draft }
 import ./evidence { are_justified, is_evidence }
-import ./findings { Clue, Doubt, Obstacle, Reason }
+import ./findings { Doubt }
 import ./names
 import ./places { folder_of, name_of }
 import ./precedents { OlderLink, Precedents, Target }
 import ./tree { Id, Tree, root }
-
-// In a folder of many versions each can be a candidate for every other, so a case only lists the
-// likeliest.
-const max_listed = 10
-
-// An entry that another may be a copy of, and the text for a link to it. One that's preferred wins
-// a tie.
-data Candidate { id: Id, text: Text, reason: Reason, is_preferred: Bool = false }
-
-type Verdict = leave | link(Candidate) | doubt(Obstacle, List<Clue>)
 
 // Whether the names alone give a true reason to link the entry to this candidate.
 spec fn is_named_for(entry_names: [Text], id: Id, candidate: Candidate) -> Bool {
@@ -195,11 +186,6 @@ fn candidates_by_name(within: Tree, id: Id, fuller: Map<Text, List<Id>>) -> List
   candidates.filter(each => leads_elsewhere(within, each.id, id))
 }
 
-// A name that's already a link to this entry shows that this is the original.
-fn leads_elsewhere(within: Tree, candidate: Id, id: Id) -> Bool {
-  within.follow(candidate).end is :found(end) and end != id
-}
-
 fn judge_by_name(within: Tree, contents: Contents, id: Id, candidates: [Candidate]) -> Verdict {
   claim if result is :link(chosen) { candidates.has(chosen) }
 
@@ -291,64 +277,6 @@ fn judge_by_older(
   }
 
   verdict
-}
-
-// The candidates are what the text may name.
-fn judge_by_link_text(
-  within: Tree,
-  contents: Contents,
-  id: Id,
-  text: Str,
-  candidates: [Candidate],
-) -> Verdict {
-  claim if result is :link(chosen) { candidates.has(chosen) }
-
-  if candidates.is_empty() {
-    end = within.resolve(within.parent(id), text).end
-    if end is :found(_) and names.doubles_back(names.path_parts(text)) {
-      return :doubt(:doubles_back, [])
-    }
-
-    // What's found is this entry, or above it.
-    return :doubt(obstacle_at(end) else :would_loop, [])
-  }
-
-  twins = candidates.filter(each => contents.are_same(id, each.id))
-  if twins.is_empty() {
-    return :doubt(:other_bytes, clues_for(within, contents, id, candidates))
-  }
-
-  if twins[0].is_preferred { :link(twins[0]) } else { choose(within, contents, id, twins) }
-}
-
-// Picks the first of the twins, unless they're separate files and so any could be the original.
-fn choose(within: Tree, contents: Contents, id: Id, twins: [Candidate]) -> Verdict {
-  require not twins.is_empty()
-
-  original = within.follow(twins[0].id).end
-  if twins.any(each => within.follow(each.id).end != original) {
-    return :doubt(:several_originals, clues_for(within, contents, id, twins))
-  }
-
-  :link(twins[0])
-}
-
-fn clues_for(within: Tree, contents: Contents, id: Id, candidates: [Candidate]) -> List<Clue> {
-  var clues = List<Clue>()
-  for candidate in candidates.first_items(max_listed) {
-    // An older link gives all of its candidates the same reason.
-    if clues.first() != :suggests(candidate.reason) { clues.push(:suggests(candidate.reason)) }
-    clues.push(compare(within, contents, id, candidate.id))
-  }
-
-  if candidates.size > max_listed { clues.push(:more_candidates(candidates.size - max_listed)) }
-  clues
-}
-
-fn compare(within: Tree, contents: Contents, id: Id, other: Id) -> Clue {
-  path = within.path(other)
-  if contents.at(id) is none or contents.at(other) is none { return :incomparable(path) }
-  if contents.are_same(id, other) { :same_bytes(path) } else { :differs(path) }
 }
 
 // Acts on a verdict, and returns the doubt that's left.
