@@ -6,8 +6,9 @@ import ./draft { Draft }
 import ./evidence { are_justified, is_evidence }
 import ./findings { Doubt }
 import ./names
+import ./older_links
 import ./places { folder_of, name_of }
-import ./precedents { OlderLink, Precedents, Target }
+import ./precedents { Precedents }
 import ./tree { Id, Tree, root }
 
 // Whether the names alone give a true reason to link the entry to this candidate.
@@ -222,61 +223,14 @@ fn weigh(
       :doubt(_, _) | :leave => :leave
     }
     some(:link(older)) => {
-      candidates = older_targets(within, contents, precedents, id, older).map(target => Candidate {
-        id: target.id,
-        text: target.text,
-        reason: older.reason(),
-        is_preferred: target.is_preferred,
-      })
-
-      match (judge_by_older(within, contents, id, older, candidates), by_name) {
-        // All that fit are one file then, and the names know best what to call it.
-        (:link(first), :link(named)) if older.is_renumbered =>
-          :link(candidates.first_where(each => each.id == named.id) else first)
+      by_older = older_links.judge(within, contents, precedents.versioned, id, older, by_name)
+      match (by_older, by_name) {
         (:link(candidate), _) | (_, :link(candidate)) => :link(candidate)
         (:doubt(obstacle, clues), :doubt(_, more)) => :doubt(obstacle, clues + more)
-        (by_older, _) => by_older
+        (verdict, _) => verdict
       }
     }
   }
-}
-
-// Thousands of versions may fit a text, and those with other contents are only needed as clues.
-fn older_targets(
-  within: Tree,
-  contents: Contents,
-  precedents: Precedents,
-  id: Id,
-  older: OlderLink,
-) -> List<Target> {
-  twins =
-    precedents.targets(within, id, older, other => other != id and contents.are_same(id, other))
-  if twins.any(twin => leads_elsewhere(within, twin.id, id)) { return twins }
-  precedents.targets(within, id, older, other => other != id)
-}
-
-fn judge_by_older(
-  within: Tree,
-  contents: Contents,
-  id: Id,
-  older: OlderLink,
-  candidates: [Candidate],
-) -> Verdict {
-  claim if result is :link(chosen) { candidates.has(chosen) }
-
-  path = older.path_to_target() else return :doubt(:would_leave, [])
-  others = candidates.filter(each => leads_elsewhere(within, each.id, id))
-  verdict = judge_by_link_text(within, contents, id, path, others)
-
-  // If a new version is already a link to this entry, that's no reason to pick the previous one.
-  if verdict is :link(_)
-      and older.is_renumbered
-      and candidates.any(each => within.follow(each.id).end == :found(id)) {
-    twins = candidates.filter(each => contents.are_same(id, each.id))
-    return :doubt(:several_originals, clues_for(within, contents, id, twins))
-  }
-
-  verdict
 }
 
 // Acts on a verdict, and returns the doubt that's left.

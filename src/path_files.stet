@@ -4,6 +4,7 @@ import ./branches { Branches }
 import ./draft { Draft, obstacle_at }
 import ./findings { Clue, Doubt, Obstacle, Reason }
 import ./names
+import ./older_links
 import ./precedents { Precedent, Precedents }
 import ./tree { Id, Tree }
 
@@ -114,10 +115,12 @@ fn Pointer.is_copy(
   if reason is not :older_link(_, _) and ordinary.real.has(@text) { return true }
 
   some(:link(older)) = precedents.at(@id) else return false
-  precedents.targets(within, @id, older, id => id != @id).any(target => {
-    :found(end) = within.follow(target.id).end else return false
-    end != @id and pointer_at(within, end)?.text == @text
+  originals = older_links.candidates(within, precedents.versioned, @id, older, other => {
+    :found(end) = within.follow(other).end else return false
+    end != @id and within.entries[end].kind is :file(file) and file.text == @text
   })
+
+  not originals.is_empty()
 }
 
 // Returns the older release's entries whose text `link_all` has a use for. Each is in the place of

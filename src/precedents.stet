@@ -32,7 +32,7 @@ pub type Precedent =
   | real(path: Text, could_be_path: Bool)  // It could if it's a file whose text was read, and fits.
 
 // The entries that have a version, by their folder and the shape of their name.
-type Versioned { ids: Map<(Id, Text), List<Id>> }
+pub type Versioned { ids: Map<(Id, Text), List<Id>> }
 
 spec fn has_shape(name: Str, shape: Str) -> Bool {
   if names.shape(name) returns masked { masked == shape }
@@ -66,14 +66,14 @@ fn Versioned.like(self, folder: Id, name: Str) -> List<Id> {
 }
 
 // Returns the entry with this name, or else the only one that differs just in its version.
-fn Versioned.closest(self, within: Tree, folder: Id, name: Str) -> Id? {
+pub fn Versioned.closest(self, within: Tree, folder: Id, name: Str) -> Id? {
   if within.child(folder, name) is some(exact) { return exact }
   [only] = @like(folder, name) else return none
   only
 }
 
 // Returns the entry with this name, and then those that differ just in their versions.
-fn Versioned.all_like(self, within: Tree, folder: Id, name: Str) -> List<Id> {
+pub fn Versioned.all_like(self, within: Tree, folder: Id, name: Str) -> List<Id> {
   var ids = List<Id>()
   if within.child(folder, name) is some(exact) { ids.push(exact) }
   ids + @like(folder, name).filter(id => within.name(id) != name)
@@ -81,7 +81,8 @@ fn Versioned.all_like(self, within: Tree, folder: Id, name: Str) -> List<Id> {
 
 pub type Precedents {
   by_entry: Map<Id, Precedent>,
-  versioned: Versioned,
+  // The damaged tree's entries, among which an older link's target is looked for.
+  pub readonly versioned: Versioned,
   pub readonly branches: Branches,
 }
 
@@ -184,79 +185,3 @@ pub spec fn Precedents.of_entry(self, id: Int) -> Precedent? { @by_entry.get(id)
 pub fn Precedents.at(self, id: Id) -> read Precedent? { @by_entry.get(id) }
 
 pub fn Precedents.was_real(self, id: Id) -> Bool { @at(id) is some(:real(_, _)) }
-
-// An entry in the damaged tree, and the text for a link to it. It's preferred if neither it nor the
-// link has changed version.
-pub data Target { id: Id, text: Text, is_preferred: Bool }
-
-// Returns the wanted entries that an older link's text may name now, from `link`. One that's
-// preferred comes first.
-pub fn Precedents.targets(
-  self,
-  within: Tree,
-  link: Id,
-  older: OlderLink,
-  is_wanted: fn(Id) -> Bool,
-) -> List<Target> {
-  parts = names.path_parts(older.path_to_target() else return [])
-  if parts.is_empty() { return [] }
-
-  // The folders that the text may have reached so far, each with the likeliest way there.
-  var ways = Map<Id, Text>.of_pairs([(within.parent(link), "")])
-  for name in parts[..parts.size - 1] { ways = @ways_on(within, older, ways, name) }
-
-  is_direct = not names.doubles_back(names.path_parts(older.text))
-  can_follow_text = is_direct and older.way is :as_written
-  exact = parts.join("/")
-  var found = List<Target>()
-  for folder, way in ways {
-    for id in @versioned.all_like(within, folder, parts[parts.size - 1]) {
-      if not is_wanted(id) { continue }
-
-      path = way + within.name(id)
-      is_preferred = is_direct and not older.is_renumbered and path == exact
-      found.push(Target {
-        id,
-        text: if can_follow_text { path } else { within.link_text(link, id) },
-        is_preferred,
-      })
-    }
-  }
-
-  // Where an old version is only a link to the new one, the new one comes first.
-  if older.is_renumbered { found.sort_by_int(target => within.follow(target.id).hops) }
-  found
-}
-
-// Takes one more name of an older link's text. From a link that has changed version, any version of
-// a folder will do.
-fn Precedents.ways_on(
-  self,
-  within: Tree,
-  older: OlderLink,
-  ways: Map<Id, Text>,
-  name: Str,
-) -> Map<Id, Text> {
-  var further = Map<Id, Text>()
-  for folder, way in ways {
-    if name == ".." {
-      if folder != root { further[within.parent(folder)] = "{way}../" }
-      continue
-    }
-
-    var choices: List<Id> = if older.is_renumbered {
-      @versioned.all_like(within, folder, name)
-    } else {
-      [@versioned.closest(within, folder, name) else continue]
-    }
-
-    choices.sort_by_int(id => within.follow(id).hops)
-    for next in choices {
-      if within.follow(next).end is :found(reached) and within.is_folder(reached) {
-        _ = further.get_or_insert(reached, "{way}{within.name(next)}/")
-      }
-    }
-  }
-
-  further
-}
