@@ -5,7 +5,7 @@ import ./draft { Draft, obstacle_at }
 import ./findings { Clue, Doubt, Obstacle, Reason }
 import ./names
 import ./older_links
-import ./precedents { Precedent, Precedents }
+import ./precedents { Precedent, Precedents, counterparts_of }
 import ./tree { Id, Tree }
 
 // The longest target that Linux stores in a link, and a CR LF.
@@ -123,8 +123,8 @@ fn Pointer.is_copy(
   not originals.is_empty()
 }
 
-// Returns the older release's entries whose text `link_all` has a use for. Each is in the place of
-// a file whose path may lead somewhere.
+// Returns the older release's entries whose text `looked_like_path_before` needs. Each is in the
+// place of a file whose path may lead somewhere.
 pub fn older_entries_to_read(within: Tree, older: Tree) -> List<Id> {
   var wanted = List<Id>()
   for id in 0..within.entries.size {
@@ -132,12 +132,15 @@ pub fn older_entries_to_read(within: Tree, older: Tree) -> List<Id> {
     if first == ".." or within.child(within.parent(id), first) is not none { wanted.push(id) }
   }
 
-  if wanted.is_empty() { return [] }
-  precedents = Precedents.of(within, older)
-  wanted.filter_map(id => match precedents.at(id) {
-    some(:real(path, _)) => some(older.id_at(path))
-    else => none
-  })
+  if wanted.is_empty() { [] } else { counterparts_of(wanted, within, older) }
+}
+
+// Whether the older release had a file here whose text could also be a path, as VERSION's could.
+// Only ask this if the path leads somewhere, since an older file has no text unless
+// `older_entries_to_read` chose it.
+fn Pointer.looked_like_path_before(self, precedents: Precedents, older: Tree) -> Bool {
+  some(:real(before, _)) = precedents.at(@id) else return false
+  older.entries[before].kind is :file(file) and file.text is not none
 }
 
 // The lines of the decisions go first, in their order.
@@ -146,7 +149,7 @@ fn turn_for(reason: Reason) -> Int {
 }
 
 // Links what it can, and returns the doubtful cases.
-pub fn link_all(edit draft: Draft, precedents: Precedents) -> Map<Id, Doubt> {
+pub fn link_all(edit draft: Draft, precedents: Precedents, older: Tree) -> Map<Id, Doubt> {
   proved require draft.links.is_empty()
   claim draft.tree.names() == (old draft).tree.names()
   claim every link in draft.links { link.damage is :path_file(_) }
@@ -174,8 +177,7 @@ pub fn link_all(edit draft: Draft, precedents: Precedents) -> Map<Id, Doubt> {
     }
 
     match evidence {
-      // A file such as VERSION looked like a path in the older release too.
-      none => if precedents.at(id) is not some(:real(_, true)) { unlikely.push(pointer) }
+      none => unlikely.push(pointer)
       some(reason) if precedents.was_real(id) => {
         doubts[id] = pointer.doubt(draft.tree, :was_real, reason)
       }
@@ -218,7 +220,9 @@ pub fn link_all(edit draft: Draft, precedents: Precedents) -> Map<Id, Doubt> {
 
   for pointer in unlikely {
     end = supposed.resolve(supposed.parent(pointer.id), pointer.path).end
-    if end is :found(target) and target != pointer.id {
+    if end is :found(target)
+        and target != pointer.id
+        and not pointer.looked_like_path_before(precedents, older) {
       doubts[pointer.id] = pointer.doubt(supposed, :path_only, none)
     }
   }

@@ -23,7 +23,7 @@ pub fn plan(take scanned: Tree, older: Tree, decisions: Decisions = Decisions.ne
 
   precedents = Precedents.of(scanned, older)
   var draft = Draft.new(scanned, decisions)
-  var doubts = path_files.link_all(edit draft, precedents)
+  var doubts = path_files.link_all(edit draft, precedents, older)
 
   // Linking a copy changes nobody's contents, so these stay right from here on.
   contents = Contents.of(draft.tree)
@@ -71,7 +71,7 @@ fn with_precedent(take doubt: Doubt, asked: Reason?, precedent: Precedent?) -> D
   match (asked, precedent) {
     (some(reason), _) => doubt.clues.push_unique(:suggests(reason))
     (none, some(:link(older))) => doubt.clues.push_unique(:suggests(older.reason()))
-    (none, some(:real(path, _))) => doubt.clues.push(:older_real(path))
+    (none, some(:real(_, path))) => doubt.clues.push(:older_real(path))
     (none, none) => {}
   }
 

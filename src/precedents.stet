@@ -26,10 +26,8 @@ pub fn OlderLink.path_to_target(self) -> Str? {
   }
 }
 
-// `path` is in the older release.
-pub type Precedent =
-  | link(OlderLink)
-  | real(path: Text, could_be_path: Bool)  // It could if it's a file whose text was read, and fits.
+// `id` and `path` are in the older release.
+pub type Precedent = link(OlderLink) | real(id: Id, path: Text)
 
 // The entries that have a version, by their folder and the shape of their name.
 pub type Versioned { ids: Map<(Id, Text), List<Id>> }
@@ -150,6 +148,12 @@ fn Pairing.of(damaged: Tree, older: Tree) -> Pairing {
   Pairing { counterparts, originals }
 }
 
+// Returns the older release's entries in the places of these, where it has any.
+pub fn counterparts_of(ids: [Id], damaged: Tree, older: Tree) -> List<Id> {
+  pairing = Pairing.of(damaged, older)
+  ids.filter_map(id => pairing.counterparts.get(id)?.id)
+}
+
 // With no older release, pass an empty tree.
 pub fn Precedents.of(damaged: Tree, older: Tree) -> Precedents {
   // An older link is only cited if the older release has it, in the entry's place.
@@ -171,8 +175,7 @@ pub fn Precedents.of(damaged: Tree, older: Tree) -> Precedents {
         way = branches.way_from(damaged, damaged.parent(id), text, older)
         by_entry[id] = :link(OlderLink { path, text, way, is_renumbered: before.is_renumbered })
       }
-      :file(file) => by_entry[id] = :real(path, file.text is not none)
-      :folder => by_entry[id] = :real(path, false)
+      :file(_) | :folder => by_entry[id] = :real(before.id, path)
       :opaque => {}
     }
   }
