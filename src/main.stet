@@ -15,6 +15,7 @@ import ./planner
 import ./repair { Conflict, Stray }
 import ./report
 import ./starter
+import ./stop { Stop }
 import ./survey
 import ./tree { Tree }
 
@@ -36,9 +37,6 @@ Options is cli.Cli {
   dry_run as "-n --dry-run"
 }
 
-// Why a run can't go on, in words for the user.
-data Stop { message: Text, further_lines: List<Text> = [] }
-
 // A file of decisions, whose paths have yet to be looked up.
 data DecisionsFile { path: Path, bytes: List<u8> }
 
@@ -51,7 +49,7 @@ fn check_ways_out(options: Options) {
     given = option else continue
     site = Site { top: io.Folder.open_to_read(options.tree.path()), path: options.tree.path() }
     if site.is_way_out(given.text()) {
-      fail Stop { message: "can't {verb} {given.text()}: a link in the tree leads it outside" }
+      fail Stop("can't {verb} {given.text()}: a link in the tree leads it outside")
     }
   }
 }
@@ -65,7 +63,7 @@ fn decisions_in(file: DecisionsFile?, scanned: Tree) -> Decisions {
   given = file else return Decisions.new()
   decisions.parse(given.bytes, scanned) catch mistakes {
     lines = mistakes.all.map(each => "{given.path.display()}:{each.line}: {each.problem}")
-    fail Stop { message: lines[0], further_lines: lines[1..] }
+    fail Stop { lines }
   }
 }
 
@@ -76,7 +74,7 @@ fn read_older(options: Options) -> Older? {
   older = try options.older
   if io.is_within(older.path(), options.tree.path())
       or io.is_within(options.tree.path(), older.path()) {
-    fail Stop { message: "the tree and the older release can't overlap" }
+    fail Stop("the tree and the older release can't overlap")
   }
 
   top = io.Folder.open_to_read(older.path())
@@ -150,9 +148,7 @@ fn in_use(path: Path) -> Stop {
   unwritable(path, "it's already there, and isn't an unused starter file")
 }
 
-fn unwritable(path: Path, reason: Str) -> Stop {
-  Stop { message: "can't write {path.display()}: {reason}" }
-}
+fn unwritable(path: Path, reason: Str) -> Stop { Stop("can't write {path.display()}: {reason}") }
 
 fn save_starter(file: Path, top: Path, plan: Plan, scanned: Tree, decided: Decisions) {
   claim never uses files except [files.read, io.save_or_print, io.update, io.save_new]
@@ -186,7 +182,7 @@ fn save_starter(file: Path, top: Path, plan: Plan, scanned: Tree, decided: Decis
 fn check_mounts(top: io.Folder) {
   (one, other) = survey.same_folder(top) else return
   paths = [one, other].sorted_by(path => system.raw_name_bytes(path))
-  fail Stop { message: "{paths[0]} and {paths[1]} are the same folder" }
+  fail Stop("{paths[0]} and {paths[1]} are the same folder")
 }
 
 // Also writes the starter file, so that no link is made if that fails.
@@ -221,9 +217,9 @@ fn check_file_stays(file: Path, top: Path, plan: Plan) {
   for link in plan.links {
     replaced = names.path_parts(link.path)
     if place.first_items(replaced.size) == replaced {
-      fail Stop {
-        message: "{file.display()} would go when {link.path} becomes a link; keep it, or move it out of the tree",
-      }
+      fail Stop(
+        "{file.display()} would go when {link.path} becomes a link; keep it, or move it out of the tree"
+      )
     }
   }
 }
@@ -235,7 +231,7 @@ fn preview(path: Path, take older: Older?, file: DecisionsFile?, out: Path?) -> 
   _lock = top.lock(shared: true)
   check_mounts(top)
   if repair.is_unsettled(top) {
-    fail Stop { message: "an earlier repair was interrupted; run without --dry-run to settle it" }
+    fail Stop("an earlier repair was interrupted; run without --dry-run to settle it")
   }
 
   make_plan(top, path, older, file, out)
@@ -282,9 +278,9 @@ fn rebuild(path: Path, take older: Older?, file: DecisionsFile?, out: Path?) -> 
   check_name_lasts(path, plan)
 
   held_links = repair.make_links(site, plan.links) catch cause {
-    outcome = settle(site) catch e { fail Stop { ..e, message: "{cause}; {e.message}" } }
+    outcome = settle(site) catch e { fail e.after("{cause}") }
     if outcome is :finished { return plan }
-    fail Stop { message: "{cause}; nothing was changed" }
+    fail Stop("{cause}; nothing was changed")
   }
 
   explaining(() => repair.finish(site, plan.links, held_links))
@@ -298,9 +294,9 @@ fn check_name_lasts(path: Path, plan: Plan) {
   last_climb = parts.find_last_where(name => name == "..") else return
   for link in plan.links {
     if link.damage is :copied_folder and parts[..last_climb].has(name_of(link.path)) {
-      fail Stop {
-        message: "name the tree without going through {link.path}, which is to become a link; nothing was changed",
-      }
+      fail Stop(
+        "name the tree without going through {link.path}, which is to become a link; nothing was changed"
+      )
     }
   }
 }
@@ -321,7 +317,7 @@ fn explaining<T>(step: fn() -> T fails io.Error | json.Error | Conflict | Stray)
       )
     }
 
-    fail Stop { message: lines[0], further_lines: lines[1..] }
+    fail Stop { lines }
   }
 }
 
@@ -346,8 +342,8 @@ fn main() -> u8 {
   plan = run(options) catch e {
     return match e {
       io.Error(cause) => io.report(2, "relink: {cause}")
-      Stop { message, further_lines } => {
-        for line in [message] + further_lines { Log.line("relink: {system.unquoted_line(line)}") }
+      Stop { lines } => {
+        for line in lines { Log.line("relink: {system.unquoted_line(line)}") }
         2
       }
     }
