@@ -2,7 +2,6 @@
 //
 // Exits with 0 if nothing is doubtful, with 1 if something is, and with 2 after an error.
 import cli
-import file_details
 import io
 import json
 import system
@@ -10,11 +9,11 @@ import ./decisions { Decisions }
 import ./findings { Plan }
 import ./names
 import ./path_files
-import ./places { Site, folder_of, name_of, work_folder }
+import ./places { Site, is_in_folder, name_of, work_folder }
 import ./planner
 import ./repair { Conflict, Stray }
 import ./report
-import ./starter
+import ./starter_file
 import ./stop { Stop }
 import ./survey
 import ./tree { Tree }
@@ -90,91 +89,17 @@ fn older_tree(take older: Older?, scanned: Tree) -> Tree {
   found
 }
 
-// The limits deny a look at where a pipe such as /dev/fd/3 leads, but at nothing in the tree or the
-// older release.
-fn is_in_folder(file: Path, folder: Path) -> Bool {
-  io.is_within(file, folder) catch io.Error { reason: :denied, .. } { false }
-}
-
 // Returns where the starter file is to be written, unless that could change one of the inputs.
 fn starter_path(options: Options) -> Path? {
   path = (try options.starter).path()
-
-  // There's no telling which folder a write through such a link would end in.
-  if io.exists(path) and io.stat(path) is none { fail unwritable(path, "it's a broken link") }
-  if options.older is some(older) and is_in_folder(path, older.path()) {
-    fail unwritable(path, "it's in the older release")
-  }
-
-  if options.decisions is some(given) and io.is_same_file(path, given.path()) {
-    fail unwritable(path, "it's the file of decisions")
-  }
-
-  if options.dry_run and is_in_folder(path, options.tree.path()) {
-    fail unwritable(path, "it's in the tree, which a dry run doesn't change")
-  }
-
-  if not is_stream(path) { check_unused(path) }
+  starter_file.check_place(
+    path,
+    options.tree.path(),
+    options.older?.path(),
+    options.decisions?.path(),
+    options.dry_run,
+  )
   path
-}
-
-// Whether it's no file to replace, as a pipe or a device isn't. Nor is a name such as /dev/stdout,
-// wherever the shell has sent that.
-fn is_stream(file: Path) -> Bool {
-  stat = io.stat(file) else return false
-  if stat.kind is not :file or is_descriptor(file.display()) { return true }
-
-  io.stat_no_follow(file)?.kind == :link
-    and is_descriptor(system.decode_file_name(file_details.link_target(file)))
-}
-
-fn is_descriptor(path: Str) -> Bool {
-  path is "/dev/stdout" | "/dev/stderr" or folder_of(path) is "/dev/fd" | "/proc/self/fd"
-}
-
-// Refuses before any work is done, and without reading all of a large file that's no starter.
-fn check_unused(path: Path) {
-  if (io.stat(path)?.size else 0) == 0 { return }
-
-  file = io.open(path) catch io.Error { reason: :denied, .. } {
-    fail unwritable(path, "it's already there, and can't be read")
-  }
-
-  start = file.read_exact(0, starter.opening.size) else fail in_use(path)
-  if start != starter.opening.bytes or not starter.is_unused(file.read_all()) { fail in_use(path) }
-}
-
-fn in_use(path: Path) -> Stop {
-  unwritable(path, "it's already there, and isn't an unused starter file")
-}
-
-fn unwritable(path: Path, reason: Str) -> Stop { Stop("can't write {path.display()}: {reason}") }
-
-fn save_starter(file: Path, top: Path, plan: Plan, scanned: Tree, decided: Decisions) {
-  claim never uses files except [files.read, io.save_or_print, io.update, io.save_new]
-  claim if succeeds {
-    io.save_or_print returned _ or io.update returned _ or io.save_new returned _
-  }
-
-  bytes = starter.render(plan, scanned, decided)
-  if not is_in_folder(file, top) {
-    if is_stream(file) { return io.save_or_print(file, add => add(bytes)) }
-
-    // A line may have been picked while the plan was being made.
-    return io.update(file, f: held => {
-      if not starter.is_unused(held else []) { fail in_use(file) }
-      copy bytes
-    })
-  }
-
-  // In the tree it mustn't get in the repair's way, or take the place of one of the tree's files.
-  for folder in [work_folder] + starter.compared_folders(plan, scanned) {
-    if is_in_folder(file, top.inside(folder) else panic("it's an entry's path")) {
-      fail unwritable(file, "the repair needs {folder} as it is")
-    }
-  }
-
-  io.save_new(file, bytes)
 }
 
 // A folder that's mounted twice looks like its own duplicate, and clearing one away would empty
@@ -202,7 +127,7 @@ fn make_plan(
   plan = planner.plan(scanned, before, decided)
   if file is some(given) { check_file_stays(given.path, path, plan) }
   if out is some(target) and as_found is some(found) {
-    save_starter(target, path, plan, found, decided)
+    starter_file.save(target, path, plan, found, decided)
   }
 
   plan
@@ -225,7 +150,7 @@ fn check_file_stays(file: Path, top: Path, plan: Plan) {
 }
 
 fn preview(path: Path, take older: Older?, file: DecisionsFile?, out: Path?) -> Plan {
-  claim never uses files except [files.read, io.Folder.lock, save_starter]
+  claim never uses files except [files.read, io.Folder.lock, starter_file.save]
 
   top = io.Folder.open_to_read(path)
   _lock = top.lock(shared: true)
@@ -256,12 +181,12 @@ fn rebuild(path: Path, take older: Older?, file: DecisionsFile?, out: Path?) -> 
     io.Folder.open_to_edit,
     io.Folder.lock,
     repair.settle,
-    save_starter,
+    starter_file.save,
     repair.make_links,
     repair.finish,
   ]
   claim before repair.settle(_) { survey.same_folder returned none }
-  claim before save_starter(_, _, _, _, _) { survey.same_folder returned none }
+  claim before starter_file.save(_, _, _, _, _) { survey.same_folder returned none }
   claim before repair.make_links(_, _) { survey.same_folder returned none }
 
   site = Site { top: io.Folder.open_to_edit(path), path }
@@ -323,11 +248,11 @@ fn explaining<T>(step: fn() -> T fails io.Error | json.Error | Conflict | Stray)
 
 fn run(options: Options) -> Plan {
   claim if options.dry_run { rebuild never called }
-  claim if options.starter is none { save_starter never called }
-  claim never uses files except [files.read, io.Folder.lock, save_starter, rebuild]
+  claim if options.starter is none { starter_file.save never called }
+  claim never uses files except [files.read, io.Folder.lock, starter_file.save, rebuild]
 
   // If a starter file is asked for and can't be written, no link is made.
-  claim before repair.make_links(_, _) { options.starter is none or save_starter returned _ }
+  claim before repair.make_links(_, _) { options.starter is none or starter_file.save returned _ }
 
   check_ways_out(options)
   file = read_decisions(options)

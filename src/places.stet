@@ -74,6 +74,12 @@ fn Site.part_below(self, path: Str, top: [Text]) -> List<Text>? {
   copy parts[start.size..]
 }
 
+// The limits deny a look at where a pipe such as /dev/fd/3 leads, but at nothing in the tree or the
+// older release.
+pub fn is_in_folder(file: Path, folder: Path) -> Bool {
+  io.is_within(file, folder) catch io.Error { reason: :denied, .. } { false }
+}
+
 // The slots of the entries that have been set aside, by their paths. It shows the tree as it was
 // before, since a link in a branch only makes sense in the place that it came from.
 pub data Moves { slots: Map<Text, Text> = Map() }
