@@ -39,6 +39,22 @@ Options is cli.Cli {
 // A file of decisions, whose paths have yet to be looked up.
 data DecisionsFile { path: Path, bytes: List<u8> }
 
+// An older release, none of whose files has been read yet.
+data Older { top: io.Folder, layout: Tree }
+
+// What the options name, once it has been read or checked.
+data Inputs { tree_path: Path, older: Older?, decisions_file: DecisionsFile?, starter_path: Path? }
+
+fn read_inputs(options: Options) -> Inputs {
+  claim if succeeds { (result.starter_path is none) == (options.starter is none) }
+
+  check_ways_out(options)
+  decisions_file = read_decisions(options)
+  older = read_older(options)
+  starter_path = checked_starter_path(options)
+  Inputs { tree_path: options.tree.path(), older, decisions_file, starter_path }
+}
+
 fn check_ways_out(options: Options) {
   for (option, verb) in [
     (options.decisions, "read"),
@@ -58,17 +74,6 @@ fn read_decisions(options: Options) -> DecisionsFile? {
   DecisionsFile { path, bytes: io.read(path) }
 }
 
-fn decisions_in(file: DecisionsFile?, scanned: Tree) -> Decisions {
-  given = file else return Decisions.new()
-  decisions.parse(given.bytes, scanned) catch mistakes {
-    lines = mistakes.all.map(each => "{given.path.display()}:{each.line}: {each.problem}")
-    fail Stop { lines }
-  }
-}
-
-// An older release, none of whose files has been read yet.
-data Older { top: io.Folder, layout: Tree }
-
 fn read_older(options: Options) -> Older? {
   older = try options.older
   if io.is_within(older.path(), options.tree.path())
@@ -81,16 +86,7 @@ fn read_older(options: Options) -> Older? {
   Older { top, layout }
 }
 
-// Reads just the files that a plan for this tree depends on.
-fn older_tree(take older: Older?, scanned: Tree) -> Tree {
-  Older { top, layout } = take older else return Tree.new()
-  var found = layout
-  survey.add_texts(top, edit found, path_files.older_entries_to_read(scanned, found))
-  found
-}
-
-// Returns where the starter file is to be written, unless that could change one of the inputs.
-fn starter_path(options: Options) -> Path? {
+fn checked_starter_path(options: Options) -> Path? {
   path = (try options.starter).path()
   starter_file.check_place(
     path,
@@ -111,33 +107,44 @@ fn check_mounts(top: io.Folder) {
 }
 
 // Also writes the starter file, so that no link is made if that fails.
-fn make_plan(
-  top: io.Folder,
-  path: Path,
-  take older: Older?,
-  file: DecisionsFile?,
-  out: Path?,
-) -> Plan {
-  scanned = survey.with_contents(top, io.real_path(path))
-  decided = decisions_in(file, scanned)
+fn make_plan(top: io.Folder, take inputs: Inputs) -> Plan {
+  Inputs { tree_path, older, decisions_file, starter_path } = take inputs
+  scanned = survey.with_contents(top, io.real_path(tree_path))
+  decided = decisions_in(decisions_file, scanned)
 
   // The planner uses the tree up, and only a starter file is worth a copy.
-  as_found: Tree? = if out is none { none } else { copy scanned }
+  as_found: Tree? = if starter_path is none { none } else { copy scanned }
   before = older_tree(older, scanned)
   plan = planner.plan(scanned, before, decided)
-  if file is some(given) { check_file_stays(given.path, path, plan) }
-  if out is some(target) and as_found is some(found) {
-    starter_file.save(target, path, plan, found, decided)
+  if decisions_file is some(given) { check_decisions_stay(given.path, tree_path, plan) }
+  if starter_path is some(path) and as_found is some(found) {
+    starter_file.save(path, tree_path, plan, found, decided)
   }
 
   plan
 }
 
-// The file of decisions is only to be read, even if it's in the tree.
-fn check_file_stays(file: Path, top: Path, plan: Plan) {
-  if not is_in_folder(file, top) { return }
+fn decisions_in(file: DecisionsFile?, scanned: Tree) -> Decisions {
+  given = file else return Decisions.new()
+  decisions.parse(given.bytes, scanned) catch mistakes {
+    lines = mistakes.all.map(each => "{given.path.display()}:{each.line}: {each.problem}")
+    fail Stop { lines }
+  }
+}
 
-  depth = names.path_parts(io.real_path(top)).size
+// Reads just the files that a plan for this tree depends on.
+fn older_tree(take older: Older?, scanned: Tree) -> Tree {
+  Older { top, layout } = take older else return Tree.new()
+  var found = layout
+  survey.add_texts(top, edit found, path_files.older_entries_to_read(scanned, found))
+  found
+}
+
+// The file of decisions is only to be read, even if it's in the tree.
+fn check_decisions_stay(file: Path, tree_path: Path, plan: Plan) {
+  if not is_in_folder(file, tree_path) { return }
+
+  depth = names.path_parts(io.real_path(tree_path)).size
   place = names.path_parts(io.real_path(file))[depth..]
   for link in plan.links {
     replaced = names.path_parts(link.path)
@@ -149,20 +156,20 @@ fn check_file_stays(file: Path, top: Path, plan: Plan) {
   }
 }
 
-fn preview(path: Path, take older: Older?, file: DecisionsFile?, out: Path?) -> Plan {
+fn preview(take inputs: Inputs) -> Plan {
   claim never uses files except [files.read, io.Folder.lock, starter_file.save]
 
-  top = io.Folder.open_to_read(path)
+  top = io.Folder.open_to_read(inputs.tree_path)
   _lock = top.lock(shared: true)
   check_mounts(top)
   if repair.is_unsettled(top) {
     fail Stop("an earlier repair was interrupted; run without --dry-run to settle it")
   }
 
-  make_plan(top, path, older, file, out)
+  make_plan(top, inputs)
 }
 
-fn rebuild(path: Path, take older: Older?, file: DecisionsFile?, out: Path?) -> Plan {
+fn rebuild(take inputs: Inputs) -> Plan {
   // The links that are made are the planner's, so its claims are about them.
   claim before repair.make_links(_, links) {
     last planner.plan(_, _, _) returned planned and links == planned.links
@@ -189,7 +196,7 @@ fn rebuild(path: Path, take older: Older?, file: DecisionsFile?, out: Path?) -> 
   claim before starter_file.save(_, _, _, _, _) { survey.same_folder returned none }
   claim before repair.make_links(_, _) { survey.same_folder returned none }
 
-  site = Site { top: io.Folder.open_to_edit(path), path }
+  site = Site { top: io.Folder.open_to_edit(inputs.tree_path), path: inputs.tree_path }
   _lock = site.top.lock()
   check_mounts(site.top)
   match settle(site) {
@@ -198,9 +205,9 @@ fn rebuild(path: Path, take older: Older?, file: DecisionsFile?, out: Path?) -> 
     :finished => Log.line("relink: finished an interrupted repair")
   }
 
-  plan = make_plan(site.top, path, older, file, out)
+  plan = make_plan(site.top, inputs)
   if plan.links.is_empty() { return plan }
-  check_name_lasts(path, plan)
+  check_name_lasts(site.path, plan)
 
   held_links = repair.make_links(site, plan.links) catch cause {
     outcome = settle(site) catch e { fail e.after("{cause}") }
@@ -214,8 +221,8 @@ fn rebuild(path: Path, take older: Older?, file: DecisionsFile?, out: Path?) -> 
 
 // A name such as release/latest/.. stops working when that branch is replaced, and then the repair
 // could neither go on nor be undone. This goes by names, since it can't look outside the tree.
-fn check_name_lasts(path: Path, plan: Plan) {
-  parts = names.path_parts(path.display())
+fn check_name_lasts(tree_path: Path, plan: Plan) {
+  parts = names.path_parts(tree_path.display())
   last_climb = parts.find_last_where(name => name == "..") else return
   for link in plan.links {
     if link.damage is :copied_folder and parts[..last_climb].has(name_of(link.path)) {
@@ -254,12 +261,8 @@ fn run(options: Options) -> Plan {
   // If a starter file is asked for and can't be written, no link is made.
   claim before repair.make_links(_, _) { options.starter is none or starter_file.save returned _ }
 
-  check_ways_out(options)
-  file = read_decisions(options)
-  older = read_older(options)
-  out = starter_path(options)
-  path = options.tree.path()
-  if options.dry_run { preview(path, older, file, out) } else { rebuild(path, older, file, out) }
+  inputs = read_inputs(options)
+  if options.dry_run { preview(inputs) } else { rebuild(inputs) }
 }
 
 fn main() -> u8 {
