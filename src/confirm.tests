@@ -1,8 +1,6 @@
 import server/scenarios { main_host }
 import ./findings { Damage }
-import ./machine { make_tree }
-
-fn no_program() -> u8 { 0 }
+import ./machine { with_tree }
 
 fn a_can_lead_to(route: Str, damage: Damage) -> Bool {
   link = Link { path: "a", text: route, damage, reason: :same_name }
@@ -17,13 +15,6 @@ fn failure_along(route: Str, damage: Damage = :copied_file) -> system.FsError? {
     site = Site { top: io.Folder.open_to_read("t"), path: "t" }
     _ = is_replaceable(site, link, Moves {}, route) catch e { return e.reason }
     none
-  })
-}
-
-fn with_tree(lines: [Text], scene: fn()) {
-  scenarios.run(no_program, autostart: false, () => {
-    make_tree("t", lines)
-    scene()
   })
 }
 

@@ -1,11 +1,9 @@
 // Runs the real main with a file of decisions, on a simulated machine.
 import server/scenarios { CommandResult, run_command, write_file }
-import ./machine { list_tree, make_tree }
-import ./main
+import ./machine { journal_of, list_tree, make_tree, with_tree }
 
 fn with_decisions(lines: [Text], file: Str, scene: fn()) {
-  scenarios.run(main.main, autostart: false, () => {
-    make_tree("t", lines)
+  with_tree(lines, () => {
     write_file("decisions", file)
     scene()
   })
@@ -62,7 +60,7 @@ test "a file that can't be read stops the run" with scenarios {
 
 test "an interrupted repair is settled before paths are looked up" with scenarios {
   lines: List<Text> = [
-    `.relink-work/journal = {"swaps":[{"path":"v","text":"v-1.0"}]}`,
+    ".relink-work/journal = {journal_of(["v -> v-1.0"])}",
     ".relink-work/0/v/x = 1",
     "v -> v-1.0",
     "v-1.0/x = 1",

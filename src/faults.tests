@@ -4,8 +4,7 @@ import io
 import sim
 import system
 import server/scenarios { check_concurrent, main_host, power_loss, remove_file, run_command }
-import ./machine { add_unsynced, list_tree, make_tree }
-import ./main
+import ./machine { add_unsynced, journal_of, list_tree, make_tree, with_tree }
 import ./places { Site }
 import ./repair
 
@@ -28,8 +27,7 @@ const repaired: List<Text> = [
 ]
 
 fn with_damaged_tree(can_swap: Bool, scene: fn()) {
-  scenarios.run(main.main, autostart: false, () => {
-    make_tree("t", damaged)
+  with_tree(damaged, () => {
     main_host().edit_disk(disk => { disk.supports_swaps = can_swap })
     scene()
   })
@@ -73,7 +71,7 @@ test "a recovery can fail too" with scenarios {
 test "an entry that an earlier run put back without a sync survives a power cut" with scenarios {
   with_damaged_tree(false, () => {
     make_tree("t", [
-      `.relink-work/journal = {"swaps":[{"path":"v/up","text":"../a.so.1"}]}`,
+      ".relink-work/journal = {journal_of(["v/up -> ../a.so.1"])}",
       ".relink-work/0/v/",
     ])
     main_host().run_function(() => {
@@ -90,8 +88,7 @@ test "an entry that an earlier run put back without a sync survives a power cut"
 
 test "an original that wasn't on the disk yet survives a power cut after the repair"
     with scenarios {
-  scenarios.run(main.main, autostart: false, () => {
-    make_tree("t", ["a.so = A"])
+  with_tree(["a.so = A"], () => {
     main_host().run_function(() => io.save("t/a.so.1", "A", durable: false))
     expect run_command("t").exit_code == 0
     main_host().edit_disk(disk => disk.restart(0))
@@ -110,9 +107,9 @@ const originals: List<Text> = [
 
 test "whatever a new link relies on is on the disk before the copy goes" with scenarios {
   set_time_limit(120s)
-  scenarios.run(main.main, autostart: false, () => {
+  with_tree([], () => {
     recent = originals[each(0..originals.size)]
-    journal = `{"swaps":[{"path":"a.so","text":"a.so.1"},{"path":"v","text":"v-1.2"}]}`
+    journal = journal_of(["a.so -> a.so.1", "v -> v-1.2"])
     copies: List<Text> = if each(true, false) {
       ["a.so = A", "v/g = G", "v/s/f = F"]
     } else {
@@ -168,8 +165,7 @@ test "an edit during a repair is never lost" with scenarios {
 
 test "a branch stays if a link in it has come to lead elsewhere" with scenarios {
   set_time_limit(120s)
-  scenarios.run(main.main, autostart: false, () => {
-    make_tree("t", ["v/l -> ../x", "v-1.2/l = X", "x = X"])
+  with_tree(["v/l -> ../x", "v-1.2/l = X", "x = X"], () => {
     operation = each(1..=last_operation)
     (_, was_in_time) = sim.pause_at_file_operation(
       operation,
@@ -190,7 +186,7 @@ test "a branch stays if a link in it has come to lead elsewhere" with scenarios 
 test "a file that's saved over a new link is kept, and so is the one that was set aside"
     with scenarios {
   with_damaged_tree(true, () => {
-    journal = `{"swaps":[{"path":"a.so","text":"a.so.1"}]}`
+    journal = journal_of(["a.so -> a.so.1"])
     make_tree("t", [".relink-work/journal = {journal}", ".relink-work/0/a.so = before"])
     before = list_tree("t")
     outcome = run_command("t")

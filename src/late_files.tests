@@ -5,8 +5,7 @@ import io
 import sim
 import system { FakeDisk }
 import server/scenarios { CommandResult, run_command, main_host }
-import ./machine { list_tree, make_tree }
-import ./main
+import ./machine { journal_of, kept_message, list_tree, make_tree, with_tree }
 import ./places { Site, folder_of }
 import ./planner
 import ./repair
@@ -15,15 +14,10 @@ import ./tree { Tree }
 
 const last_operation = 500
 
-fn kept_message(path: Str) -> Text {
-  "relink: {path} may be the only copy of something, so it was kept; move or remove it, and run again\n"
-}
-
 test "a log that's written just after the commit is kept and named, and the link stays"
     with scenarios {
   set_time_limit(120s)
-  scenarios.run(main.main, autostart: false, () => {
-    make_tree("t", ["lapack/a.f = A", "lapack-3.12/a.f = A"])
+  with_tree(["lapack/a.f = A", "lapack-3.12/a.f = A"], () => {
     log = ".relink-work/0/lapack/build.log"
     operation = each(1..=last_operation)
     (outcome, was_written) = sim.pause_at_file_operation(
@@ -85,7 +79,7 @@ fn branch_at(folder: Str) -> List<Text> {
 fn tree_to_clear(is_recovery: Bool) -> List<Text> {
   if not is_recovery { return branch_at("v") + branch_at("v-1.2") }
 
-  journal = `{"swaps":[{"path":"v","text":"v-1.2"}]}`
+  journal = journal_of(["v -> v-1.2"])
   branch_at(slot) + branch_at("v-1.2") + ["v -> v-1.2", ".relink-work/committed = {journal}"]
 }
 
@@ -138,7 +132,7 @@ test "a change in a branch is kept whenever it comes, but for the instant before
   // A recovery can't know what a link used to hold, so it only matches links by name.
   if is_recovery and change == :link_over { return }
 
-  scenarios.run(main.main, autostart: false, () => {
+  with_tree([], () => {
     var fates = List<Fate>()
     while fates.last() != :too_late {
       fates.push(fate_of(change, name, is_recovery, fates.size + 1))
@@ -200,8 +194,7 @@ test "a copy is kept if its original is edited just before its turn, and not if 
 }
 
 test "nothing is removed from under a mount point in a branch" with scenarios {
-  scenarios.run(main.main, autostart: false, () => {
-    make_tree("t", tree_to_clear(is_recovery: true))
+  with_tree(tree_to_clear(is_recovery: true), () => {
     main_host().edit_disk(disk => disk.mount("t/{slot}/d"))
     expect run_command("t").exit_code == 2
     expect list_tree("t").has("{slot}/d/f = same")

@@ -1,8 +1,18 @@
-// Makes and lists trees on a test's simulated machine, in the notation of sketch.tests.
+// Sets up a test's simulated machine, and makes and lists trees on it, in the notation of
+// sketch.tests.
 import file_details
 import io
 import system
-import server/scenarios { main_host }
+import server/scenarios { CommandResult, main_host, run_command }
+import ./main
+
+// Plays the scene on a new machine that has the real main, and this tree in the folder `t`.
+pub fn with_tree(lines: [Text], scene: fn()) {
+  scenarios.run(main.main, autostart: false, () => {
+    make_tree("t", lines)
+    scene()
+  })
+}
 
 pub fn make_tree(name: Str, lines: [Text]) {
   main_host().run_function(() => {
@@ -46,4 +56,26 @@ pub fn list_tree(name: Str) -> List<Text> {
 
     lines
   })
+}
+
+// Returns a repair's journal for these links, each given as "path -> text". The format is written
+// out here, so that a change to the program's can't go unseen.
+pub fn journal_of(links: [Text]) -> Text {
+  swaps = links.map(link => {
+    (path, some(text)) = link.cut_text(" -> ") else panic("{link} isn't a link")
+    `{"path":"` + path + `","text":"` + text + `"}`
+  })
+
+  `{"swaps":[` + swaps.join(",") + `]}`
+}
+
+pub fn kept_message(path: Str) -> Text {
+  "relink: {path} may be the only copy of something, so it was kept; move or remove it, and run again\n"
+}
+
+// Expects this report of doubtful cases, and no change to the tree.
+pub fn expect_only_listed(command: Str, stdout: Str) {
+  before = list_tree("t")
+  expect run_command(command) == CommandResult { exit_code: 1, stdout }
+  expect list_tree("t") == before
 }

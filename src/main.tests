@@ -1,14 +1,7 @@
 // These tests run the real main on a simulated machine.
 import file_details
 import server/scenarios { CommandResult, main_host, run_command, write_file }
-import ./machine { list_tree, make_tree }
-
-fn with_tree(lines: [Text], scene: fn()) {
-  scenarios.run(main, autostart: false, () => {
-    make_tree("t", lines)
-    scene()
-  })
-}
+import ./machine { expect_only_listed, list_tree, make_tree, with_tree }
 
 test "a dry run gives each link and each doubtful case with its evidence" with scenarios {
   lines: List<Text> = [
@@ -204,12 +197,6 @@ fn with_repaired_older(lines: [Text], scene: fn()) {
     expect run_command("old") == CommandResult { stdout }
     scene()
   })
-}
-
-fn expect_only_listed(command: Str, stdout: Str) {
-  before = list_tree("t")
-  expect run_command(command) == CommandResult { exit_code: 1, stdout }
-  expect list_tree("t") == before
 }
 
 test "if several older entries differ from a name only in version, none speaks for it"

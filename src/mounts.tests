@@ -4,7 +4,7 @@ import io
 import system
 import unix { FileInfo, Metadata }
 import server/scenarios { CommandResult, run_command }
-import ./machine { list_tree, make_tree }
+import ./machine { journal_of, list_tree, make_tree }
 import ./main
 
 // What each inode is reported as.
@@ -103,7 +103,7 @@ test "byte order holds for a name that isn't UTF-8" with scenarios {
 test "an interrupted repair isn't settled if what it set aside is mounted in the tree"
     with scenarios {
   lines: List<Text> = [
-    ".relink-work/{each("committed", "journal")} = " + `{"swaps":[{"path":"v","text":"v-1.2"}]}`,
+    ".relink-work/{each("committed", "journal")} = {journal_of(["v -> v-1.2"])}",
     ".relink-work/0/v/f = 1",
     "v -> v-1.2",
     "v-1.2/f = 1",

@@ -1,23 +1,11 @@
 // Runs the real main on work folders that it didn't leave, or that have changed since it did.
 import server/scenarios { CommandResult, remove_file, run_command }
-import ./machine { list_tree, make_tree }
-import ./main
-
-fn with_tree(lines: [Text], scene: fn()) {
-  scenarios.run(main.main, autostart: false, () => {
-    make_tree("t", lines)
-    scene()
-  })
-}
-
-fn journal_of(path: Str, text: Str) -> Text {
-  `{"swaps":[{"path":"` + path + `","text":"` + text + `"}]}`
-}
+import ./machine { journal_of, kept_message, list_tree, with_tree }
 
 // Expects a run to name the stray, and to leave every file and link as it was.
 fn expect_kept(stray: Str) {
   before = list_tree("t")
-  stderr = "relink: .relink-work/{stray} may be the only copy of something, so it was kept; move or remove it, and run again\n"
+  stderr = kept_message(".relink-work/{stray}")
   expect run_command("t") == CommandResult { exit_code: 2, stderr }
   expect list_tree("t") == before
 }
@@ -36,7 +24,7 @@ test "a file isn't taken for a journal because of its name" with scenarios {
 }
 
 test "what a journal doesn't list isn't removed with it" with scenarios {
-  journal = ".relink-work/{each("committed", "journal")} = {journal_of("d/a", "b")}"
+  journal = ".relink-work/{each("committed", "journal")} = {journal_of(["d/a -> b"])}"
   stray = each("notes", "1/d/a", "0/x", "0/d/x")
   with_tree([journal, ".relink-work/{stray} = mine", "d/b = B"], () => {
     expect_kept(stray.cut('/').0)
@@ -47,7 +35,7 @@ test "a committed repair is finished, even if it's half cleared away" with scena
   left = each("v/d/x = 1", "v/l -> d/x", "v/d/", "v = ./v-1.2\n", "v -> v-1.2")
   tree: List<Text> = ["v -> v-1.2", "v-1.2/d/x = 1", "v-1.2/l -> d/x"]
   work: List<Text> = [
-    ".relink-work/committed = {journal_of("v", "v-1.2")}",
+    ".relink-work/committed = {journal_of(["v -> v-1.2"])}",
     ".relink-work/0/{left}",
   ]
   with_tree(tree + work, () => {
@@ -67,7 +55,7 @@ test "a commit isn't believed about a file that the tree has no copy of" with sc
     "elsewhere = A",
   )
   lines: List<Text> = [
-    ".relink-work/committed = {journal_of("a", "b")}",
+    ".relink-work/committed = {journal_of(["a -> b"])}",
     ".relink-work/0/a = A",
     "b = B",
     in_tree,
@@ -82,7 +70,7 @@ test "a commit isn't believed about a file that the tree has no copy of" with sc
 test "nor about a branch with more in it than its original" with scenarios {
   left = each("v/d/x = 2", "v/d/new = 1", "v/new/x = 1", "v/d/x/x = 1", "v/l -> d", "v -> v-1.2/d")
   lines: List<Text> = [
-    ".relink-work/committed = {journal_of("v", "v-1.2")}",
+    ".relink-work/committed = {journal_of(["v -> v-1.2"])}",
     ".relink-work/0/{left}",
     "v -> v-1.2",
     "v-1.2/d/x = 1",
@@ -91,15 +79,15 @@ test "nor about a branch with more in it than its original" with scenarios {
 }
 
 test "nor about a path file whose link is gone" with scenarios {
-  with_tree([".relink-work/committed = {journal_of("a", "b")}", ".relink-work/0/a = b"], () => {
+  with_tree([".relink-work/committed = {journal_of(["a -> b"])}", ".relink-work/0/a = b"], () => {
     expect_kept("0/a")
   })
 }
 
 test "a stray commit doesn't finish a repair that has to be undone" with scenarios {
   lines: List<Text> = [
-    ".relink-work/journal = {journal_of("a", "b")}",
-    `.relink-work/committed = {"swaps":[]}`,
+    ".relink-work/journal = {journal_of(["a -> b"])}",
+    ".relink-work/committed = {journal_of([])}",
     ".relink-work/0/a = A",
     "a -> b",
     "b = B",
@@ -113,7 +101,7 @@ test "a stray commit doesn't finish a repair that has to be undone" with scenari
 }
 
 test "a commit that left the journal under both names is finished" with scenarios {
-  journal = journal_of("a", "b")
+  journal = journal_of(["a -> b"])
   lines: List<Text> = [
     ".relink-work/journal = {journal}",
     ".relink-work/committed = {journal}",
@@ -131,7 +119,7 @@ test "a dry run refuses an interrupted repair, and a repair undoes it and starts
     with scenarios {
   lines: List<Text> = [
     ".relink-work/0/libblas.so = elf\ncode\n",
-    ".relink-work/journal = {journal_of("libblas.so", "libblas.so.3")}",
+    ".relink-work/journal = {journal_of(["libblas.so -> libblas.so.3"])}",
     "libblas.so.3 = elf\ncode\n",
   ]
   with_tree(lines, () => {

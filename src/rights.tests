@@ -2,8 +2,7 @@
 import file_details
 import io
 import server/scenarios { CommandResult, main_host, run_command }
-import ./machine { list_tree, make_tree }
-import ./main
+import ./machine { list_tree, with_tree }
 
 // A path, and its mode, user and group.
 type Setting = (Text, Int, Int, Int)
@@ -14,8 +13,7 @@ const other_rights = "it would run with other rights"
 // Returns the first line of the report. The tree has to be as it was unless that's a link.
 fn first_line(lines: [Text], settings: [Setting]) -> Text {
   var line = ""
-  scenarios.run(main.main, autostart: false, () => {
-    make_tree("t", lines)
+  with_tree(lines, () => {
     main_host().edit_disk(disk => { disk.ignores_modes = true })
     main_host().run_function(() => {
       top = io.Folder.open_to_edit("t")

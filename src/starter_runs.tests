@@ -5,8 +5,7 @@ import sim
 import server/scenarios {
   CommandResult, check_concurrent, main_host, read_file, run_command, write_file,
 }
-import ./machine { list_tree, make_tree }
-import ./main
+import ./machine { list_tree, make_tree, with_tree }
 
 const release: List<Text> = [
   "LICENSE = BSD\nterms\n",
@@ -41,13 +40,6 @@ const release_starter = """
   #link lib64 -> lib
 
   """
-
-fn with_tree(lines: [Text], scene: fn()) {
-  scenarios.run(main.main, autostart: false, () => {
-    make_tree("t", lines)
-    scene()
-  })
-}
 
 test "a dry run writes the starter file, which decides nothing" with scenarios {
   with_tree(release, () => {

@@ -1,14 +1,11 @@
 import server/scenarios { main_host }
 import ./contents { Contents }
-import ./machine { make_tree }
+import ./machine { with_tree }
 import ./sketch { id_of }
-
-fn no_program() -> u8 { 0 }
 
 fn surveyed(lines: [Text]) -> Tree {
   var found = Tree.new()
-  scenarios.run(no_program, autostart: false, () => {
-    make_tree("t", lines)
+  with_tree(lines, () => {
     found = main_host().run_function(() => with_contents(io.Folder.open_to_read("t"), "/here/t"))
   })
 
