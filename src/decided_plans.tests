@@ -1,19 +1,6 @@
 // Checks what each kind of decision does to a plan.
-import ./decisions
 import ./findings { Obstacle, Plan }
-import ./planner
-import ./sketch { tree_of }
-
-fn plan_for(lines: [Text], file: Str, older: [Text] = [], modes: [(Text, Int)] = []) -> Plan {
-  scanned = tree_of(lines, Map.of_pairs(modes))
-  planner.plan(scanned, tree_of(older), decisions.parse(file, scanned))
-}
-
-fn links(made: Plan) -> List<Text> { made.links.map(link => "{link.path} -> {link.text}") }
-
-fn doubts(made: Plan) -> List<(Text, Obstacle)> {
-  made.doubts.map(each => (each.path, each.obstacle))
-}
+import ./plans { doubts, links, plan_for }
 
 fn nothing() -> Plan { Plan { links: [], doubts: [] } }
 

@@ -1,14 +1,6 @@
 import tasks
 import ./findings { Obstacle }
-import ./sketch { tree_of }
-
-fn links(made: Plan) -> List<Text> { made.links.map(link => "{link.path} -> {link.text}") }
-
-fn doubts(made: Plan) -> List<(Text, Obstacle)> {
-  made.doubts.map(each => (each.path, each.obstacle))
-}
-
-fn plan_for(lines: [Text]) -> Plan { plan(tree_of(lines), Tree.new()) }
+import ./plans { doubts, links, plan_for }
 
 test "copies of a library become a chain of links to the fullest version" {
   made = plan_for(["lib/libblas.so = B", "lib/libblas.so.3 = B", "lib/libblas.so.3.12.0 = B"])
@@ -182,43 +174,37 @@ test "a copy may lead through a rebuilt path file" {
   expect links(made) == ["liba.so.3 -> liba.so.3.1", "liba.so -> liba.so.3"]
 }
 
-fn plan_with_older(lines: [Text], older: [Text]) -> Plan { plan(tree_of(lines), tree_of(older)) }
-
 test "the older release settles what names can't" {
-  made = plan_with_older(
+  made = plan_for(
     ["lib/a = A", "lib64/a = A", "LICENSE = L", "COPYING = L", "NEWS = CHANGES\n", "CHANGES = C"],
-    ["lib/a = 1", "lib64 -> lib/", "LICENSE = 2", "COPYING -> LICENSE", "NEWS -> ./CHANGES"],
+    older: ["lib/a = 1", "lib64 -> lib/", "LICENSE = 2", "COPYING -> LICENSE", "NEWS -> ./CHANGES"],
   )
   expect links(made) == ["NEWS -> CHANGES", "COPYING -> LICENSE", "lib64 -> lib"]
   expect made.doubts.is_empty()
 }
 
 test "an older link is carried over to the new version numbers" {
-  made = plan_with_older(
-    ["v2.0/libgoto.so.2 = G", "v2.0/libgotop-r2.0.so = G", "blas = G"],
-    [
-      "v1.9/libgoto.so.1 -> libgotop-r1.9.so",
-      "v1.9/libgotop-r1.9.so = 1",
-      "blas -> v1.9/libgoto.so.1",
-    ],
-  )
+  made = plan_for(["v2.0/libgoto.so.2 = G", "v2.0/libgotop-r2.0.so = G", "blas = G"], older: [
+    "v1.9/libgoto.so.1 -> libgotop-r1.9.so",
+    "v1.9/libgotop-r1.9.so = 1",
+    "blas -> v1.9/libgoto.so.1",
+  ])
   expect links(made) == ["blas -> v2.0/libgoto.so.2", "v2.0/libgoto.so.2 -> libgotop-r2.0.so"]
   expect made.doubts.is_empty()
 }
 
 test "the older release breaks a tie, but the bytes say when a link has moved on" {
   older: List<Text> = ["a.so -> a.so.3", "a.so.3 = 3", "a.so.4 = 4"]
-  tie = plan_with_older(["a.so = A", "a.so.3 = A", "a.so.4 = A"], older)
+  tie = plan_for(["a.so = A", "a.so.3 = A", "a.so.4 = A"], older: older)
   expect links(tie) == ["a.so -> a.so.3"] and tie.doubts.is_empty()
-  expect links(plan_with_older(["a.so = 4", "a.so.3 = 3", "a.so.4 = 4"], older))
+  expect links(plan_for(["a.so = 4", "a.so.3 = 3", "a.so.4 = 4"], older: older))
     == ["a.so -> a.so.4"]
 }
 
 test "an older link isn't rebuilt over other bytes, out of the tree or in a loop" {
-  made = plan_with_older(
-    ["a = 1", "b = 2", "c = 3", "d = 4", "e = 5", "x = 6", "y = 6"],
-    ["a -> b", "c -> /etc/c", "d -> ../d", "e -> gone", "x -> y", "y -> x"],
-  )
+  made = plan_for(["a = 1", "b = 2", "c = 3", "d = 4", "e = 5", "x = 6", "y = 6"], older: [
+    "a -> b", "c -> /etc/c", "d -> ../d", "e -> gone", "x -> y", "y -> x",
+  ])
   expect links(made) == ["x -> y"]
   expect doubts(made) == [
     ("a", :other_bytes),
@@ -231,39 +217,39 @@ test "an older link isn't rebuilt over other bytes, out of the tree or in a loop
 }
 
 test "an older link that was absolute says nothing for a relative path" {
-  made = plan_with_older(["note = bin", "bin/x = 1"], ["note -> /bin"])
+  made = plan_for(["note = bin", "bin/x = 1"], older: ["note -> /bin"])
   expect made.links.is_empty()
   expect doubts(made) == [("note", :path_only)]
 }
 
 test "what was real in the older release isn't linked" {
   lines: List<Text> = ["a.so = A", "a.so.1 = A", "d/up = ../x", "x = X", "y = X", "VERSION = d"]
-  made = plan_with_older(lines, lines)
+  made = plan_for(lines, older: lines)
   expect made.links.is_empty()
   expect doubts(made) == [("a.so", :was_real), ("d/up", :was_real)]
 }
 
 test "a new twin of an older file is listed" {
-  expect doubts(plan_with_older(["a = 1", "b = 1"], ["a = 0"])) == [("b", :contents_only)]
+  expect doubts(plan_for(["a = 1", "b = 1"], older: ["a = 0"])) == [("b", :contents_only)]
 }
 
 test "a copy that happens to hold a path is linked to its original" {
-  made = plan_with_older(
-    ["VERSION = 3.1", "3.1/VERSION = 3.1"],
-    ["VERSION -> 3.0/VERSION", "3.0/VERSION = 3.0"],
-  )
+  made = plan_for(["VERSION = 3.1", "3.1/VERSION = 3.1"], older: [
+    "VERSION -> 3.0/VERSION",
+    "3.0/VERSION = 3.0",
+  ])
   expect links(made) == ["VERSION -> 3.1/VERSION"]
   expect made.doubts.is_empty()
 }
 
 test "path files in a duplicate branch are read as those in its original are" {
   made =
-    plan_with_older(["a/x = y", "a/y = Y", "b/x = y", "b/y = Y"], ["a/x -> y", "a/y = 0", "b -> a"])
+    plan_for(["a/x = y", "a/y = Y", "b/x = y", "b/y = Y"], older: ["a/x -> y", "a/y = 0", "b -> a"])
   expect links(made) == ["a/x -> y", "b/x -> y", "b -> a"]
 }
 
 test "an older link that doubles back is rebuilt by the direct way" {
-  made = plan_with_older(["a = 1", "b = 1", "d/"], ["a -> d/../b", "b = 0", "d/"])
+  made = plan_for(["a = 1", "b = 1", "d/"], older: ["a -> d/../b", "b = 0", "d/"])
   expect links(made) == ["a -> b"]
 }
 
@@ -281,67 +267,67 @@ test "branches that can't be compared aren't said to differ" {
 }
 
 test "a copy of a file that only looks like a path isn't linked along that path" {
-  copied = plan_with_older(
-    ["sub/c.pth = ../data", "shared/c.pth = ../data", "data/x = 1"],
-    ["sub/c.pth -> ../shared/c.pth", "shared/c.pth = ../data", "data/x = 0"],
-  )
+  copied = plan_for(["sub/c.pth = ../data", "shared/c.pth = ../data", "data/x = 1"], older: [
+    "sub/c.pth -> ../shared/c.pth",
+    "shared/c.pth = ../data",
+    "data/x = 0",
+  ])
   expect links(copied) == ["sub/c.pth -> ../shared/c.pth"]
 
   // With two older versions, neither says what 3.1/VERSION was.
-  alias = plan_with_older(
-    ["latest = 3.1", "3.1/VERSION = 3.1"],
-    ["latest -> 3.0/VERSION", "3.0/VERSION = 3.0", "2.9/VERSION = 2.9"],
-  )
+  alias = plan_for(["latest = 3.1", "3.1/VERSION = 3.1"], older: [
+    "latest -> 3.0/VERSION",
+    "3.0/VERSION = 3.0",
+    "2.9/VERSION = 2.9",
+  ])
   expect links(alias) == ["latest -> 3.1/VERSION"]
 
-  branch = plan_with_older(["latest/p = ../x", "v-1.0/p = ../x", "x = 1"], ["v-0.9/p = ../x"])
+  branch = plan_for(["latest/p = ../x", "v-1.0/p = ../x", "x = 1"], older: ["v-0.9/p = ../x"])
   expect links(branch) == ["latest -> v-1.0"]
 }
 
 test "an ordinary file with a link's text doesn't overrule the older link, or a name on its own" {
   lines: List<Text> = ["latest = 3.1", "VERSION = 3.1", "3.0/x = 0", "3.1/x = 1"]
   older: List<Text> = ["latest -> 3.0", "VERSION = 3.0", "3.0/x = 0"]
-  expect links(plan_with_older(lines, older)) == ["latest -> 3.1"]
+  expect links(plan_for(lines, older: older)) == ["latest -> 3.1"]
   expect links(plan_for(lines)) == ["latest -> 3.1"]
-  expect doubts(plan_with_older(lines, older[1..])) == [("latest", :path_only)]
+  expect doubts(plan_for(lines, older: older[1..])) == [("latest", :path_only)]
 }
 
 test "two path files with one text are both rebuilt, though one used to lead to the other" {
-  made = plan_with_older(
-    ["a.so = a.so.3.2", "a.so.3 = a.so.3.2", "a.so.3.2 = A"],
-    ["a.so -> a.so.3", "a.so.3 -> a.so.3.1", "a.so.3.1 = 0"],
-  )
+  made = plan_for(["a.so = a.so.3.2", "a.so.3 = a.so.3.2", "a.so.3.2 = A"], older: [
+    "a.so -> a.so.3", "a.so.3 -> a.so.3.1", "a.so.3.1 = 0",
+  ])
   expect links(made) == ["a.so -> a.so.3.2", "a.so.3 -> a.so.3.2"]
 }
 
 test "a path that climbs out of a duplicate branch isn't read from the wrong place" {
-  made = plan_with_older(
-    ["b/up = ../x", "deep/a/up = ../x", "deep/x = right", "x = wrong"],
-    ["b -> deep/a", "deep/a/up -> ../x", "deep/x = 1", "x = 2"],
-  )
+  made = plan_for(["b/up = ../x", "deep/a/up = ../x", "deep/x = right", "x = wrong"], older: [
+    "b -> deep/a", "deep/a/up -> ../x", "deep/x = 1", "x = 2",
+  ])
   expect links(made) == ["deep/a/up -> ../x"]
   expect made.doubts.map(doubt => doubt.path) == ["b", "b/up"]
 
-  copied = plan_with_older(
-    ["x = ../x", "a/up -> ../x", "deep/x = wrong", "deep/b/up = ../x"],
-    ["x = ../x", "a/up -> ../x", "deep/x = 1", "deep/b -> ../a"],
-  )
+  copied = plan_for(["x = ../x", "a/up -> ../x", "deep/x = wrong", "deep/b/up = ../x"], older: [
+    "x = ../x", "a/up -> ../x", "deep/x = 1", "deep/b -> ../a",
+  ])
   expect links(copied) == ["deep/b -> ../a"]
 }
 
 test "but it's rebuilt if it ends in the same place from the branch and from its original" {
-  made = plan_with_older(
-    ["c/b/up = ../../x", "deep/a/up = ../../x", "x = X"],
-    ["c/b -> ../deep/a", "deep/a/up -> ../../x", "x = 1"],
-  )
+  made = plan_for(["c/b/up = ../../x", "deep/a/up = ../../x", "x = X"], older: [
+    "c/b -> ../deep/a",
+    "deep/a/up -> ../../x",
+    "x = 1",
+  ])
   expect links(made).sorted() == ["c/b -> ../deep/a", "c/b/up -> ../../x", "deep/a/up -> ../../x"]
 }
 
 test "a twin is listed, whatever is known about its folder or its other twins" {
-  made = plan_with_older(
-    ["lib/x = 1", "lib/y = 2", "lib64/x = 1", "lib64/y = 2"],
-    ["lib/x = 0", "lib64/x -> ../lib/x"],
-  )
+  made = plan_for(["lib/x = 1", "lib/y = 2", "lib64/x = 1", "lib64/y = 2"], older: [
+    "lib/x = 0",
+    "lib64/x -> ../lib/x",
+  ])
   expect links(made) == ["lib64/x -> ../lib/x"]
   expect doubts(made) == [("lib/y", :contents_only)]
 
@@ -360,7 +346,7 @@ test "a folder of many versions whose links no longer match gets a short case fo
     older.append(["case-1.{n} -> data-1.{n}", "data-1.{n} = data {n}"])
   }
 
-  made = plan_with_older(lines, older)
+  made = plan_for(lines, older: older)
   expect made.doubts.size == 300 and clue_count(made) <= 300 * 20
   expect made.doubts[0].clues[1] == :differs("data-1.0")
   expect made.doubts[0].clues.last() == :more_candidates(290)
@@ -381,31 +367,31 @@ test "the report grows with the tree and not with its square, however the versio
     if not is_renumbered or n == 0 { older.push("case-1.{n} -> {target}".replace("#", "{n}")) }
   }
 
-  expect clue_count(plan_with_older(lines, older)) <= 20 * lines.size
+  expect clue_count(plan_for(lines, older: older)) <= 20 * lines.size
 }
 
 test "an older link that ends by going up isn't called a loop unless it is one" {
   lines: List<Text> = ["l/e/x = 1", "d/e/x = 1"]
-  expect doubts(plan_with_older(lines, ["l -> d/e/..", "d/e/x = 0"])) == [("l", :doubles_back)]
-  expect doubts(plan_with_older(["d/l = 1"], ["d/l -> {each("..", ".", "l")}"]))
+  expect doubts(plan_for(lines, older: ["l -> d/e/..", "d/e/x = 0"])) == [("l", :doubles_back)]
+  expect doubts(plan_for(["d/l = 1"], older: ["d/l -> {each("..", ".", "l")}"]))
     == [("d/l", :would_loop)]
 }
 
 test "two older versions don't speak for a third, whichever of them had the link" {
   (linked, real) = each(("v-1.0", "v-1.1"), ("v-1.1", "v-1.0"))
   older: List<Text> = ["{linked}/a -> ../b", "{real}/a = 0", "b = 0"]
-  made = plan_with_older(["v-1.2/a = 1", "b = 1"], older.sorted())
+  made = plan_for(["v-1.2/a = 1", "b = 1"], older: older.sorted())
   expect made.links.is_empty()
   expect doubts(made) == [("v-1.2/a", :contents_only)]
 }
 
 test "nor is an older link carried over into one of two new versions of a folder" {
-  made = plan_with_older(["a = 1", "v-1.1/x = 1", "v-1.2/x = 1"], ["a -> v-1.0/x", "v-1.0/x = 0"])
+  made = plan_for(["a = 1", "v-1.1/x = 1", "v-1.2/x = 1"], older: ["a -> v-1.0/x", "v-1.0/x = 0"])
   expect made.links.is_empty()
 }
 
 test "two versions that fit an older link aren't a tie if they're one file" {
-  made = plan_with_older(["a = 1", "b-1.1 = 1", "b-1.2 -> b-1.1"], ["a -> b-1.0", "b-1.0 = 0"])
+  made = plan_for(["a = 1", "b-1.1 = 1", "b-1.2 -> b-1.1"], older: ["a -> b-1.0", "b-1.0 = 0"])
   expect links(made) == ["a -> b-1.1"]
 }
 
@@ -424,36 +410,37 @@ test "from a new version, the older text may fit another version in any of its p
   older: List<Text> = ["sdk-1.0/a -> ../v-1.0/w-1.0/b-1.0", "v-1.0/w-1.0/b-1.0 = 0"]
   other = each("v-2.0/w-1.0/b-1.0", "v-1.0/w-2.0/b-1.0", "v-1.0/w-1.0/b-2.0", "v-2.0/w-2.0/b-2.0")
   lines: List<Text> = ["sdk-2.0/a = A", "{other} = A"]
-  expect links(plan_with_older(lines + ["v-1.0/w-1.0/b-1.0 = 0"], older))
+  expect links(plan_for(lines + ["v-1.0/w-1.0/b-1.0 = 0"], older: older))
     == ["sdk-2.0/a -> ../{other}"]
 
-  tie = plan_with_older(lines + ["v-1.0/w-1.0/b-1.0 = A"], older)
+  tie = plan_for(lines + ["v-1.0/w-1.0/b-1.0 = A"], older: older)
   expect tie.links.is_empty() and doubts(tie).has(("sdk-2.0/a", :several_originals))
 }
 
 test "in a branch that was a link, the older text is preferred unless the version differs" {
   branch = each("sdk", "sdk-2.0")
-  made = plan_with_older(
-    ["{branch}/a = A", "{branch}/own = 1", "v-1.0/a = A", "v-2.0/a = A"],
-    ["{branch} -> sdk-1.0", "sdk-1.0/a -> ../v-1.0/a", "v-1.0/a = 0"],
-  )
+  made = plan_for(["{branch}/a = A", "{branch}/own = 1", "v-1.0/a = A", "v-2.0/a = A"], older: [
+    "{branch} -> sdk-1.0",
+    "sdk-1.0/a -> ../v-1.0/a",
+    "v-1.0/a = 0",
+  ])
   expect links(made) == if branch == "sdk" { ["sdk/a -> ../v-1.0/a"] } else { [] }
 }
 
 test "two versions that are one file are no tie, and a new version gets the new name" {
   older: List<Text> = ["a-1.0 -> a-1.0.0", "a-1.0.0 = 0", "s-1.0 -> v-1.0/b-1.0"]
   (real, link) = each(("a-1.0.0", "a-2.0.0"), ("a-2.0.0", "a-1.0.0"))
-  made = plan_with_older(["a-2.0 = A", "{real} = A", "{link} -> {real}"], older)
+  made = plan_for(["a-2.0 = A", "{real} = A", "{link} -> {real}"], older: older)
   expect links(made) == ["a-2.0 -> a-2.0.0"] and made.doubts.is_empty()
 
   lines: List<Text> = ["s-2.0 = B", "v-1.0 -> v-2.0", "v-2.0/b-1.0 -> b-2.0", "v-2.0/b-2.0 = B"]
-  expect links(plan_with_older(lines, older)) == ["s-2.0 -> v-2.0/b-2.0"]
+  expect links(plan_for(lines, older: older)) == ["s-2.0 -> v-2.0/b-2.0"]
 }
 
 // With its own file `inc` stays, and the c at the top is only there to mislead.
 fn plan_for_branch(lines: [Text], text: Str) -> Plan {
   tree: List<Text> = ["c = C", "inc/l = C", "inc/own = 1"]
-  plan_with_older(tree + lines, ["inc -> p-1.0/inc", "p-1.0/inc/l -> {text}", "p-1.0/c = 0"])
+  plan_for(tree + lines, older: ["inc -> p-1.0/inc", "p-1.0/inc/l -> {text}", "p-1.0/c = 0"])
 }
 
 test "a copy in a branch that stays gets the shortest path to what its older link named" {
@@ -482,22 +469,22 @@ test "it stays if that's gone, has other bytes or was outside the tree" {
     expect made.links.is_empty() and doubts(made).has(("inc/l", obstacle))
   }
 
-  deeper = plan_with_older(["c = C", "d/b/l = C"], ["a/l -> ../../c", "d/b -> ../a"])
+  deeper = plan_for(["c = C", "d/b/l = C"], older: ["a/l -> ../../c", "d/b -> ../a"])
   expect deeper.links.is_empty() and doubts(deeper).has(("d/b/l", :would_leave))
 }
 
 test "a new version that fits still makes a tie if it's already a link to the copy" {
-  made = plan_with_older(
-    ["a.so.0 = A", "a.so.1 -> a.so.1.2", "a.so.1.2 = A"],
-    ["a.so.0 = 0", "a.so.0.19 -> a.so.0"],
-  )
+  made = plan_for(["a.so.0 = A", "a.so.1 -> a.so.1.2", "a.so.1.2 = A"], older: [
+    "a.so.0 = 0",
+    "a.so.0.19 -> a.so.0",
+  ])
   expect made.links.is_empty() and doubts(made) == [("a.so.1.2", :several_originals)]
 }
 
 test "or if the names have just made it one" {
-  made = plan_with_older(
+  made = plan_for(
     ["a.so.0 = v-0.9", "a.so.1 = A", "a.so.1.2 = A", "v-0.9 = A", "v-1.0 = A"],
-    ["a.so.0 -> v-0.9", "a.so.0.19 -> a.so.0", "v-0.9 = 0"],
+    older: ["a.so.0 -> v-0.9", "a.so.0.19 -> a.so.0", "v-0.9 = 0"],
   )
   expect links(made) == ["a.so.0 -> v-0.9", "a.so.1 -> a.so.1.2"]
 }
@@ -505,12 +492,12 @@ test "or if the names have just made it one" {
 test "a case lists ten possible originals by its older link, and ten more by its name" {
   var lines: List<Text> = ["y = same"]
   for n in 1..=12 { lines.append(["y-1.{n} = same", "z-1.{n} = same"]) }
-  clues = plan_with_older(lines, ["y -> z-1.0", "z-1.0 = 0"]).doubts[0].clues
+  clues = plan_for(lines, older: ["y -> z-1.0", "z-1.0 = 0"]).doubts[0].clues
   expect clues.count(clue => clue is :same_bytes(_)) == 20
   expect clues.count(clue => clue == :more_candidates(2)) == 2
 }
 
 test "a path file that leaves the tree from a branch is said to, though it once ended at the top" {
-  made = plan_with_older(["c = C", "inc/l = ../../c"], ["inc -> p/inc", "p/inc/l -> ../../c"])
+  made = plan_for(["c = C", "inc/l = ../../c"], older: ["inc -> p/inc", "p/inc/l -> ../../c"])
   expect made.links.is_empty() and doubts(made).has(("inc/l", :would_leave))
 }

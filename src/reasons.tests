@@ -3,8 +3,7 @@
 import random
 import ./findings { Link, Plan, Reason }
 import ./model { Model, flatten, random_nest, random_tree, split, with_sound_links }
-import ./planner
-import ./sketch { tree_of }
+import ./plans { plan_for, plan_for_model }
 
 // Each name with a version, and what it was called in the older release.
 const renumbered: List<(Text, Text)> = [
@@ -59,10 +58,6 @@ fn older_release(healthy: Model) -> Model {
   older
 }
 
-fn plan_for(damaged: Model, older: Model) -> Plan {
-  planner.plan(tree_of(damaged.lines()), tree_of(older.lines()))
-}
-
 // Returns the path that the older release has in this entry's place.
 fn place_in(older: Model, path: Str) -> List<Text>? {
   names = split(older_path(path))
@@ -102,7 +97,7 @@ test "every link has a reason that's true" (seed: u64) {
   healthy = random_tree(edit rng, names)
   damaged = flatten(edit rng, healthy)
   for older in [Model {}, older_release(healthy), older_release(random_tree(edit rng, names))] {
-    for link in plan_for(damaged, older).links {
+    for link in plan_for_model(damaged, older).links {
       expect is_true(link, older)
       if link.damage is :path_file(held) { expect held == link.text }
       if place_in(older, link.path) is some(place) {
@@ -116,7 +111,7 @@ test "an older release with other version numbers brings every sound link back" 
   var rng = random.new(seed)
   healthy = with_sound_links(random_tree(edit rng, random_names(edit rng)))
   var tree = flatten(edit rng, healthy)
-  for link in plan_for(tree, older_release(healthy)).links {
+  for link in plan_for_model(tree, older_release(healthy)).links {
     tree.put(split(link.path), :link(link.text))
   }
 
@@ -128,7 +123,7 @@ test "no decoy is linked to its twin, whatever that's called" {
     for twin in decoys + aliases + ["a.so", "a.so.1", "a.so.1.2", "v", "v-1.0"] {
       if twin == decoy { continue }
       for ending in [" = same", "/x = same"] {
-        expect planner.plan(tree_of([decoy + ending, twin + ending]), tree_of([])).links == []
+        expect plan_for([decoy + ending, twin + ending]).links == []
       }
     }
   }
@@ -141,7 +136,7 @@ test "the random trees reach each kind of reason" {
     healthy = random_tree(edit rng, random_names(edit rng))
     damaged = flatten(edit rng, healthy)
     for older in [Model {}, older_release(healthy)] {
-      for link in plan_for(damaged, older).links {
+      for link in plan_for_model(damaged, older).links {
         seen.add("{"{link.damage}".cut('(').0} {"{link.reason}".cut('(').0}")
       }
     }
@@ -194,7 +189,7 @@ test "with both versions in the tree, no older link leads a copy to the wrong on
   var rng = random.new(seed)
   for _ in 0..5 {
     (older, healthy) = side_by_side(with_sound_links(random_tree(edit rng, versioned_names)))
-    check_targets(plan_for(flatten(edit rng, healthy), older), healthy)
+    check_targets(plan_for_model(flatten(edit rng, healthy), older), healthy)
   }
 }
 
@@ -225,7 +220,7 @@ test "in a branch that stays, each copy of a file gets a link to where its own l
     if not healthy.is_file(path) { damaged.put(path + ["extra"], :file("in {path}!")) }
   }
 
-  plan = plan_for(damaged, healthy)
+  plan = plan_for_model(damaged, healthy)
   check_targets(plan, healthy)
   for link in plan.links { damaged.put(split(link.path), :link(link.text)) }
   for path, node in damaged.nodes {

@@ -7,7 +7,7 @@ import ./model {
   Model, everybody, flatten, flatten_by_kind, is_sound, model_of, random_nest, random_tree, split,
   with_misleading_files, with_random_modes, with_random_rights, with_sound_links,
 }
-import ./planner
+import ./plans { plan_for_model }
 import ./sketch { tree_of }
 import ./starter
 
@@ -16,10 +16,6 @@ const telling_names: List<Text> = [
 ]
 
 const plain_names: List<Text> = ["a", "b", "c", "d1", "e.1"]
-
-fn plan_for(damaged: Model, older: Model) -> Plan {
-  planner.plan(tree_of(damaged.lines(), damaged.modes, damaged.owners), tree_of(older.lines()))
-}
 
 fn check_rights(before: Model, path: [Text], after: Model) {
   for who in everybody() {
@@ -61,8 +57,8 @@ test "no plan changes what a reader sees, loops or leaves the tree" (seed: u64) 
   healthy = random_tree(edit rng, telling_names)
   damaged = flatten(edit rng, healthy)
   for older in [Model {}, healthy, random_tree(edit rng, telling_names)] {
-    repaired = carry_out(plan_for(damaged, older), damaged)
-    expect plan_for(repaired, older).links.is_empty()
+    repaired = carry_out(plan_for_model(damaged, older), damaged)
+    expect plan_for_model(repaired, older).links.is_empty()
   }
 }
 
@@ -70,14 +66,14 @@ test "whatever the modes, nobody loses the right to read or run a copy" (seed: u
   var rng = random.new(seed)
   healthy = with_sound_links(random_tree(edit rng, telling_names))
   damaged = with_random_modes(edit rng, flatten(edit rng, healthy))
-  _ = carry_out(plan_for(damaged, healthy), damaged)
+  _ = carry_out(plan_for_model(damaged, healthy), damaged)
 }
 
 test "whoever owns what, nobody loses a right, and nothing runs with other rights" (seed: u64) {
   var rng = random.new(seed)
   healthy = with_sound_links(random_tree(edit rng, telling_names))
   damaged = with_random_rights(edit rng, flatten(edit rng, healthy), 4)
-  _ = carry_out(plan_for(damaged, healthy), damaged)
+  _ = carry_out(plan_for_model(damaged, healthy), damaged)
 }
 
 // In each of these p/a is a duplicate, and some way to its bytes goes through other folders.
@@ -95,7 +91,7 @@ test "nor on the way through other people's folders, or through an existing link
   for lines in crossings {
     for _ in 0..10 {
       damaged = with_random_rights(edit rng, model_of(lines), 2)
-      repaired = carry_out(plan_for(damaged, Model {}), damaged)
+      repaired = carry_out(plan_for_model(damaged, Model {}), damaged)
       check_rights(damaged, [], repaired)
     }
   }
@@ -104,7 +100,7 @@ test "nor on the way through other people's folders, or through an existing link
 test "without a version or an older release, no duplicate becomes a link" (seed: u64) {
   var rng = random.new(seed)
   healthy = random_tree(edit rng, plain_names)
-  expect plan_for(flatten(edit rng, healthy), Model {}).links
+  expect plan_for_model(flatten(edit rng, healthy), Model {}).links
     .all(link => link.damage is :path_file(_))
 }
 
@@ -112,7 +108,7 @@ test "given the tree as it was, every sound link comes back" (seed: u64) {
   var rng = random.new(seed)
   healthy = with_sound_links(random_tree(edit rng, telling_names))
   damaged = flatten(edit rng, healthy)
-  expect carry_out(plan_for(damaged, healthy), damaged).lines() == healthy.lines()
+  expect carry_out(plan_for_model(damaged, healthy), damaged).lines() == healthy.lines()
 }
 
 // Some of the links are new since the older release, so there are only names to go by.
@@ -127,7 +123,7 @@ test "a copy of a real file keeps its bytes, whatever they look like" (seed: u64
   healthy = with_misleading_files(edit rng, sound, telling_names)
   damaged = flatten(edit rng, healthy)
   for older in [healthy, without_some_links(edit rng, healthy)] {
-    repaired = carry_out(plan_for(damaged, older), damaged)
+    repaired = carry_out(plan_for_model(damaged, older), damaged)
     for path, node in damaged.nodes {
       is_path_file = healthy.nodes.get(path) is some(:link(text)) and node == :file(text)
       if node is :file(_) and not is_path_file { expect repaired.view(path) == damaged.view(path) }
@@ -150,7 +146,7 @@ test "a path file leads where its link did, even in a duplicate branch" (seed: u
   var rng = random.new(seed)
   healthy = with_sound_links(random_nest(edit rng))
   damaged = flatten_by_kind(healthy)
-  check_path_files(plan_for(damaged, healthy), healthy, damaged)
+  check_path_files(plan_for_model(damaged, healthy), healthy, damaged)
 }
 
 // Leaves out what goes with a branch that only the other plan has evidence to replace.
@@ -173,7 +169,7 @@ test "so it does if only my lines tell of the branches, and just the same files 
 
     plan = plan_with(lines, damaged, Model {})
     check_path_files(plan, healthy, damaged)
-    by_older = plan_for(damaged, healthy)
+    by_older = plan_for_model(damaged, healthy)
     expect climbers(plan, by_older) == climbers(by_older, plan)
   }
 }
@@ -200,7 +196,7 @@ test "every twin that's left is reported, unless it was real in the older releas
     healthy = with_sound_links(random_tree(edit rng, few_names))
     damaged = flatten(edit rng, healthy)
     for older in [Model {}, without_some_links(edit rng, healthy)] {
-      plan = plan_for(damaged, older)
+      plan = plan_for_model(damaged, older)
       repaired = carry_out(plan, damaged)
       for path, node in repaired.nodes {
         if node is not :file(_) or node == :file("") or was_real(older, path) { continue }
@@ -222,7 +218,7 @@ test "however a sound link was spelled, it isn't said to loop, leave or dangle" 
 
     var damaged = copy healthy
     damaged.put_copy(["l"], healthy, ["l"])
-    for doubt in plan_for(damaged, healthy).doubts {
+    for doubt in plan_for_model(damaged, healthy).doubts {
       expect doubt.obstacle is not :would_loop | :would_leave | :would_dangle
     }
   }
@@ -249,7 +245,7 @@ test "a loop is only given as a fact if it's inside the tree, and no harmless li
   var rng = random.new(seed)
   healthy = random_nest(edit rng)
   damaged = with_ways_out(edit rng, healthy)
-  plan = plan_for(damaged, healthy)
+  plan = plan_for_model(damaged, healthy)
   repaired = carry_out(plan, damaged)
   for doubt in plan.doubts {
     path = split(doubt.path)
@@ -265,7 +261,7 @@ test "the random trees reach each kind of damage, and the dangerous cases" {
   for seed in 0..1000 {
     var rng = random.new(u64(seed))
     healthy = random_tree(edit rng, telling_names)
-    made = plan_for(flatten(edit rng, healthy), healthy)
+    made = plan_for_model(flatten(edit rng, healthy), healthy)
     for link in made.links { seen.add("{link.damage}".cut('(').0) }
     for doubt in made.doubts { seen.add("{doubt.obstacle}".cut('(').0) }
   }
@@ -284,9 +280,7 @@ fn Line.written(self) -> Text {
 }
 
 fn plan_with(lines: [Line], damaged: Model, older: Model) -> Plan {
-  file = lines.map(line => line.written())
-  scanned = tree_of(damaged.lines(), damaged.modes, damaged.owners)
-  planner.plan(scanned, tree_of(older.lines()), decisions.parse(file.join(""), scanned))
+  plan_for_model(damaged, older, lines.map(line => line.written()).join(""))
 }
 
 fn shuffled_paths(edit rng: random.Rng, within: Model) -> List<List<Text>> {
