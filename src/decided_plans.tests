@@ -9,13 +9,13 @@ test "a kept entry is neither linked nor listed, whatever the evidence" {
   expect plan_for(lines, "keep a.so", [each("z/", "a.so -> a.so.1", "a.so = 0")]) == nothing()
 }
 
-test "it can still be an original" {
+test "a kept entry can still be an original" {
   expect links(plan_for(["a.so = A", "a.so.1 = A"], "keep a.so.1")) == ["a.so -> a.so.1"]
   expect links(plan_for(["a.so = a.so.1", "a.so.1 = a.so.1.2", "a.so.1.2 = A"], "keep a.so.1"))
     == ["a.so -> a.so.1"]
 }
 
-test "its twins are listed under the first that's neither kept nor real in the older release" {
+test "twins are listed under the first that's neither kept nor real in the older release" {
   lines: List<Text> = ["a = T", "b = T", "c = T"]
   made = plan_for(lines, "keep a", ["b = 0"])
   expect doubts(made) == [("c", :contents_only)]
@@ -74,7 +74,7 @@ test "a line gets its own link or none, whatever the names and the older release
     == [:suggests(:asked(1, "c")), :differs("c"), :same_bytes("a.so.1")]
 }
 
-test "its text is taken as written, and not as a version to look for" {
+test "a line's text is taken as written, and not as a version to look for" {
   lines: List<Text> = ["a = A", "d/b.so.2 = A", "e -> d", "f -> d/b.so.2"]
   expect links(plan_for(lines, "link a -> e/b.so.2")) == ["a -> e/b.so.2"]
   expect links(plan_for(lines, "link a -> f")) == ["a -> f"]
@@ -124,7 +124,7 @@ test "a refused line is tried again once another has cleared its way, and before
   expect links(made) == ["private -> a.so", "a.so.1 -> private"] and made.doubts.is_empty()
 }
 
-test "it's listed with its own obstacle, and not one that an inferred link then added" {
+test "a refused line is listed with its own obstacle, and not one that a later link added" {
   made = plan_for(["a.so = A", "a.so.1 = A"], "link a.so.1 -> a.so", modes: [("a.so", 0o644)])
   expect links(made) == ["a.so -> a.so.1"] and doubts(made) == [("a.so.1", :fewer_permissions)]
 }
@@ -150,7 +150,7 @@ test "a file that holds a line's text is a path file, whatever the older release
   expect made.links[0].damage is :path_file(_) and made.links[0].reason == :asked(1, "b")
 }
 
-test "that's so even if it climbs out of what was a linked folder" {
+test "a path file with its own line is rebuilt even if it climbs out of a linked folder" {
   lines: List<Text> = ["a/l = ../x", "d/e/l = ../x", "d/x = 1", "x = 2"]
   older: List<Text> = ["a -> d/e", "d/e/l -> ../x", "d/x = 0", "x = 0"]
   expect doubts(plan_for(lines, "", older)).has(("a/l", :climbs_out_of_branch))
@@ -228,7 +228,7 @@ test "a path file stays if a line's branch led elsewhere, by whatever way, or ma
   expect links(plan_for(climbing, "{file}\nlink a/l -> ../x")).has("a/l -> ../x")
 }
 
-test "that way may be an older link, or a line inside another's branch" {
+test "a line's branch may lead elsewhere by an older link, or by a line inside another branch" {
   made = plan_for(climbing, "link a -> b", ["b -> d/e", "d/e/"])
   expect doubts(made).has(("a/l", :climbs_out_of_branch))
 
@@ -237,7 +237,7 @@ test "that way may be an older link, or a line inside another's branch" {
     .has(("a/i/l", :climbs_out_of_branch))
 }
 
-test "it's rebuilt if the branch was a link to a neighbor, even one that's refused" {
+test "a path file may climb out of a branch whose line names a neighbor, even if that's refused" {
   file = each("link a -> b", "link a -> gone", "link a -> b\nlink b -> a", "keep a")
   expect links(plan_for(climbing, file)).has("a/l -> ../x")
 }

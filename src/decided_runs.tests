@@ -48,7 +48,7 @@ test "each mistake is named, and then there's no report and no link" with scenar
   })
 }
 
-test "a file that can't be read stops the run" with scenarios {
+test "a file of decisions that can't be read stops the run" with scenarios {
   with_decisions(library, "", () => {
     outcome = run_command("t --decisions {each("gone", "t")}{each("", " --dry-run")}")
     expect outcome.exit_code == 2
@@ -72,7 +72,7 @@ test "an interrupted repair is settled before paths are looked up" with scenario
   })
 }
 
-test "a file settles every doubtful case, and works again after the repair" with scenarios {
+test "decisions settle every doubtful case, and work again after the repair" with scenarios {
   libraries = ["lib", "lib64"].flat_map(top => [
     "{top}/libopenblas_haswellp-r0.3.27.so = elf\ncode\n",
     "{top}/libblas.so.3 = elf\ncode\n",
@@ -231,7 +231,7 @@ test "lines settle files that hold a path, on a dry run too" with scenarios {
   })
 }
 
-test "the file may be in the tree, but is never replaced" with scenarios {
+test "the file of decisions may be in the tree, but is never replaced" with scenarios {
   (file, entry) = each(("d", "d"), ("v/d", "v"))
   lines: List<Text> = ["d = # one", "d-1.0 = # one", "v/d = # two", "v-1.0/d = # two"]
   with_decisions(lines, "", () => {

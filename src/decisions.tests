@@ -46,7 +46,7 @@ test "each folder knows the first line that names something in it" {
   expect decisions.line_inside(each("my docs", "a", "d/g")) is none
 }
 
-test "a line of another form is a mistake" {
+test "a line that's neither a link nor a keep is a mistake" {
   line = each(
     "keep",
     "Keep a",
@@ -64,7 +64,7 @@ test "a line of another form is a mistake" {
   expect mistakes_in(line) == ["1: expected `link PATH -> TEXT` or `keep PATH`"]
 }
 
-test "so is a path that doesn't plainly name an entry" {
+test "a path that doesn't plainly name an entry is a mistake" {
   expect mistakes_in("keep b") == ["1: b isn't in the tree"]
   expect mistakes_in("keep a ") == ["1: a  isn't in the tree"]
   expect mistakes_in("keep a/x") == ["1: a/x isn't in the tree"]

@@ -36,7 +36,7 @@ test "links into a duplicate branch have to reach the same bytes afterward" {
   expect propose_copy(sample) == :would_disturb("l")
 }
 
-test "so do links that leave the tree and come back" {
+test "a branch stays if a link that leaves the tree may come back and climb out of it" {
   lines: List<Text> = ["a/x = 1", "c/d/x = 1", "b -> c/d", "y = 2", "c/y = 3", "back -> /t/a"]
   doubling = each("../t/a/../y", "/build/t/a/../y", "back/../y")
   expect propose_copy(tree_of(lines + ["l -> {doubling}"])) == :would_disturb("l")
@@ -72,7 +72,7 @@ fn propose_with_modes(lines: [Text], modes: [(Text, Int)]) -> Obstacle? {
   propose_copy(tree_of(lines, Map.of_pairs(modes)))
 }
 
-test "nor is an original any use in a folder that its readers can't enter" {
+test "a copy isn't linked to an original in a folder that its readers can't enter" {
   trees: List<List<Text>> = [
     ["a = 1", "b -> d/x", "d/x = 1"],
     ["a/x = 1", "b/x -> ../d/x", "d/x = 1"],

@@ -171,7 +171,7 @@ test "every late file is named, in every branch, and so is one that's still open
   expect kept == ["0/v/a.log", "0/v/g", "1/w/b.log"].map(path => ".relink-work/{path}")
 }
 
-test "so is one that's written just above a branch, by way of .."
+test "a late file is named if it's written just above a branch, by way of .."
     with Fs, Disk, FileInfo, FileControl = FakeDisk.new() {
   kept = kept_after(["d/v/f", "d/v-1.2/f"], top => {
     top.save(".relink-work/0/d/build.log", "late")

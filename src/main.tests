@@ -29,7 +29,8 @@ test "version control's files are left out" with scenarios {
 
 const overlay_file_system = 0x794c7630
 
-test "nor do they have to be readable, where a sync goes through every folder" with scenarios {
+test "version control's files needn't be readable, even where a sync enters every folder"
+    with scenarios {
   with_tree([".git/objects/x = 1", "a.so = A", "a.so.1 = A"], () => {
     main_host().edit_disk(disk => {
       disk.file_system = overlay_file_system
@@ -158,7 +159,7 @@ test "a path file isn't rebuilt if a link to the tree's top, or above, makes it 
   })
 }
 
-test "nor if it brings an absolute link to life, and so makes an earlier one a loop"
+test "a path file isn't rebuilt if it revives an absolute link, and so closes a loop"
     with scenarios {
   lines: List<Text> = [
     "m/k/e = ../../c",

@@ -81,7 +81,7 @@ test "an original that's a bind mount of its duplicate is refused" with scenario
 // In byte order, which isn't the order in which a walk finds them.
 const places: List<Text> = [".git", "B", "a-z/x", "a/x", "b", "v", "v-1.2"]
 
-test "so is any folder that appears twice, whether or not a link is due" with scenarios {
+test "any folder that appears twice is refused, whether or not a link is due" with scenarios {
   second = each(1..places.size)
   first = each(0..second)
   (source, place) = each((first, second), (second, first))
@@ -91,11 +91,11 @@ test "so is any folder that appears twice, whether or not a link is due" with sc
   })
 }
 
-test "the tree's top is called ." with scenarios {
+test "if the tree's top appears twice, the refusal calls it ." with scenarios {
   with_mount(["v/again/v/again/"], "t", "t/v/again", () => expect_refused(".", "v/again"))
 }
 
-test "byte order holds for a name that isn't UTF-8" with scenarios {
+test "a folder's two paths are named in byte order, even if one isn't UTF-8" with scenarios {
   latin = system.decode_file_name([0x80])
   with_mount(["é/f = 1", "{latin}/f = 1"], "t/é", "t/{latin}", () => expect_refused(`\x{80}`, "é"))
 }

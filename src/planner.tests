@@ -144,7 +144,7 @@ test "the link that would close a cycle of folders is left out" {
   expect doubts(revived) == [("a/x", :would_loop)]
 }
 
-test "so is one that would close it through a link that leaves the tree and comes back" {
+test "a path file stays if it may close a cycle through a link that leaves the tree" {
   back = each("/build/t/a", "../../t/a", "../out/a", "/build/t/alias")
   made = plan_for(["a/x = ../b", "b/y -> {back}", "out -> /build/t", "alias -> /build/t/a"])
   expect made.links.is_empty()
@@ -158,7 +158,7 @@ test "a loop inside the tree is certain, whatever else may loop" {
   expect doubts(plan_for(["a/x = ../b", guess, certain].sorted())) == [("a/x", :would_loop)]
 }
 
-test "the link that's named is on the loop, and not just on the way to it" {
+test "the link that's blamed for a possible loop is on it, and not just on the way to it" {
   made = plan_for(["a/x = ../b", "b/first -> /usr/c", "c/second -> /usr/c"])
   expect doubts(made) == [("a/x", :may_loop("c/second"))]
 }
@@ -314,7 +314,7 @@ test "a path that climbs out of a duplicate branch isn't read from the wrong pla
   expect links(copied) == ["deep/b -> ../a"]
 }
 
-test "but it's rebuilt if it ends in the same place from the branch and from its original" {
+test "a path file is rebuilt if it ends in one place from its branch and from the original" {
   made = plan_for(["c/b/up = ../../x", "deep/a/up = ../../x", "x = X"], older: [
     "c/b -> ../deep/a",
     "deep/a/up -> ../../x",
@@ -385,7 +385,7 @@ test "two older versions don't speak for a third, whichever of them had the link
   expect doubts(made) == [("v-1.2/a", :contents_only)]
 }
 
-test "nor is an older link carried over into one of two new versions of a folder" {
+test "an older link isn't carried over into one of two new versions of a folder" {
   made = plan_for(["a = 1", "v-1.1/x = 1", "v-1.2/x = 1"], older: ["a -> v-1.0/x", "v-1.0/x = 0"])
   expect made.links.is_empty()
 }
@@ -458,7 +458,7 @@ test "a copy in a branch that stays gets the shortest path to what its older lin
   }
 }
 
-test "it stays if that's gone, has other bytes or was outside the tree" {
+test "a copy in a branch stays if its older target is gone, differs or was outside the tree" {
   cases: List<(Text, Text, Obstacle)> = [
     ("../c", "p-1.0/", :would_dangle),
     ("../c", "p-1.0/c = other", :other_bytes),
@@ -481,7 +481,7 @@ test "a new version that fits still makes a tie if it's already a link to the co
   expect made.links.is_empty() and doubts(made) == [("a.so.1.2", :several_originals)]
 }
 
-test "or if the names have just made it one" {
+test "a new version that fits makes a tie if the names have just linked it to the copy" {
   made = plan_for(
     ["a.so.0 = v-0.9", "a.so.1 = A", "a.so.1.2 = A", "v-0.9 = A", "v-1.0 = A"],
     older: ["a.so.0 -> v-0.9", "a.so.0.19 -> a.so.0", "v-0.9 = 0"],
@@ -497,7 +497,7 @@ test "a case lists ten possible originals by its older link, and ten more by its
   expect clues.count(clue => clue == :more_candidates(2)) == 2
 }
 
-test "a path file that leaves the tree from a branch is said to, though it once ended at the top" {
+test "a path file that once ended at the top, and now goes past it, is listed as leaving" {
   made = plan_for(["c = C", "inc/l = ../../c"], older: ["inc -> p/inc", "p/inc/l -> ../../c"])
   expect made.links.is_empty() and doubts(made).has(("inc/l", :would_leave))
 }

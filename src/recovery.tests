@@ -67,7 +67,7 @@ test "a commit isn't believed about a file that the tree has no copy of" with sc
   })
 }
 
-test "nor about a branch with more in it than its original" with scenarios {
+test "a commit isn't believed about a branch with more in it than its original" with scenarios {
   left = each("v/d/x = 2", "v/d/new = 1", "v/new/x = 1", "v/d/x/x = 1", "v/l -> d", "v -> v-1.2/d")
   lines: List<Text> = [
     ".relink-work/committed = {journal_of(["v -> v-1.2"])}",
@@ -78,7 +78,7 @@ test "nor about a branch with more in it than its original" with scenarios {
   with_tree(lines, () => expect_kept("0/v"))
 }
 
-test "nor about a path file whose link is gone" with scenarios {
+test "a commit isn't believed about a path file whose link is gone" with scenarios {
   with_tree([".relink-work/committed = {journal_of(["a -> b"])}", ".relink-work/0/a = b"], () => {
     expect_kept("0/a")
   })

@@ -66,12 +66,13 @@ test "a file that's setuid or setgid isn't linked to one that runs otherwise, no
   expect_for_files(of_copy, of_original, other_rights)
 }
 
-test "two that agree in those bits, owner and group are linked" with scenarios {
+test "two setuid or setgid files that agree in those bits, owner and group are linked"
+    with scenarios {
   mode = each(0o4755, 0o2755, 0o6750)
   expect_for_files((mode, 1, 2), (mode, 1, 2), none)
 }
 
-test "if the original also allows less, that's the reason given" with scenarios {
+test "an original that both runs otherwise and allows less is said to allow less" with scenarios {
   expect_for_files((0o4755, 1, 1), (0o750, 1, 1), allows_less)
 
   (setuid, private) = each(("x", "y"), ("y", "x"))
@@ -112,7 +113,8 @@ test "in a branch, a folder on the way to a file is judged by that file's owner"
   expect first_line(lines, private_branch) == "doubtful a: {allows_less}"
 }
 
-test "but not if the way to the file in the duplicate entered it too" with scenarios {
+test "someone else's folder doesn't keep a branch whose own way to the file entered it too"
+    with scenarios {
   settings: List<Setting> = [("d", 0o750, 2, 2)]
   expect first_line(["a/f -> ../d/f", "a-1.2/f -> ../d/f", "d/f = 1"], settings)
     == "linked a -> a-1.2"

@@ -86,7 +86,7 @@ const crossings: List<List<Text>> = [
   ["p/a/f = 1", "p/a-1.2 -> ../d/e", "d/e/f = 1", "d/a/f = 1", "l -> p/a/../a/f"],
 ]
 
-test "nor on the way through other people's folders, or through an existing link" (seed: u64) {
+test "nobody loses a right by way of other people's folders, or of an existing link" (seed: u64) {
   var rng = random.new(seed)
   for lines in crossings {
     for _ in 0..10 {
@@ -157,7 +157,7 @@ fn climbers(plan: Plan, other: Plan) -> List<Text> {
     .filter(path => not other.links.any(link => path.starts_with("{link.path}/")))
 }
 
-test "so it does if only my lines tell of the branches, and just the same files stay" (seed: u64) {
+test "my lines for branches hold back the same path files as an older release does" (seed: u64) {
   var rng = random.new(seed)
   for _ in 0..10 {
     healthy = with_sound_links(random_nest(edit rng))

@@ -38,7 +38,9 @@ test "each case has its lines from the report, and then the ways to settle it" {
   expect starter_for(lines) == expected
 }
 
-test "with no doubtful case it's empty" { expect starter_for(["a.so = A", "a.so.1 = A"]) == "" }
+test "with no doubtful case the starter is empty" {
+  expect starter_for(["a.so = A", "a.so.1 = A"]) == ""
+}
 
 test "a case with no twin and no path can only be kept" {
   expect offers(starter_for(["a.so = A", "a.so.1 = B"])) == ["#keep a.so"]

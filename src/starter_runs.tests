@@ -51,7 +51,8 @@ test "a dry run writes the starter file, which decides nothing" with scenarios {
   })
 }
 
-test "it works with the other options, and is emptied if nothing is doubtful" with scenarios {
+test "a starter works with the other options, and is emptied if nothing is doubtful"
+    with scenarios {
   with_tree(release, () => {
     make_tree("old", ["LICENSE = old\nterms\n", "doc/LICENSE = old\nterms\n"])
     write_file("mine", "link lib64 -> lib\n")
@@ -71,7 +72,8 @@ test "it works with the other options, and is emptied if nothing is doubtful" wi
   })
 }
 
-test "no link is made if it can't be written, and a mistake leaves no file" with scenarios {
+test "no link is made if the starter can't be written, and a mistake leaves no starter"
+    with scenarios {
   with_tree(release, () => {
     write_file("typo", "keep LICENCE\n")
     expect run_command("t --starter missing/starter") == CommandResult {
@@ -95,7 +97,8 @@ fn refusal(file: Str, reason: Str) -> CommandResult {
   CommandResult { exit_code: 2, stderr: "relink: can't write {file}: {reason}\n" }
 }
 
-test "it never changes the older release or my decisions, however they're named" with scenarios {
+test "a starter never changes the older release or my decisions, however they're named"
+    with scenarios {
   with_tree(release, () => {
     make_tree("old", ["NEWS = old"])
     write_file("mine", "keep lib64\n")
@@ -120,7 +123,7 @@ test "it never changes the older release or my decisions, however they're named"
   })
 }
 
-test "a dry run doesn't write it in the tree" with scenarios {
+test "a dry run doesn't write a starter in the tree" with scenarios {
   with_tree(release, () => {
     file = each("t/starter", "t/LICENSE", "t/doc/starter")
     expect run_command("t --dry-run --starter {file}")
@@ -129,7 +132,7 @@ test "a dry run doesn't write it in the tree" with scenarios {
   })
 }
 
-test "a repair may add it to the tree, but not in place of a file there" with scenarios {
+test "a repair may add a starter to the tree, but not in place of a file there" with scenarios {
   with_tree(release, () => {
     taken = each("t/LICENSE", "t/lib/libblas.so", "t/lib/libblas.so.3")
     outcome = run_command("t --starter {taken}")
@@ -143,7 +146,7 @@ test "a repair may add it to the tree, but not in place of a file there" with sc
   })
 }
 
-test "nor where it would spoil the repair" with scenarios {
+test "a starter isn't added to the tree where it would spoil the repair" with scenarios {
   lines: List<Text> = [
     "d/f = F",
     "e/f = F",
@@ -168,14 +171,14 @@ test "nor where it would spoil the repair" with scenarios {
   })
 }
 
-test "two runs that write one file act as if one came after the other" with scenarios {
+test "two runs that write one starter act as if one came after the other" with scenarios {
   set_time_limit(120s)
   with_tree(["a.so = A", "a.so.1 = A", "b = A"], () => {
     check_concurrent("t --starter s{each("", " --dry-run")}", "t --starter s")
   })
 }
 
-test "whatever fails, the file is whole or absent, and no link comes before it" with scenarios {
+test "whatever fails, the starter is whole or absent, and no link comes before it" with scenarios {
   set_time_limit(120s)
   with_tree(release, () => {
     outcome = simulate(() => run_command("t --starter starter"))
@@ -199,7 +202,8 @@ const picked_starter = """
 
 const not_unused = "it's already there, and isn't an unused starter file"
 
-test "it replaces an unused starter, but not one with a picked line, or my notes" with scenarios {
+test "a starter replaces an unused one, but not one with a picked line, or my notes"
+    with scenarios {
   lines: List<Text> = [
     "LICENSE = BSD\nterms\n",
     "doc/LICENSE = BSD\nterms\n",
