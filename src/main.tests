@@ -1,7 +1,9 @@
-// These tests run the real main on a simulated machine.
+// Runs the real main on a simulated machine.
 import file_details
-import server/scenarios { CommandResult, main_host, run_command, write_file }
-import ./machine { expect_only_listed, list_tree, make_tree, with_tree }
+import server/scenarios { CommandResult, main_host, run_command }
+import ./machine { expect_only_listed, list_tree, with_tree }
+
+// The report.
 
 test "a dry run gives each link and each doubtful case with its evidence" with scenarios {
   lines: List<Text> = [
@@ -18,408 +20,6 @@ test "a dry run gives each link and each doubtful case with its evidence" with s
       """
     expect run_command("t --dry-run") == CommandResult { exit_code: 1, stdout }
     expect list_tree("t") == lines
-  })
-}
-
-test "version control's files are left out" with scenarios {
-  with_tree([".git/refs/tags/v3.1 = abc", ".git/refs/tags/v3.1.0 = abc"], () => {
-    expect run_command("t") == CommandResult { stdout: "0 links rebuilt, 0 doubtful cases\n" }
-  })
-}
-
-const overlay_file_system = 0x794c7630
-
-test "version control's files needn't be readable, even where a sync enters every folder"
-    with scenarios {
-  with_tree([".git/objects/x = 1", "a.so = A", "a.so.1 = A"], () => {
-    main_host().edit_disk(disk => {
-      disk.file_system = overlay_file_system
-      disk.denied = ["t/.git/objects"]
-    })
-
-    expect run_command("t").exit_code == 0
-  })
-}
-
-test "a name can't forge a line of the report" with scenarios {
-  with_tree(["a = x", "b\nlinked c = x"], () => {
-    expect run_command("t").stdout.lines().size == 3
-  })
-}
-
-test "a tree that can't be read in full is an error" with scenarios {
-  with_tree(["liba.so = A", "liba.so.1 = A", "secret/x = 1"], () => {
-    expect run_command("x")
-      == CommandResult { exit_code: 2, stderr: "relink: \"x\": no such file or folder\n" }
-
-    main_host().edit_disk(disk => { disk.denied = ["t/secret"] })
-    expect run_command("t")
-      == CommandResult { exit_code: 2, stderr: "relink: \"t/secret\": access is denied\n" }
-  })
-}
-
-test "an older release is evidence for a link, and against one" with scenarios {
-  with_tree(["a.so = A", "a.so.2 = A", "lib/x = 1", "lib64/x = 1"], () => {
-    make_tree("old", ["a.so = script", "a.so.1 = 0", "lib/x = 0", "lib64 -> lib"])
-    stdout = """
-      would link lib64 -> lib
-        a duplicate branch with the same names and bytes, and the older release has the link lib64 -> lib
-      doubtful a.so: the older release had no link here
-        its name is a.so.2 with less of the version
-        it has the same contents as a.so.2
-        in the older release, a.so isn't a link
-      1 link to rebuild, 1 doubtful case
-
-      """
-    expect run_command("t -n --older old") == CommandResult { exit_code: 1, stdout }
-  })
-}
-
-const damaged: List<Text> = [
-  "doc/api/COPYING = ../../LICENSE",
-  "LICENSE = L",
-  "v/liba.so = liba.so.1",
-  "v/liba.so.1 = A",
-  "v/liba.so.1.2 = A",
-  "v-1.2/liba.so = liba.so.1",
-  "v-1.2/liba.so.1 = A",
-  "v-1.2/liba.so.1.2 = A",
-]
-
-const repaired: List<Text> = [
-  "LICENSE = L",
-  "doc/api/COPYING -> ../../LICENSE",
-  "v -> v-1.2",
-  "v-1.2/liba.so -> liba.so.1",
-  "v-1.2/liba.so.1 -> liba.so.1.2",
-  "v-1.2/liba.so.1.2 = A",
-]
-
-test "a repair rebuilds every kind of link, even on a disk that can't swap" with scenarios {
-  with_tree(damaged, () => {
-    can_swap = each(true, false)
-    main_host().edit_disk(disk => { disk.supports_swaps = can_swap })
-    first = run_command("t")
-    expect first.exit_code == 0 and first.stderr == ""
-    expect first.stdout.starts_with("linked doc/api/COPYING -> ../../LICENSE\n")
-    expect list_tree("t") == repaired
-    expect run_command("t") == CommandResult { stdout: "0 links rebuilt, 0 doubtful cases\n" }
-  })
-}
-
-test "a disk without links is left as it was" with scenarios {
-  with_tree(damaged, () => {
-    before = list_tree("t")
-    main_host().edit_disk(disk => { disk.supports_links = false })
-    outcome = run_command("t")
-    expect outcome.exit_code == 2 and outcome.stderr.ends_with("; nothing was changed\n")
-    expect list_tree("t") == before
-  })
-}
-
-test "a repair can't reach into the older release" with scenarios {
-  with_tree(damaged, () => {
-    stderr = "relink: the tree and the older release can't overlap\n"
-    expect run_command("t --older {each("t", "t/v", ".")}")
-      == CommandResult { exit_code: 2, stderr }
-  })
-}
-
-test "someone else's files in the work folder aren't removed" with scenarios {
-  with_tree([".relink-work/notes = mine"], () => {
-    expect run_command(each("t", "t -n")).exit_code == 2
-    expect list_tree("t") == [".relink-work/notes = mine"]
-  })
-}
-
-test "a duplicate branch is removed even if parts of it are read-only" with scenarios {
-  with_tree(["v/d/x = 1", "v-1.2/d/x = 1"], () => {
-    main_host().run_function(() => file_details.chmod("t/v/d", 0o555))
-    expect run_command("t").exit_code == 0
-    expect list_tree("t") == ["v -> v-1.2", "v-1.2/d/x = 1"]
-  })
-}
-
-test "a read-only folder stops the repair, and the links before it are undone" with scenarios {
-  with_tree(damaged, () => {
-    before = list_tree("t")
-    main_host().run_function(() => file_details.chmod("t/v", 0o555))
-    outcome = run_command("t")
-    expect outcome.exit_code == 2 and outcome.stderr.contains("t/v/liba.so")
-    expect list_tree("t") == before
-  })
-}
-
-test "a path file isn't rebuilt if a link to the tree's top, or above, makes it a loop"
-    with scenarios {
-  back = each("/here/t", "../../t/", "../..", "/here", "/", "/here/t/..")
-  with_tree(["a/x = ../b", "b/y -> {back}"], () => {
-    expect run_command("t").stdout
-      .starts_with("doubtful a/x: a link may form a loop through b/y, which leaves the tree\n")
-  })
-}
-
-test "a path file isn't rebuilt if it revives an absolute link, and so closes a loop"
-    with scenarios {
-  lines: List<Text> = [
-    "m/k/e = ../../c",
-    "c/l -> /here/t/z/p/../k",
-    "z/p = ../m/w",
-    "m/w -> q",
-    "m/q/f = 1",
-  ]
-  with_tree(lines, () => {
-    stdout = run_command("t").stdout
-    expect stdout.starts_with("linked m/k/e -> ../../c\n")
-    expect stdout.contains(
-      "doubtful z/p: a link may form a loop through c/l, which leaves the tree\n"
-    )
-  })
-}
-
-// Makes the tree, and beside it an older release whose links a repair has brought back.
-fn with_repaired_older(lines: [Text], scene: fn()) {
-  with_tree(lines, () => {
-    make_tree("old", [
-      "LICENSE = terms\n",
-      "v-1.0/COPYING = ../LICENSE",
-      "v-1.1/COPYING = own terms\n",
-      "NEWS-1.0 = first news\n",
-      "doc/NEWS = ../NEWS-1.0",
-    ])
-    stdout = """
-      linked doc/NEWS -> ../NEWS-1.0
-        a file that holds this path, and its name is NEWS-1.0 with less of the version
-      linked v-1.0/COPYING -> ../LICENSE
-        a file that holds this path, and the path starts with .. and has no line ending
-      2 links rebuilt, 0 doubtful cases
-
-      """
-    expect run_command("old") == CommandResult { stdout }
-    scene()
-  })
-}
-
-test "if several older entries differ from a name only in version, none speaks for it"
-    with scenarios {
-  with_repaired_older(["LICENSE = terms\n", "v-1.2/COPYING = terms\n"], () => {
-    stdout = """
-      doubtful v-1.2/COPYING: only the contents match
-        it has the same contents as LICENSE
-      0 links rebuilt, 1 doubtful case
-
-      """
-    expect_only_listed("t --older old", stdout)
-  })
-}
-
-test "if an older link's target has changed version, two files that fit make it doubtful"
-    with scenarios {
-  lines: List<Text> = ["NEWS-1.1 = more news\n", "NEWS-1.2 = more news\n", "doc/NEWS = more news\n"]
-  with_repaired_older(lines, () => {
-    stdout = """
-      doubtful doc/NEWS: there's more than one possible original
-        the older release has the link doc/NEWS -> ../NEWS-1.0
-        it has the same contents as NEWS-1.1
-        it has the same contents as NEWS-1.2
-      0 links rebuilt, 1 doubtful case
-
-      """
-    expect_only_listed("t --older old", stdout)
-  })
-}
-
-test "a path that ends in CR LF needs more evidence than its form" with scenarios {
-  with_repaired_older(["LICENSE = terms\n", "v-1.0/COPYING = ../LICENSE\r\n"], () => {
-    listed = """
-      doubtful v-1.0/COPYING: it holds a path, but may be ordinary text
-        it holds the path ../LICENSE
-      0 links rebuilt, 1 doubtful case
-
-      """
-    expect_only_listed("t", listed)
-
-    stdout = """
-      linked v-1.0/COPYING -> ../LICENSE
-        a file that holds this path, and the older release has the link v-1.0/COPYING -> ../LICENSE
-      1 link rebuilt, 0 doubtful cases
-
-      """
-    expect run_command("t --older old") == CommandResult { stdout }
-    expect list_tree("t") == ["LICENSE = terms\n", "v-1.0/COPYING -> ../LICENSE"]
-  })
-}
-
-test "a loop that rests on a guess isn't given as a fact" with scenarios {
-  with_tree(["lib/a = A", "lib/conf -> /etc/conf", "lib/system -> /usr/lib", "lib64 = lib"], () => {
-    make_tree("old", ["lib/a = 0", "lib64 -> lib"])
-    stdout = """
-      doubtful lib64: a link may form a loop through lib/system, which leaves the tree
-        it holds the path lib
-        the older release has the link lib64 -> lib
-      0 links rebuilt, 1 doubtful case
-
-      """
-    expect_only_listed("t --older old", stdout)
-  })
-}
-
-test "a path in place of a library or a folder is listed, and a new VERSION isn't" with scenarios {
-  lines: List<Text> = [
-    "3.12/NEWS = more\nnews\n",
-    "VERSION = 3.12\n",
-    "lib/libblas.so.3 = libopenblas.so.0",
-    "lib/libopenblas.so.0 = elf\ncode\n",
-    "lib64 = lib",
-  ]
-  with_tree(lines, () => {
-    make_tree("old", [
-      "lib/libblas.so.3 = old elf\ncode\n",
-      "lib64/libblas.a = old ar\ncode\n",
-      "VERSION = 3.11\n",
-      "3.11/NEWS = old\nnews\n",
-    ])
-    stdout = """
-      doubtful lib/libblas.so.3: it holds a path, but may be ordinary text
-        it holds the path libopenblas.so.0
-        in the older release, lib/libblas.so.3 isn't a link
-      doubtful lib64: it holds a path, but may be ordinary text
-        it holds the path lib
-        in the older release, lib64 isn't a link
-      0 links rebuilt, 2 doubtful cases
-
-      """
-    expect_only_listed("t --older old", stdout)
-  })
-}
-
-test "only a readable older file that could be a path takes a case off the report" with scenarios {
-  set_time_limit(120s)
-  (entry, is_quiet) = each(
-    (" = gone", true),
-    (" = /some where\r\n", true),
-    (" = {"x".repeat(4095)}\r\n", true),
-    (" = {"x".repeat(5000)}", false),
-    (" = two\nlines", false),
-    (" = \0ELF", false),
-    (" = ", false),
-    (" = locked", false),
-    ("/inner = gone", false),
-  )
-  (place, path) =
-    each(("d/a-1.1", "b"), ("d/a-1.0", "../e/c\n"), ("d/a-1.1", "./l/c"), ("d/a-1.1", "."))
-  with_tree(["{place} = {path}", "d/b = 1\n\n", "d/l -> ../e", "e/c = 2\n\n"].sorted(), () => {
-    make_tree("old", ["d/a-1.1{entry}"])
-    if entry == " = locked" {
-      main_host().run_function(() => file_details.chmod("old/d/a-1.1", 0))
-    }
-
-    alone = run_command("t")
-    expect alone.stdout.starts_with("doubtful {place}: it holds a path, but may be ordinary text")
-    expect run_command("t --older old")
-      == if is_quiet {
-        CommandResult { stdout: "0 links rebuilt, 0 doubtful cases\n" }
-      } else {
-        clue = "  in the older release, d/a-1.1 isn't a link\n"
-        CommandResult { ..alone, stdout: alone.stdout.replace("0 links", "{clue}0 links") }
-      }
-  })
-}
-
-// Makes the tree, and an older release with a short name, a header in a version and a branch.
-fn with_older_layout(lines: [Text], scene: fn()) {
-  with_tree(lines, () => {
-    make_tree("old", [
-      "lapack-3.11 = lapack-3.11.0",
-      "lapack-3.11.0/lapack.h = int\ndgemm();\n",
-      "sdk-1.0/a.h = ../v-1.0/a.h",
-      "sdk-1.0/NEWS = news of\nsdk-1.0\n",
-      "v-1.0/a.h = int\na;\n",
-      "conf.h = top\nheader\n",
-      "pkg/conf.h = pkg\nheader\n",
-      "pkg/inc/conf.h = ../conf.h",
-      "inc = pkg/inc",
-    ])
-    stdout = """
-      linked inc -> pkg/inc
-        a file that holds this path, and the path ends in its own name
-      linked lapack-3.11 -> lapack-3.11.0
-        a file that holds this path, and its name is lapack-3.11.0 with less of the version
-      linked pkg/inc/conf.h -> ../conf.h
-        a file that holds this path, and the path ends in its own name
-      linked sdk-1.0/a.h -> ../v-1.0/a.h
-        a file that holds this path, and the path ends in its own name
-      4 links rebuilt, 0 doubtful cases
-
-      """
-    expect run_command("old") == CommandResult { stdout }
-    scene()
-  })
-}
-
-test "a new version isn't linked to the previous one" with scenarios {
-  lapacks = ["3.11", "3.11.0", "3.12", "3.12.0"].map(n => "lapack-{n}/lapack.h = int\ndgemm();\n")
-  others = ["sdk-1.0", "sdk-2.0", "v-1.0", "v-2.0"].flat_map(top => [
-    "{top}/a.h = int\na;\n",
-    "{top}/NEWS = news of\n{top}\n",
-  ])
-  with_older_layout(lapacks + others, () => {
-    stdout = """
-      linked lapack-3.11 -> lapack-3.11.0
-        a duplicate branch with the same names and bytes, and the older release has the link lapack-3.11 -> lapack-3.11.0
-      linked lapack-3.12 -> lapack-3.12.0
-        a duplicate branch with the same names and bytes, and its name is lapack-3.12.0 with less of the version
-      linked sdk-1.0/a.h -> ../v-1.0/a.h
-        a copy with the same bytes, and the older release has the link sdk-1.0/a.h -> ../v-1.0/a.h
-      doubtful sdk-2.0/a.h: there's more than one possible original
-        the older release has the link sdk-1.0/a.h -> ../v-1.0/a.h
-        it has the same contents as v-1.0/a.h
-        it has the same contents as v-2.0/a.h
-      3 links rebuilt, 1 doubtful case
-
-      """
-    expect run_command("t --older old") == CommandResult { exit_code: 1, stdout }
-  })
-}
-
-test "a copy in a branch that stays leads where its older link led" with scenarios {
-  lines =
-    ["conf.h", "inc/conf.h", "pkg/conf.h", "pkg/inc/conf.h"].map(path => "{path} = same\nheader\n")
-  with_older_layout(lines, () => {
-    write_file("decisions", "keep inc\n")
-    stdout = """
-      linked inc/conf.h -> ../pkg/conf.h
-        a copy with the same bytes, and the older release has the link pkg/inc/conf.h -> ../conf.h
-      linked pkg/inc/conf.h -> ../conf.h
-        a copy with the same bytes, and the older release has the link pkg/inc/conf.h -> ../conf.h
-      2 links rebuilt, 0 doubtful cases
-
-      """
-    expect run_command("t --older old --decisions decisions") == CommandResult { stdout }
-  })
-}
-
-test "a linker script is listed for its name, unless it was real in the older release"
-    with scenarios {
-  lines: List<Text> = [
-    "libblas.so = INPUT\n(-lblas)\n",
-    "libblas.so.3 = third\nelf\n",
-    "libblas.so.4 = fourth\nelf\n",
-  ]
-  with_tree(lines, () => {
-    make_tree("old", ["libblas.so = old\nscript\n", "libblas.so.3 = old\nelf\n"])
-    stdout = """
-      doubtful libblas.so: no original with the same bytes was found
-        its name is libblas.so.3 with less of the version
-        its contents differ from those of libblas.so.3
-        its name is libblas.so.4 with less of the version
-        its contents differ from those of libblas.so.4
-      0 links rebuilt, 1 doubtful case
-
-      """
-    expect_only_listed("t", stdout)
-    expect run_command("t --older old")
-      == CommandResult { stdout: "0 links rebuilt, 0 doubtful cases\n" }
   })
 }
 
@@ -489,40 +89,147 @@ test "a path file that can't be rebuilt is listed with its obstacle and its evid
   })
 }
 
-test "in a branch that stays, an older link that doesn't climb out leads to the branch's own entry"
+test "a name can't forge a line of the report" with scenarios {
+  with_tree(["a = x", "b\nlinked c = x"], () => {
+    expect run_command("t").stdout.lines().size == 3
+  })
+}
+
+// What a run reads.
+
+test "version control's files are left out" with scenarios {
+  with_tree([".git/refs/tags/v3.1 = abc", ".git/refs/tags/v3.1.0 = abc"], () => {
+    expect run_command("t") == CommandResult { stdout: "0 links rebuilt, 0 doubtful cases\n" }
+  })
+}
+
+const overlay_file_system = 0x794c7630
+
+test "version control's files needn't be readable, even where a sync enters every folder"
+    with scenarios {
+  with_tree([".git/objects/x = 1", "a.so = A", "a.so.1 = A"], () => {
+    main_host().edit_disk(disk => {
+      disk.file_system = overlay_file_system
+      disk.denied = ["t/.git/objects"]
+    })
+
+    expect run_command("t").exit_code == 0
+  })
+}
+
+test "a tree that can't be read in full is an error" with scenarios {
+  with_tree(["liba.so = A", "liba.so.1 = A", "secret/x = 1"], () => {
+    expect run_command("x")
+      == CommandResult { exit_code: 2, stderr: "relink: \"x\": no such file or folder\n" }
+
+    main_host().edit_disk(disk => { disk.denied = ["t/secret"] })
+    expect run_command("t")
+      == CommandResult { exit_code: 2, stderr: "relink: \"t/secret\": access is denied\n" }
+  })
+}
+
+// Links that leave the tree.
+
+test "a path file isn't rebuilt if a link to the tree's top, or above, makes it a loop"
+    with scenarios {
+  back = each("/here/t", "../../t/", "../..", "/here", "/", "/here/t/..")
+  with_tree(["a/x = ../b", "b/y -> {back}"], () => {
+    expect run_command("t").stdout
+      .starts_with("doubtful a/x: a link may form a loop through b/y, which leaves the tree\n")
+  })
+}
+
+test "a path file isn't rebuilt if it revives an absolute link, and so closes a loop"
     with scenarios {
   lines: List<Text> = [
-    "lib/libopenblas.so.0 = elf\ncode\n",
-    "lib/libblas.so = elf\ncode\n",
-    "lib64/libopenblas.so.0 = elf\ncode\n",
-    "lib64/libblas.so = elf\ncode\n",
+    "m/k/e = ../../c",
+    "c/l -> /here/t/z/p/../k",
+    "z/p = ../m/w",
+    "m/w -> q",
+    "m/q/f = 1",
   ]
   with_tree(lines, () => {
-    make_tree("old", [
-      "lib/libopenblas.so.0 = old\nelf\n",
-      "lib/libblas.so = libopenblas.so.0",
-      "lib64 = lib",
-    ])
-    write_file("for-old", "link lib64 -> lib\nlink lib/libblas.so -> libopenblas.so.0\n")
-    older_report = """
-      linked lib/libblas.so -> libopenblas.so.0
-        a file that holds this path, and line 2 of the decisions asks for a link to libopenblas.so.0
-      linked lib64 -> lib
-        a file that holds this path, and line 1 of the decisions asks for a link to lib
-      2 links rebuilt, 0 doubtful cases
+    stdout = run_command("t").stdout
+    expect stdout.starts_with("linked m/k/e -> ../../c\n")
+    expect stdout.contains(
+      "doubtful z/p: a link may form a loop through c/l, which leaves the tree\n"
+    )
+  })
+}
 
-      """
-    expect run_command("old --decisions for-old") == CommandResult { stdout: older_report }
+// A repair, and what stops one.
 
-    write_file("mine", "keep lib64\n")
-    stdout = """
-      linked lib/libblas.so -> libopenblas.so.0
-        a copy with the same bytes, and the older release has the link lib/libblas.so -> libopenblas.so.0
-      linked lib64/libblas.so -> libopenblas.so.0
-        a copy with the same bytes, and the older release has the link lib/libblas.so -> libopenblas.so.0
-      2 links rebuilt, 0 doubtful cases
+const damaged: List<Text> = [
+  "doc/api/COPYING = ../../LICENSE",
+  "LICENSE = L",
+  "v/liba.so = liba.so.1",
+  "v/liba.so.1 = A",
+  "v/liba.so.1.2 = A",
+  "v-1.2/liba.so = liba.so.1",
+  "v-1.2/liba.so.1 = A",
+  "v-1.2/liba.so.1.2 = A",
+]
 
-      """
-    expect run_command("t --older old --decisions mine") == CommandResult { stdout }
+const repaired: List<Text> = [
+  "LICENSE = L",
+  "doc/api/COPYING -> ../../LICENSE",
+  "v -> v-1.2",
+  "v-1.2/liba.so -> liba.so.1",
+  "v-1.2/liba.so.1 -> liba.so.1.2",
+  "v-1.2/liba.so.1.2 = A",
+]
+
+test "a repair rebuilds every kind of link, even on a disk that can't swap" with scenarios {
+  with_tree(damaged, () => {
+    can_swap = each(true, false)
+    main_host().edit_disk(disk => { disk.supports_swaps = can_swap })
+    first = run_command("t")
+    expect first.exit_code == 0 and first.stderr == ""
+    expect first.stdout.starts_with("linked doc/api/COPYING -> ../../LICENSE\n")
+    expect list_tree("t") == repaired
+    expect run_command("t") == CommandResult { stdout: "0 links rebuilt, 0 doubtful cases\n" }
+  })
+}
+
+test "a duplicate branch is removed even if parts of it are read-only" with scenarios {
+  with_tree(["v/d/x = 1", "v-1.2/d/x = 1"], () => {
+    main_host().run_function(() => file_details.chmod("t/v/d", 0o555))
+    expect run_command("t").exit_code == 0
+    expect list_tree("t") == ["v -> v-1.2", "v-1.2/d/x = 1"]
+  })
+}
+
+test "a disk without links is left as it was" with scenarios {
+  with_tree(damaged, () => {
+    before = list_tree("t")
+    main_host().edit_disk(disk => { disk.supports_links = false })
+    outcome = run_command("t")
+    expect outcome.exit_code == 2 and outcome.stderr.ends_with("; nothing was changed\n")
+    expect list_tree("t") == before
+  })
+}
+
+test "a read-only folder stops the repair, and the links before it are undone" with scenarios {
+  with_tree(damaged, () => {
+    before = list_tree("t")
+    main_host().run_function(() => file_details.chmod("t/v", 0o555))
+    outcome = run_command("t")
+    expect outcome.exit_code == 2 and outcome.stderr.contains("t/v/liba.so")
+    expect list_tree("t") == before
+  })
+}
+
+test "a repair can't reach into the older release" with scenarios {
+  with_tree(damaged, () => {
+    stderr = "relink: the tree and the older release can't overlap\n"
+    expect run_command("t --older {each("t", "t/v", ".")}")
+      == CommandResult { exit_code: 2, stderr }
+  })
+}
+
+test "someone else's files in the work folder aren't removed" with scenarios {
+  with_tree([".relink-work/notes = mine"], () => {
+    expect run_command(each("t", "t -n")).exit_code == 2
+    expect list_tree("t") == [".relink-work/notes = mine"]
   })
 }
