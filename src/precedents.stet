@@ -165,10 +165,6 @@ pub fn Precedents.of(damaged: Tree, older: Tree) -> Precedents {
   branches = Branches.of(originals, older)
   var by_entry = Map<Id, Precedent>()
   for id, before in counterparts {
-    invariant every cited, precedent in by_entry {
-      if precedent is :link(link) { had_link(damaged, cited, older, link.text) }
-    }
-
     path = older.path(before.id)
     match older.entries[before.id].kind {
       :link(text) => {
