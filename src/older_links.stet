@@ -6,8 +6,12 @@ import ./names
 import ./precedents { OlderLink, Versioned }
 import ./tree { Id, Tree, root }
 
+spec fn cites(candidate: Candidate, older: OlderLink) -> Bool {
+  candidate.reason is :older_link(path, text) and path == older.path and text == older.text
+}
+
 spec fn all_cite(found: [Candidate], older: OlderLink) -> Bool {
-  every candidate in found { candidate.reason == older.reason() }
+  every candidate in found { cites(candidate, older) }
 }
 
 // Says what the older link makes of the entry. `by_name` is what the names alone make of it.
@@ -20,7 +24,7 @@ pub fn judge(
   by_name: Verdict,
 ) -> Verdict {
   require id < within.entries.size
-  claim if result is :link(chosen) { chosen.reason == older.reason() }
+  claim if result is :link(chosen) { cites(chosen, older) }
 
   path = older.path_to_target() else return :doubt(:would_leave, [])
 
